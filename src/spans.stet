@@ -1,0 +1,23 @@
+// Runs of whole days. Every kind of period becomes a Span, so the arithmetic needs no calendar.
+
+// The midnight that begins a day, in days since 1970-01-01. It runs from the start of the year 0000
+// to the end of 9999.
+pub type Boundary = Int where -719_528 <= it <= 2_932_897
+
+// The days from `start` up to, but not including, `end`.
+pub data Span { start: Boundary, end: Boundary } where start < end
+
+pub fn Span.days(self) -> Int { @end - @start }
+
+pub fn Span.is_within(self, other: Span) -> Bool { other.start <= @start and @end <= other.end }
+
+pub fn Span.days_shared_with(self, other: Span) -> Int {
+  max(min(@end, other.end) - max(@start, other.start), 0)
+}
+
+test "spans that only touch share no days" {
+  week = Span { start: 0, end: 7 }
+  expect week.days_shared_with(Span { start: 7, end: 14 }) == 0
+  expect week.days_shared_with(Span { start: 6, end: 14 }) == 1
+  expect week.days_shared_with(Span { start: -9, end: 14 }) == 7
+}

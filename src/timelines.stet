@@ -1,0 +1,44 @@
+// A series' figures in date order, with no day in two of them.
+import ./spans { Span }
+
+// A number counted in its series' last decimal place, so that sums are exact. Thirty digits, times
+// the days in ten thousand years, still fit in an i128.
+pub const max_units: i128 = 999_999_999_999_999_999_999_999_999_999
+pub type Units = i128 where -max_units <= it <= max_units
+
+pub data Figure { span: Span, value: Units }
+
+pub type Timeline { pub readonly figures: List<Figure> }
+  // No day is counted twice.
+  claim is_in_order(@figures)
+
+pub data Overlap { earlier: Span, later: Span }
+
+pub spec fn is_in_order(figures: [Figure]) -> Bool {
+  every j in 0..figures.size {
+    every i in 0..j { figures[i].span.end <= figures[j].span.start }
+  }
+}
+
+// Takes figures in any order, and fails if two of them share a day.
+pub fn Timeline.new(unsorted: [Figure]) -> Timeline {
+  claim if succeeds { is_permutation(result.figures, unsorted) }
+
+  figures = unsorted.sorted_by(figure => figure.span.start)
+  for at in 1..figures.size {
+    invariant is_in_order(figures.first_items(at))
+
+    earlier = figures[at - 1].span
+    later = figures[at].span
+    if earlier.end > later.start { fail Overlap { earlier, later } }
+  }
+
+  Timeline { figures }
+}
+
+// Returns the figures that share a day with `span`.
+pub fn Timeline.during(self, span: Span) -> [Figure] {
+  from = @figures.partition_point(figure => figure.span.end <= span.start)
+  to = @figures.partition_point(figure => figure.span.start < span.end)
+  @figures[from..to]
+}
