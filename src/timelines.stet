@@ -20,6 +20,10 @@ pub spec fn is_in_order(figures: [Figure]) -> Bool {
   }
 }
 
+pub spec fn touches(figure: Figure, span: Span) -> Bool {
+  figure.span.start < span.end and span.start < figure.span.end
+}
+
 // Takes figures in any order, and fails if two of them share a day.
 pub fn Timeline.new(unsorted: [Figure]) -> Timeline {
   claim if succeeds { is_permutation(result.figures, unsorted) }
@@ -38,7 +42,14 @@ pub fn Timeline.new(unsorted: [Figure]) -> Timeline {
 
 // Returns the figures that share a day with `span`.
 pub fn Timeline.during(self, span: Span) -> [Figure] {
+  claim result == @figures.filter(figure => touches(figure, span))
+
   from = @figures.partition_point(figure => figure.span.end <= span.start)
   to = @figures.partition_point(figure => figure.span.start < span.end)
+  proof filter_none(@figures[..from], figure => touches(figure, span))
+  proof filter_all(@figures[from..to], figure => touches(figure, span))
+  proof filter_none(@figures[to..], figure => touches(figure, span))
+  proof filter_join(@figures[..from], @figures[from..to], figure => touches(figure, span))
+  proof filter_join(@figures[..to], @figures[to..], figure => touches(figure, span))
   @figures[from..to]
 }

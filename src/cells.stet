@@ -1,0 +1,133 @@
+// Works out one cell of the table: a series' value for one of the chosen periods.
+part proofs/cells
+
+import ./spans { Boundary, Span }
+import ./timelines { Figure, Timeline, is_in_order, touches }
+
+pub type Cell =
+  | exact(value: i128)
+  | estimate(value: i128, sources: List<Figure>)
+  | missing(days_covered: Int)
+
+pub fn Cell.value(self) -> i128? {
+  match self {
+    :exact(value) | :estimate(value, _) => value
+    :missing(_) => none
+  }
+}
+
+// The terms that the claims use. They look at every figure, and call none of the code below.
+
+spec fn is_on(figure: Figure, day: Int) -> Bool { figure.span.start <= day < figure.span.end }
+
+spec fn days_in(figure: Figure, start: Int, end: Int) -> Int {
+  max(min(figure.span.end, end) - max(figure.span.start, start), 0)
+}
+
+spec fn is_covered(figures: [Figure], span: Span) -> Bool {
+  figures.sum(figure => days_in(figure, span.start, span.end)) == span.end - span.start
+}
+
+spec fn is_cut_at(figure: Figure, boundary: Int) -> Bool {
+  figure.span.start < boundary < figure.span.end
+}
+
+spec fn splits_any(figures: [Figure], span: Span) -> Bool {
+  any figure in figures { is_cut_at(figure, span.start) or is_cut_at(figure, span.end) }
+}
+
+// A total or an average is missing if a day has no figure. Otherwise it's an estimate just when it
+// splits a source period, and then it names every figure that it draws on.
+spec fn is_marked_truly(cell: Cell, figures: [Figure], span: Span) -> Bool {
+  match cell {
+    :missing(_) => not is_covered(figures, span)
+    :exact(_) => is_covered(figures, span) and not splits_any(figures, span)
+    :estimate(_, sources) => is_covered(figures, span)
+      and splits_any(figures, span)
+      and sources == figures.filter(figure => touches(figure, span))
+  }
+}
+
+// The whole number nearest to `amount / days`, with a half going away from zero.
+spec fn nearest(amount: Int, days: Int) -> Int {
+  opaque
+
+  require days >= 1
+  claim -days <= 2 * (result * days - amount) <= days
+
+  if amount >= 0 { (2 * amount + days) / (2 * days) } else { -((days - 2 * amount) / (2 * days)) }
+}
+
+spec fn running_share(figure: Figure, boundary: Int) -> Int {
+  opaque
+
+  claim if boundary <= figure.span.start { result == 0 }
+  claim if boundary >= figure.span.end { result == figure.value }
+
+  elapsed = days_in(figure, figure.span.start, boundary)
+  nearest(figure.value * elapsed, figure.span.end - figure.span.start)
+}
+
+spec fn share(figure: Figure, span: Span) -> Int {
+  running_share(figure, span.end) - running_share(figure, span.start)
+}
+
+// Rounds as a spreadsheet does.
+fn divide(amount: i128, days: Int) -> i128 {
+  require days >= 1
+  claim result == nearest(amount, days)
+
+  amount.div_round(days, :half_up) else never
+}
+
+// Returns the part of a total that has built up by `boundary`, if it's spread evenly over its days.
+fn accrued(figure: Figure, boundary: Boundary) -> i128 {
+  claim result == running_share(figure, boundary)
+
+  days = (boundary - figure.span.start).clamp(0, figure.span.days())
+  divide(figure.value * days, figure.span.days())
+}
+
+// Returns the part of a total that belongs to `span`. Rounding the running total, and not each
+// part, makes the parts add up however the figure is cut.
+pub fn portion(figure: Figure, span: Span) -> i128 {
+  claim result == share(figure, span)
+
+  // It's within one unit of the true share by days.
+  spec days = figure.span.end - figure.span.start
+  claim -days <= result * days - figure.value * days_in(figure, span.start, span.end) <= days
+
+  // Rounding never turns a gain into a loss, or makes a part larger than the whole.
+  claim min(figure.value, 0) <= result <= max(figure.value, 0)
+
+  spec before = days_in(figure, figure.span.start, span.start)
+  spec through = days_in(figure, figure.span.start, span.end)
+  prove days_in(figure, span.start, span.end) == through - before
+  prove running_share(figure, span.start) == nearest(figure.value * before, days)
+  prove running_share(figure, span.end) == nearest(figure.value * through, days)
+  accrued(figure, span.end) - accrued(figure, span.start)
+}
+
+pub fn total(timeline: Timeline, span: Span) -> Cell {
+  spec figures = timeline.figures
+  claim is_marked_truly(result, figures, span)
+  claim if result.value() is some(value) { value == figures.sum(figure => share(figure, span)) }
+
+  sources = timeline.during(span)
+  value = sources.sum(figure => portion(figure, span))
+  proof sum_touching(figures, span, figure => share(figure, span))
+  prove value == sources.sum(figure => share(figure, span))
+  cell_from(timeline, span, value)
+}
+
+// Says how far a value that was worked out from the figures in `span` can be trusted.
+fn cell_from(timeline: Timeline, span: Span, value: i128) -> Cell {
+  claim is_marked_truly(result, timeline.figures, span)
+  claim result is :missing(_) or result.value() == value
+
+  sources = timeline.during(span)
+  days_covered = sources.sum(figure => figure.span.days_shared_with(span))
+  if days_covered != span.days() { return :missing(days_covered) }
+  if sources.all(figure => figure.span.is_within(span)) { return :exact(value) }
+  :estimate(value, sources)
+}

@@ -1,0 +1,84 @@
+// Rules about several cells at once, and the lemmas that the claims in cells.stet need.
+part of cells
+
+// Take any run of periods, one after another, whose two ends split no source period. Their totals
+// add up to exactly the source totals between those ends.
+pub proof fn totals_add_up(timeline: Timeline, periods: [Span], values: [i128], whole: Span) {
+  require is_run(periods, whole), not splits_any(timeline.figures, whole)
+  require values.size == periods.size
+  require every at in 0..periods.size { total(timeline, periods[at]) returns _ }
+  require every at in 0..periods.size { total(timeline, periods[at]).value() == values[at] }
+  claim values.sum() == timeline.figures.sum(figure => value_if_within(figure, whole))
+
+  run_adds_up(timeline, periods, values, whole)
+  sum_same(
+    timeline.figures,
+    figure => share(figure, whole),
+    figure => value_if_within(figure, whole),
+  )
+}
+
+spec fn is_run(periods: [Span], whole: Span) -> Bool {
+  periods.size > 0
+    and periods[0].start == whole.start
+    and periods[periods.size - 1].end == whole.end
+    and every at in 1..periods.size { periods[at - 1].end == periods[at].start }
+}
+
+spec fn value_if_within(figure: Figure, span: Span) -> Int {
+  if span.start <= figure.span.start and figure.span.end <= span.end { figure.value } else { 0 }
+}
+
+proof fn run_adds_up(timeline: Timeline, periods: [Span], values: [i128], whole: Span) {
+  require is_run(periods, whole), values.size == periods.size
+  require every at in 0..periods.size {
+    values[at] == timeline.figures.sum(figure => share(figure, periods[at]))
+  }
+
+  claim values.sum() == timeline.figures.sum(figure => share(figure, whole))
+
+  last = periods.size - 1
+  if last > 0 {
+    before = Span { start: whole.start, end: periods[last].start }
+    run_adds_up(timeline, periods[..last], values[..last], before)
+    shares_join(timeline.figures, before, periods[last], whole)
+  }
+}
+
+// A cell is only given a value if each of its days has a figure.
+pub proof fn no_day_is_left_out(timeline: Timeline, span: Span, day: Int) {
+  require is_covered(timeline.figures, span), span.start <= day < span.end
+  claim any figure in timeline.figures { is_on(figure, day) }
+
+  if not any figure in timeline.figures { is_on(figure, day) } {
+    covers_at_most(timeline.figures, span.start, day)
+    covers_at_most(timeline.figures, day + 1, span.end)
+    prove timeline.figures.sum(figure => days_in(figure, span.start, span.end))
+      == timeline.figures.sum(figure => days_in(figure, span.start, day))
+        + timeline.figures.sum(figure => days_in(figure, day + 1, span.end))
+  }
+}
+
+proof fn covers_at_most(figures: [Figure], start: Int, end: Int) {
+  require is_in_order(figures)
+  claim figures.sum(figure => days_in(figure, start, end)) <= max(end - start, 0)
+
+  if figures.last() is some(last) {
+    earlier = figures[..figures.size - 1]
+    cut = min(end, last.span.start)
+    covers_at_most(earlier, start, cut)
+    sum_same(earlier, figure => days_in(figure, start, end), figure => days_in(figure, start, cut))
+  }
+}
+
+proof fn shares_join(figures: [Figure], first: Span, second: Span, both: Span) {
+  require both.start == first.start, first.end == second.start, second.end == both.end
+  claim figures.sum(figure => share(figure, both))
+    == figures.sum(figure => share(figure, first)) + figures.sum(figure => share(figure, second))
+}
+
+// The figures outside a span can be left out of a sum to which they add nothing.
+proof fn sum_touching(figures: [Figure], span: Span, term: fn(Figure) -> Int) {
+  require every figure in figures { touches(figure, span) or term(figure) == 0 }
+  claim figures.filter(figure => touches(figure, span)).sum(term) == figures.sum(term)
+}
