@@ -72,6 +72,10 @@ spec fn share(figure: Figure, span: Span) -> Int {
   running_share(figure, span.end) - running_share(figure, span.start)
 }
 
+spec fn weighted(figure: Figure, span: Span) -> Int {
+  figure.value * days_in(figure, span.start, span.end)
+}
+
 // Rounds as a spreadsheet does.
 fn divide(amount: i128, days: Int) -> i128 {
   require days >= 1
@@ -118,6 +122,20 @@ pub fn total(timeline: Timeline, span: Span) -> Cell {
   proof sum_touching(figures, span, figure => share(figure, span))
   prove value == sources.sum(figure => share(figure, span))
   cell_from(timeline, span, value)
+}
+
+pub fn average(timeline: Timeline, span: Span) -> Cell {
+  spec figures = timeline.figures
+  claim is_marked_truly(result, figures, span)
+  claim if result.value() is some(value) {
+    value == nearest(figures.sum(figure => weighted(figure, span)), span.end - span.start)
+  }
+
+  sources = timeline.during(span)
+  sum = sources.sum(figure => figure.value * figure.span.days_shared_with(span))
+  proof sum_touching(figures, span, figure => weighted(figure, span))
+  prove sum == sources.sum(figure => weighted(figure, span))
+  cell_from(timeline, span, divide(sum, span.days()))
 }
 
 // Says how far a value that was worked out from the figures in `span` can be trusted.

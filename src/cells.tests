@@ -32,3 +32,27 @@ test "the largest total can be split over the longest span" {
   most = total(timeline, span(-719_528, 2_932_896)).value() else panic("it's covered")
   expect total(timeline, span(2_932_896, 2_932_897)).value() == timelines.max_units - most
 }
+
+test "an average is weighted by days" {
+  months = Timeline([figure(0, 31, 1000), figure(31, 59, 2000)])
+  expect average(months, span(0, 59)) == :exact(1475)  // The plain mean would be 1500.
+  expect average(months, span(30, 34)) == :estimate(1750, months.figures)
+}
+
+test "an average for part of a source period is an estimate, though its value is the same" {
+  year = Timeline([figure(0, 365, 42)])
+  expect average(year, span(0, 31)) == :estimate(42, year.figures)
+  expect average(year, span(360, 370)) == :missing(5)
+}
+
+test "half a unit rounds away from zero" {
+  sign = each(1, -1)
+  days = Timeline([figure(0, 1, sign * 2), figure(1, 2, sign * 3)])
+  expect average(days, span(0, 2)) == :exact(sign * 3)
+}
+
+test "the largest average can be weighted over the longest span" {
+  all_time = span(-719_528, 2_932_897)
+  timeline = Timeline([Figure { span: all_time, value: -timelines.max_units }])
+  expect average(timeline, all_time) == :exact(-timelines.max_units)
+}

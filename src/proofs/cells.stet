@@ -59,6 +59,41 @@ pub proof fn no_day_is_left_out(timeline: Timeline, span: Span, day: Int) {
   }
 }
 
+// An average is never below the lowest figure in its period, or above the highest.
+pub proof fn average_is_in_range(timeline: Timeline, span: Span, low: Int, high: Int) {
+  require every figure in timeline.figures {
+    if touches(figure, span) { low <= figure.value <= high }
+  }
+
+  claim if average(timeline, span).value() is some(value) { low <= value <= high }
+
+  weighted_is_in_range(timeline.figures, span, low, high)
+  nearest_is_in_range(
+    timeline.figures.sum(figure => weighted(figure, span)),
+    span.end - span.start,
+    low,
+    high,
+  )
+}
+
+proof fn weighted_is_in_range(figures: [Figure], span: Span, low: Int, high: Int) {
+  require every figure in figures {
+    if touches(figure, span) { low <= figure.value <= high }
+  }
+
+  spec days = figures.sum(figure => days_in(figure, span.start, span.end))
+  claim low * days <= figures.sum(figure => weighted(figure, span)) <= high * days
+
+  if figures.size > 0 {
+    weighted_is_in_range(figures[..figures.size - 1], span, low, high)
+  }
+}
+
+proof fn nearest_is_in_range(amount: Int, days: Int, low: Int, high: Int) {
+  require days >= 1
+  claim if low * days <= amount <= high * days { low <= nearest(amount, days) <= high }
+}
+
 proof fn covers_at_most(figures: [Figure], start: Int, end: Int) {
   require is_in_order(figures)
   claim figures.sum(figure => days_in(figure, start, end)) <= max(end - start, 0)
