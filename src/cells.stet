@@ -76,6 +76,18 @@ spec fn weighted(figure: Figure, span: Span) -> Int {
   figure.value * days_in(figure, span.start, span.end)
 }
 
+spec fn are_nearest_readings(
+  before: Figure,
+  after: Figure,
+  figures: [Figure],
+  boundary: Int,
+) -> Bool {
+  figures.has(before)
+    and figures.has(after)
+    and before.span.end < boundary < after.span.end
+    and every figure in figures { not (before.span.end < figure.span.end < after.span.end) }
+}
+
 // Rounds as a spreadsheet does.
 fn divide(amount: i128, days: Int) -> i128 {
   require days >= 1
@@ -136,6 +148,52 @@ pub fn average(timeline: Timeline, span: Span) -> Cell {
   proof sum_touching(figures, span, figure => weighted(figure, span))
   prove sum == sources.sum(figure => weighted(figure, span))
   cell_from(timeline, span, divide(sum, span.days()))
+}
+
+// Returns the level at the close of the span's last day. Each figure is a reading taken at the
+// close of its own last day, and the level is taken to move in a straight line between readings.
+pub fn snapshot(timeline: Timeline, span: Span) -> Cell {
+  spec figures = timeline.figures
+  claim every figure in figures {
+    if figure.span.end == span.end { result == :exact(figure.value) }
+  }
+
+  claim if result is :exact(_) {
+    any figure in figures { figure.span.end == span.end }
+  }
+
+  claim (result is :missing(_))
+    == (figures.all(figure => figure.span.end < span.end)
+      or figures.all(figure => figure.span.end > span.end))
+  claim if result is :estimate(value, sources) {
+    sources.size == 2
+      and are_nearest_readings(sources[0], sources[1], figures, span.end)
+      and min(sources[0].value, sources[1].value)
+        <= value
+        <= max(sources[0].value, sources[1].value)
+  }
+
+  next = timeline.figures.partition_point(figure => figure.span.end < span.end)
+  after = timeline.figures.get(next) else return :missing(0)
+  if after.span.end == span.end { return :exact(after.value) }
+  before = timeline.figures.get(next - 1) else return :missing(0)
+  :estimate(interpolate(before, after, span.end), [before, after])
+}
+
+fn interpolate(before: Figure, after: Figure, boundary: Boundary) -> i128 {
+  require before.span.end < boundary < after.span.end
+  claim min(before.value, after.value) <= result <= max(before.value, after.value)
+
+  days_since = boundary - before.span.end
+  days_until = after.span.end - boundary
+  sum = before.value * days_until + after.value * days_since
+  proof nearest_is_in_range(
+    sum,
+    days_since + days_until,
+    min(before.value, after.value),
+    max(before.value, after.value),
+  )
+  divide(sum, days_since + days_until)
 }
 
 // Says how far a value that was worked out from the figures in `span` can be trusted.

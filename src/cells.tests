@@ -56,3 +56,21 @@ test "the largest average can be weighted over the longest span" {
   timeline = Timeline([Figure { span: all_time, value: -timelines.max_units }])
   expect average(timeline, all_time) == :exact(-timelines.max_units)
 }
+
+test "a snapshot is the reading on the period's last day, and never a sum" {
+  months = Timeline([figure(0, 31, 100), figure(31, 59, 110), figure(59, 90, 90)])
+  expect snapshot(months, span(0, 90)) == :exact(90)
+  expect snapshot(months, span(-100, 59)) == :exact(110)
+}
+
+test "a snapshot between readings is estimated by days, even across a gap" {
+  readings = Timeline([figure(0, 10, 100), figure(49, 50, 20)])
+  expect snapshot(readings, span(0, 20)) == :estimate(80, readings.figures)
+}
+
+test "a snapshot isn't guessed before the first reading or after the last" {
+  readings = Timeline([figure(0, 10, 100), figure(10, 20, 20)])
+  expect snapshot(readings, span(0, 9)) == :missing(0)
+  expect snapshot(readings, span(0, 21)) == :missing(0)
+  expect snapshot(Timeline([]), span(0, 1)) == :missing(0)
+}
