@@ -1,4 +1,5 @@
 // Short ways to write spans and timelines in tests.
+import time
 import ./spans { Boundary, Span }
 import ./timelines { Figure, Timeline, Units }
 
@@ -6,4 +7,10 @@ pub fn span(start: Boundary, end: Boundary) -> Span { Span { start, end } }
 
 pub fn figure(start: Boundary, end: Boundary, value: Units) -> Figure {
   Figure { span: span(start, end), value }
+}
+
+pub fn date(text: Str) -> time.Date { time.Date.parse(text) else panic("that's a date") }
+
+pub fn dates(first: Str, last: Str) -> Span {
+  Span.of_dates(date(first), date(last)) else panic("the dates are in order")
 }

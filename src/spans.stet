@@ -1,4 +1,5 @@
 // Runs of whole days. Every kind of period becomes a Span, so the arithmetic needs no calendar.
+import time { Date }
 
 // The midnight that begins a day, in days since 1970-01-01. It runs from the start of the year 0000
 // to the end of 9999.
@@ -6,6 +7,16 @@ pub type Boundary = Int where -719_528 <= it <= 2_932_897
 
 // The days from `start` up to, but not including, `end`.
 pub data Span { start: Boundary, end: Boundary } where start < end
+
+// Includes both dates. Returns none if they're the wrong way round.
+pub fn Span.of_dates(first: Date, last: Date) -> Span? {
+  if last < first { return none }
+  Span { start: first.day_number(), end: last.day_number() + 1 }
+}
+
+pub fn Span.first_day(self) -> Date { Date.from_day_number(@start) }
+
+pub fn Span.last_day(self) -> Date { Date.from_day_number(@end - 1) }
 
 pub fn Span.days(self) -> Int { @end - @start }
 
