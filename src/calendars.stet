@@ -41,7 +41,7 @@ pub fn Calendar.from_name(name: Str) -> Calendar? {
 }
 
 // Finds a name by its first three letters or more, counting from 1.
-fn number_of(word: Str, names: [Str]) -> Int? {
+pub fn number_of(word: Str, names: [Str]) -> Int? {
   if word.size < 3 { return none }
   (try names.find_where(name => name.lower_ascii().starts_with(word))) + 1
 }
