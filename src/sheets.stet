@@ -1,0 +1,111 @@
+// Reads a CSV file whose first column has periods, and whose other columns have series.
+import csv
+import unicode
+import ./amounts { Amount, Places }
+import ./calendars { Calendar }
+import ./labels
+import ./series { Kind, Series }
+import ./spans { Span }
+import ./timelines { Figure, Timeline }
+
+// A mistake in what the editor gave, with a message for her.
+pub data InputError { message: Text }
+
+pub data Declaration { name: Text, kind: Kind }
+
+pub type Sheet { file: Text, calendar: Calendar, columns: List<Text>, rows: List<Row> }
+
+data Row { line: Int, period: Span, cells: List<Text> }
+
+fn error_at(file: Str, line: Int, message: Str) -> InputError {
+  InputError { message: "{file}, line {line}: {message}" }
+}
+
+pub fn Sheet.parse(file: Str, text: Str) -> Sheet {
+  var reader = csv.reader(text, ',')
+  headings = next_row(file, edit reader) else fail InputError { message: "{file} is empty" }
+  calendar = Calendar.from_name(headings[0]) else fail error_at(
+    file,
+    reader.line,
+    "the first heading is \"{headings[0]}\", but it has to name the periods, as in: {calendars.choices}",
+  )
+
+  var rows = List<Row>()
+  while next_row(file, edit reader) is some(cells) {
+    line = reader.line
+
+    // An unquoted 1,234 makes an extra cell, and would otherwise be read as 1.
+    if cells.size != headings.size {
+      fail error_at(file, line, "expected {headings.size} cells, but found {cells.size}")
+    }
+
+    period = labels.read(calendar, cells[0]) else fail error_at(
+      file,
+      line,
+      "\"{cells[0]}\" isn't clearly a {calendar.name()}: {labels.hint(calendar)}",
+    )
+    rows.push(Row { line, period, cells: cells[1..] })
+  }
+
+  Sheet { file, calendar, columns: headings[1..], rows }
+}
+
+// Returns the trimmed cells of the next row that has anything in it.
+fn next_row(file: Str, edit reader: csv.Reader) -> List<Text>? {
+  loop {
+    has_row = reader.next() catch e { fail error_at(file, e.line, "{e.kind.message()}") }
+    if not has_row { return none }
+    cells = reader.row.map(cell => copy unicode.trim(cell))
+    if cells.any(cell => not cell.is_empty()) { return cells }
+  }
+}
+
+fn is_no_figure(cell: Str) -> Bool { cell.lower_ascii() is "" | "na" | "n/a" }
+
+// Every figure is counted in the finest place that the column uses, or in `min_places`.
+fn Sheet.series(self, column: Int, declared: Declaration, min_places: Places) -> Series {
+  Declaration { name, kind } = declared
+  var found = List<(Int, Span, Amount)>(), places = min_places
+  for row in @rows {
+    cell = row.cells[column]
+    if is_no_figure(cell) { continue }
+    amount = Amount.parse(cell) catch e {
+      problem = match e {
+        :not_a_number => "isn't a number like -1234.5. Leave the cell empty if there's no figure"
+        :too_many_digits => "has more than {amounts.max_digits} digits"
+      }
+
+      fail error_at(@file, row.line, "\"{cell}\" {problem}")
+    }
+
+    found.push((row.line, row.period, amount))
+    places = max(places, amount.places)
+  }
+
+  if found.is_empty() {
+    fail InputError { message: "{@file}: \"{name}\" has no figures" }
+  }
+
+  figures = found.map(((line, span, amount)) => {
+    value = amount.units_in(places) else fail error_at(
+      @file,
+      line,
+      "with {places.with_noun("decimal place", "decimal places")}, \"{name}\" has more than {amounts.max_digits} digits",
+    )
+    Figure { span, value }
+  })
+
+  timeline = Timeline(figures) catch overlap {
+    earlier = labels.describe(@calendar, overlap.earlier)
+    later = labels.describe(@calendar, overlap.later)
+    problem = if earlier == later {
+      "two figures for {earlier}"
+    } else {
+      "figures for {earlier} and {later}, which overlap"
+    }
+
+    fail InputError { message: "{@file}: \"{name}\" has {problem}" }
+  }
+
+  Series { name, kind, file: @file, calendar: @calendar, places, timeline }
+}

@@ -1,0 +1,49 @@
+import ./helpers { dates }
+
+fn first_series(text: Str, min_places: Places = 0) -> Series {
+  Sheet.parse("a.csv", text).series(0, Declaration { name: "Sales", kind: :total }, min_places)
+}
+
+fn refusal(text: Str) -> Text {
+  _ = first_series(text) catch e { return e.message }
+  "accepted"
+}
+
+test "a spreadsheet's export is read, in any order and with gaps" {
+  sales = first_series(
+    "\u{feff}Month, Sales,Note\r\n2024-04,\"1,200\",late\r\n,,\r\n2024-03,n/a,\r\n2024-02,,\r\n 2024-01 , 0.25 ,\r\n"
+  )
+  expect sales.calendar == :months and sales.places == 2
+  expect sales.timeline.figures == [
+    Figure { span: dates("2024-01-01", "2024-01-31"), value: 25 },
+    Figure { span: dates("2024-04-01", "2024-04-30"), value: 120_000 },
+  ]
+}
+
+test "places can be added, but never taken away" {
+  expect first_series("year,Sales\n2024,1.25", min_places: 1).timeline.figures[0].value == 125
+  expect first_series("year,Sales\n2024,1.25", min_places: 3).timeline.figures[0].value == 1250
+}
+
+test "a mistake in the layout is reported with its line" {
+  expect refusal("\n") == "a.csv is empty"
+  expect refusal("FY,Sales\n").starts_with("a.csv, line 1: the first heading is \"FY\", but")
+  expect refusal("year,Sales\n\n2024,1,234") == "a.csv, line 3: expected 2 cells, but found 3"
+  expect refusal("year,Sales\n2024,\"1").starts_with("a.csv, line 2: ")
+  expect refusal("year starting July,Sales\nFY2024,1")
+    == "a.csv, line 2: \"FY2024\" isn't clearly a year starting July: write it like 2023/24"
+}
+
+test "a mistake in a figure is reported with its line" {
+  expect refusal("year,Sales\n2024,-").starts_with("a.csv, line 2: \"-\" isn't a number")
+  expect refusal("year,Sales\n2024,") == "a.csv: \"Sales\" has no figures"
+  expect refusal("year,Sales\n2023,0.5\n2024,{"9".repeat(30)}")
+    == "a.csv, line 3: with 1 decimal place, \"Sales\" has more than 30 digits"
+}
+
+test "a day can't be counted twice" {
+  expect refusal("month,Sales\n2024-01,1\nJan 2024,1")
+    == "a.csv: \"Sales\" has two figures for 2024-01"
+  expect refusal("week ending,Sales\n2024-01-06,1\n2024-01-12,1")
+    == "a.csv: \"Sales\" has figures for the week ending 2024-01-06 and the week ending 2024-01-12, which overlap"
+}
