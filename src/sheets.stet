@@ -60,6 +60,58 @@ fn next_row(file: Str, edit reader: csv.Reader) -> List<Text>? {
   }
 }
 
+// Reads the declared columns, in the order of their declarations. Other columns are left unread.
+pub fn find_series(
+  sheets: [Sheet],
+  declarations: [Declaration],
+  min_places: Places,
+) -> List<Series> {
+  var found = List<Series>()
+  for declared in declarations {
+    if found.any(earlier => earlier.name == declared.name) {
+      fail InputError { message: "\"{declared.name}\" is declared twice" }
+    }
+
+    (sheet, column) = locate(sheets, declared.name)
+    found.push(sheets[sheet].series(column, declared, min_places))
+  }
+
+  for sheet in sheets {
+    if not found.any(one => sheet.columns.has(one.name)) {
+      fail InputError {
+        message: "no column of {sheet.file} is declared with --total, --average or --snapshot",
+      }
+    }
+  }
+
+  found
+}
+
+// Returns the positions of the sheet and the column that have this heading.
+fn locate(sheets: [Sheet], name: Str) -> (Int, Int) {
+  var matches = List<(Int, Int)>()
+  for at, sheet in sheets {
+    for column, heading in sheet.columns {
+      if heading == name { matches.push((at, column)) }
+    }
+  }
+
+  match matches {
+    [only] => only
+    [] => {
+      known = sheets.flat_map(sheet => sheet.columns.map(heading => "\"{heading}\""))
+      choices = if known.is_empty() { "none after the periods" } else { known.join(", ") }
+      fail InputError { message: "no column is headed \"{name}\". The files have {choices}" }
+    }
+    else => {
+      files = matches.map(((at, _)) => sheets[at].file).join(", ")
+      fail InputError {
+        message: "more than one column is headed \"{name}\" (in {files}), so rename one",
+      }
+    }
+  }
+}
+
 fn is_no_figure(cell: Str) -> Bool { cell.lower_ascii() is "" | "na" | "n/a" }
 
 // Every figure is counted in the finest place that the column uses, or in `min_places`.

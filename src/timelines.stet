@@ -40,6 +40,11 @@ pub fn Timeline.new(unsorted: [Figure]) -> Timeline {
   Timeline { figures }
 }
 
+// Returns the span from the first figure to the last, if there are any.
+pub fn Timeline.extent(self) -> Span? {
+  Span { start: (try @figures.first()).span.start, end: (try @figures.last()).span.end }
+}
+
 // Returns the figures that share a day with `span`.
 pub fn Timeline.during(self, span: Span) -> [Figure] {
   claim result == @figures.filter(figure => touches(figure, span))
