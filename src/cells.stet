@@ -136,6 +136,11 @@ pub fn total(timeline: Timeline, span: Span) -> Cell {
   cell_from(timeline, span, value)
 }
 
+// Returns the part of an estimated total that comes from whole source periods.
+pub fn exact_part(sources: [Figure], span: Span) -> i128 {
+  sources.sum(figure => if figure.span.is_within(span) { i128(figure.value) } else { 0 })
+}
+
 pub fn average(timeline: Timeline, span: Span) -> Cell {
   spec figures = timeline.figures
   claim is_marked_truly(result, figures, span)

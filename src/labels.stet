@@ -29,6 +29,13 @@ pub fn describe(calendar: Calendar, period: Span) -> Text {
   if calendar is :weeks(edge, _) { "the week {edge.name} {label}" } else { label }
 }
 
+// Names the periods from `first` to `last`, which may be the same one.
+pub fn describe_run(calendar: Calendar, first: Span, last: Span) -> Text {
+  if first == last { return describe(calendar, first) }
+  run = "{write(calendar, first)} to {write(calendar, last)}"
+  if calendar is :weeks(edge, _) { "the weeks {edge.name} {run}" } else { run }
+}
+
 pub fn read(calendar: Calendar, label: Str) -> Span? {
   text = label.lower_ascii()
   match calendar {

@@ -1,0 +1,98 @@
+// Says in words where each cell that isn't exact came from.
+import ./amounts
+import ./cells { Cell }
+import ./charts { Column }
+import ./labels
+import ./series { Series }
+import ./spans { Span }
+import ./timelines { Figure }
+
+pub fn explain(series: Series, period: Span, cell: Cell) -> Text? {
+  // Every estimate and every empty cell has a note.
+  claim (result is none) == (cell is :exact(_))
+
+  match cell {
+    :exact(_) => none
+    :missing(days_covered) => explain_missing(series, period, days_covered)
+    :estimate(_, sources) => match series.kind {
+      :total => explain_total(series, period, sources)
+      :average => explain_average(series, period, sources)
+      :snapshot => explain_snapshot(series, sources)
+    }
+  }
+}
+
+fn explain_total(series: Series, period: Span, sources: [Figure]) -> Text {
+  // This leaves out the cell's own days, so that all the cells inside one figure share a note.
+  if sources is [only] {
+    amount = amounts.grouped(only.value, series.places)
+    return "Apportioned by days from {name_all(series, sources)} ({amount} over {only.span.days()} days)."
+  }
+
+  parts = split_figures(sources, period).map(figure => {
+    part = amounts.grouped(cells.portion(figure, period), series.places)
+    amount = amounts.grouped(figure.value, series.places)
+    "{part} of the {amount} for {name_split(series, figure, period)}"
+  })
+
+  apportioned = "Apportioned by days: {parts.join(" and ")}."
+  whole = sources.filter(figure => figure.span.is_within(period))
+  if whole.is_empty() { return apportioned }
+  exact = amounts.grouped(cells.exact_part(sources, period), series.places)
+  "Exact: {exact} for {name_all(series, whole)}. {apportioned}"
+}
+
+fn explain_average(series: Series, period: Span, sources: [Figure]) -> Text {
+  used = name_all(series, sources)
+  if sources.size == 1 { return "Assumed to equal the average for all of {used}." }
+  parts = split_figures(sources, period).map(figure => name_split(series, figure, period))
+  "Weighted by days from {used}, assuming no change within {parts.join(" or ")}."
+}
+
+fn explain_snapshot(series: Series, readings: [Figure]) -> Text {
+  both = readings.map(
+    reading => "{reading.span.last_day()} ({amounts.grouped(reading.value, series.places)})"
+  )
+  "Interpolated by days between the readings on {both.join(" and ")}."
+}
+
+fn explain_missing(series: Series, period: Span, days_covered: Int) -> Text {
+  if series.kind is :snapshot {
+    return "No value, since the period ends before the first reading or after the last."
+  }
+
+  if days_covered == 0 {
+    return "No value, since the source has no figures for these days."
+  }
+
+  "No value, since the source covers only {days_covered} of the {period.days()} days."
+}
+
+fn split_figures(sources: [Figure], period: Span) -> List<Figure> {
+  sources.filter(figure => not figure.span.is_within(period))
+}
+
+fn name_split(series: Series, figure: Figure, period: Span) -> Text {
+  name = labels.describe(series.calendar, figure.span)
+  "{name} ({figure.span.days_shared_with(period)} of {figure.span.days()} days)"
+}
+
+fn name_all(series: Series, figures: [Figure]) -> Text {
+  labels.describe_run(series.calendar, figures[0].span, figures[figures.size - 1].span)
+}
+
+// Says what a column is and how much of it is estimated. For a total, it accounts for the source.
+pub fn summarize(column: Column) -> Text {
+  Series { name, kind, file, calendar, places, timeline } = column.series
+  estimates = column.cells.count(cell => cell is :estimate(_, _))
+  values = column.cells.count(cell => cell is not :missing(_))
+  summary = "{name}: {kind.name}s by {calendar.name()}, from {file}. Estimated: {estimates} of {values.with_noun("value", "values")}."
+  if kind is not :total { return summary }
+
+  shown = column.cells.filter_map(cell => cell.value()).sum()
+  source = timeline.figures.sum(figure => i128(figure.value))
+  sum = "The column adds up to {amounts.grouped(shown, places)}"
+  if shown == source { return "{summary} {sum}, as the source does." }
+  rest = amounts.grouped(source - shown, places)
+  "{summary} {sum}. Another {rest} falls on days with no value here, making the source's {amounts.grouped(source, places)}."
+}

@@ -1,0 +1,56 @@
+import ./helpers { dates }
+import ./series { Kind }
+import ./sheets { Declaration, Sheet }
+
+const weeks = "week,A\n2024-W01,700\n2024-W02,1400\n2024-W03,70\n2024-W04,7"
+
+fn declared(kind: Kind, text: Str) -> Series {
+  sheets.find_series([Sheet.parse("a.csv", text)], [Declaration { name: "A", kind }], 0)[0]
+}
+
+fn note(kind: Kind, first: Str, last: Str) -> Text? {
+  source = declared(kind, weeks)
+  explain(source, dates(first, last), source.cell(dates(first, last)))
+}
+
+test "a total's note separates what's exact from what's apportioned" {
+  expect note(:total, "2024-01-01", "2024-01-14") is none
+  expect note(:total, "2024-01-06", "2024-01-22")
+    == "Exact: 1,470 for 2024-W02 to 2024-W03. Apportioned by days: 200 of the 700 for 2024-W01 (2 of 7 days) and 1 of the 7 for 2024-W04 (1 of 7 days)."
+  expect note(:total, "2024-01-07", "2024-01-08")
+    == "Apportioned by days: 100 of the 700 for 2024-W01 (1 of 7 days) and 200 of the 1,400 for 2024-W02 (1 of 7 days)."
+  expect note(:total, "2024-01-09", "2024-01-10")
+    == "Apportioned by days from 2024-W02 (1,400 over 7 days)."
+}
+
+test "an average's note names the periods that were split" {
+  expect note(:average, "2024-01-01", "2024-01-16")
+    == "Weighted by days from 2024-W01 to 2024-W03, assuming no change within 2024-W03 (2 of 7 days)."
+  expect note(:average, "2024-01-02", "2024-01-03")
+    == "Assumed to equal the average for all of 2024-W01."
+}
+
+test "a snapshot's note gives both readings" {
+  expect note(:snapshot, "2024-01-01", "2024-01-10")
+    == "Interpolated by days between the readings on 2024-01-07 (700) and 2024-01-14 (1,400)."
+}
+
+test "an empty cell's note says why" {
+  expect note(:total, "2024-01-01", "2024-01-31")
+    == "No value, since the source covers only 28 of the 31 days."
+  expect note(:average, "2024-02-01", "2024-02-29")
+    == "No value, since the source has no figures for these days."
+  expect note(:snapshot, "2024-01-01", "2024-01-31")
+    == "No value, since the period ends before the first reading or after the last."
+}
+
+test "a total's summary accounts for all of its source" {
+  series = declared(:total, weeks)
+  expect summarize(Column { series, cells: [series.cell(dates("2024-01-01", "2024-01-28"))] })
+    == "A: totals by week, from a.csv. Estimated: 0 of 1 value. The column adds up to 2,177, as the source does."
+  expect summarize(Column {
+    series,
+    cells: [series.cell(dates("2024-01-01", "2024-01-08")), :missing(0)],
+  })
+    == "A: totals by week, from a.csv. Estimated: 1 of 1 value. The column adds up to 900. Another 1,277 falls on days with no value here, making the source's 2,177."
+}
