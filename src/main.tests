@@ -38,28 +38,63 @@ fn refused(exit_code: u8, message: Str) -> CommandResult {
 
 test "each kind is recast in its own way, in the order that it was declared" with scenarios {
   with_tool(() => {
-    expect run_command(
+    result = run_command(
       "fiscal.csv monthly.csv --snapshot Staff --total Budget --average Rent --to quarter"
-    ).stdout == """
-      quarter  Staff  Budget   Rent
-      2023-Q3    n/a    ~920    n/a
-      2023-Q4    n/a    ~920    n/a
-      2024-Q1     55    ~910  13.19
-      2024-Q2    n/a    ~910    n/a
+    )
+    expect result.stdout == """
+      quarter  Staff       Budget        Rent
+      2023-Q3    n/a  [1]    ~920  [3]    n/a  [4]
+      2023-Q4    n/a  [1]    ~920  [3]    n/a  [4]
+      2024-Q1     55         ~910  [3]  13.19
+      2024-Q2    n/a  [2]    ~910  [3]    n/a  [5]
+
+      ~ marks an estimate.
+
+      Staff: snapshots by month, from monthly.csv. Estimated: 0 of 1 value.
+        [1] 2023-Q3 to 2023-Q4: No value, since the period ends before the first
+            reading or after the last.
+        [2] 2024-Q2: No value, since the period ends before the first reading or after
+            the last.
+
+      Budget: totals by year starting July, from fiscal.csv. Estimated: 4 of 4 values.
+      The column adds up to 3,660, as the source does.
+        [3] 2023-Q3 to 2024-Q2: Apportioned by days from 2023/24 (3,660 over 366
+            days).
+
+      Rent: averages by month, from monthly.csv. Estimated: 0 of 1 value.
+        [4] 2023-Q3 to 2023-Q4: No value, since the source has no figures for these
+            days.
+        [5] 2024-Q2: No value, since the source has no figures for these days.
 
       """
   })
 }
 
-test "a period that no series covers is left off the end" with scenarios {
+test "a period that no series covers is left off the end, and accounted for" with scenarios {
   with_tool(() => {
     expect run_command("weekly.csv --total Visits --to month --decimals 1").stdout == """
       month      Visits
-      2024-01  ~3,928.6
+      2024-01  ~3,928.6  [1]
+
+      ~ marks an estimate.
+
+      Visits: totals by week, from weekly.csv. Estimated: 1 of 1 value. The column
+      adds up to 3,928.6. Another 1,271.4 falls on days with no value here, making the
+      source's 5,200.0.
+        [1] 2024-01: Exact: 3,500.0 for 2024-W01 to 2024-W04. Apportioned by days:
+            428.6 of the 1,000.0 for 2024-W05 (3 of 7 days).
 
       """
     expect run_command("weekly.csv --total Visits --to year")
       == refused(1, "no series covers a whole year")
+  })
+}
+
+test "a heading can't send control codes to the terminal" with scenarios {
+  with_tool(() => {
+    write_file("odd.csv", "year,A\u{1b}[2J\n2024,1")
+    result = run_command("odd.csv --total 'A\u{1b}[2J' --to year")
+    expect result.exit_code == 0 and not result.stdout.contains("\u{1b}")
   })
 }
 

@@ -1,20 +1,45 @@
-// Writes a chart's table for a person to read.
+// Writes a chart's table and footnotes for a person to read.
+import printf
 import unicode { Align }
+import unicode/wrapping
 import ./amounts { Places }
 import ./cells { Cell }
-import ./charts { Chart }
+import ./charts { Chart, Column }
+import ./footnotes
 import ./labels
+import ./spans { Span }
+
+const page_width = 80
+
+// It applies to the rows from `first` to `last` of one column.
+data Footnote { first: Int, last: Int, text: Text }
 
 pub fn write(chart: Chart) -> Text {
-  var rows: List<List<Text>> = [
-    [chart.calendar.name()] + chart.columns.map(column => column.series.name),
-  ]
-  for at, period in chart.periods {
-    values = chart.columns.map(column => cell_text(column.cells[at], column.series.places))
-    rows.push([labels.write(chart.calendar, period)] + values)
+  row_labels = chart.periods.map(period => labels.write(chart.calendar, period))
+  var headings: List<Text> = [chart.calendar.name()], alignments: List<Align> = [:left]
+  var rows: List<List<Text>> = row_labels.map(label => [label])
+  var notes = "", number = 0
+  for column in chart.columns {
+    var marks: List<Text> = List.filled(rows.size, "")
+    notes.add("\n" + paragraph("", footnotes.summarize(column)))
+    for note in footnotes_of(column, chart.periods) {
+      number += 1
+      for at in note.first..=note.last { marks[at] = "[{number}]" }
+      through = if note.last > note.first { " to {row_labels[note.last]}" } else { "" }
+      notes.add(paragraph("  [{number}] ", "{row_labels[note.first]}{through}: {note.text}"))
+    }
+
+    headings.append([column.series.name, ""])
+    alignments.append([:right, :left])
+    for at, cell in column.cells {
+      rows[at].append([cell_text(cell, column.series.places), marks[at]])
+    }
   }
 
-  unicode.format_table(rows, [Align.left] + List.filled(chart.columns.size, Align.right))
+  rows.insert(0, headings)
+  has_estimates = chart.columns.any(column => column.cells.any(cell => cell is :estimate(_, _)))
+  key = if has_estimates { "~ marks an estimate." } else { "No value is an estimate." }
+  "{unicode.format_table(rows, alignments)}\n{key}\n{notes}"
 }
 
 fn cell_text(cell: Cell, places: Places) -> Text {
@@ -23,4 +48,27 @@ fn cell_text(cell: Cell, places: Places) -> Text {
     :estimate(value, _) => "~{amounts.grouped(value, places)}"
     :missing(_) => "n/a"
   }
+}
+
+// Neighboring cells with the same explanation share a footnote.
+fn footnotes_of(column: Column, periods: [Span]) -> List<Footnote> {
+  var notes = List<Footnote>()
+  for at, cell in column.cells {
+    text = footnotes.explain(column.series, periods[at], cell) else continue
+    if notes.last() is some(above) and above.last == at - 1 and above.text == text {
+      notes[notes.size - 1].last = at
+    } else {
+      notes.push(Footnote { first: at, last: at, text })
+    }
+  }
+
+  notes
+}
+
+// Wraps the text, with its later lines indented as far as `lead`.
+fn paragraph(lead: Str, text: Str) -> Text {
+  width = F64(page_width - lead.size)
+  lines =
+    wrapping.at_spaces(printf.replace_control_chars(text), width, word => F64(word.char_count()))
+  "{lead}{lines.join("\n" + " ".repeat(lead.size))}\n"
 }
