@@ -1,10 +1,11 @@
 // Says in words where each cell that isn't exact came from.
+import time
 import ./amounts
 import ./cells { Cell }
 import ./charts { Column }
 import ./labels
 import ./series { Series }
-import ./spans { Span }
+import ./spans { Boundary, Span }
 import ./timelines { Figure }
 
 pub fn explain(series: Series, period: Span, cell: Cell) -> Text? {
@@ -95,4 +96,23 @@ pub fn summarize(column: Column) -> Text {
   if shown == source { return "{summary} {sum}, as the source does." }
   rest = amounts.grouped(source - shown, places)
   "{summary} {sum}. Another {rest} falls on days with no value here, making the source's {amounts.grouped(source, places)}."
+}
+
+const max_dates_listed = 6
+
+pub fn list_shared(boundaries: [Boundary]) -> Text {
+  if boundaries.is_empty() { return "The series share no boundary." }
+  count = boundaries.size.with_noun("boundary", "boundaries")
+  dates = if boundaries.size <= max_dates_listed {
+    boundaries.map(day_after).join(", ")
+  } else {
+    "{boundaries[..2].map(day_after).join(", ")}, ... {day_after(boundaries[boundaries.size - 1])}"
+  }
+
+  "The series share {count}, at the start of {dates}."
+}
+
+fn day_after(boundary: Boundary) -> Text {
+  number = time.DayNumber.of(boundary) else return "10000-01-01"  // A Date can't hold it.
+  "{time.Date.from_day_number(number)}"
 }

@@ -54,3 +54,10 @@ test "a total's summary accounts for all of its source" {
   })
     == "A: totals by week, from a.csv. Estimated: 1 of 1 value. The column adds up to 900. Another 1,277 falls on days with no value here, making the source's 2,177."
 }
+
+test "a long list of shared boundaries is shortened" {
+  expect list_shared([]) == "The series share no boundary."
+  expect list_shared([2_932_897]) == "The series share 1 boundary, at the start of 10000-01-01."
+  expect list_shared([0, 1, 2, 3, 4, 5, 6])
+    == "The series share 7 boundaries, at the start of 1970-01-01, 1970-01-02, ... 1970-01-07."
+}

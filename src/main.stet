@@ -3,10 +3,9 @@ import cli
 import io
 import system
 import ./amounts { Places }
-import ./calendars { Calendar }
 import ./charts { Chart }
 import ./sheets { Declaration, InputError, Sheet }
-import ./targets
+import ./targets { Target }
 import ./text_output
 
 // Puts weekly, monthly and fiscal-year figures onto shared periods for a chart.
@@ -16,8 +15,8 @@ import ./text_output
 data Options {
   files: List<cli.File>,
   columns: List<ColumnOption>,
-  to: Text,              // the periods to use, such as month or "year starting July"
-  decimals: Places = 0,  // show at least N decimal places
+  to: Target = :shared_periods,  // the rows, such as month or year-starting-july
+  decimals: Places = 0,          // show at least N decimal places
 }
   where files.size > 0, "name at least one FILE",
     columns.size > 0, "declare a column with --total, --average or --snapshot"
@@ -42,17 +41,11 @@ fn ColumnOption.declaration(self) -> Declaration {
 }
 
 fn run(options: Options) -> Text {
-  calendar = Calendar.from_name(options.to)
-    else fail InputError { message: "--to takes periods such as: {calendars.choices}" }
   files = options.files.map(file => Sheet.parse(file.text(), io.read_text(file.path())))
   declarations = options.columns.map(column => column.declaration())
   all_series = sheets.find_series(files, declarations, options.decimals)
-  periods = targets.periods(calendar, all_series)
-  if periods.is_empty() {
-    fail InputError { message: "no series covers a whole {calendar.name()}" }
-  }
-
-  text_output.write(Chart(calendar, periods, all_series))
+  periods = options.to.periods(all_series)
+  text_output.write(Chart(options.to.calendar(), periods, all_series))
 }
 
 fn main() -> u8 {

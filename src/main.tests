@@ -49,6 +49,7 @@ test "each kind is recast in its own way, in the order that it was declared" wit
       2024-Q2    n/a  [2]    ~910  [3]    n/a  [5]
 
       ~ marks an estimate.
+      The series share no boundary.
 
       Staff: snapshots by month, from monthly.csv. Estimated: 0 of 1 value.
         [1] 2023-Q3 to 2023-Q4: No value, since the period ends before the first
@@ -86,7 +87,35 @@ test "a period that no series covers is left off the end, and accounted for" wit
 
       """
     expect run_command("weekly.csv --total Visits --to year")
-      == refused(1, "no series covers a whole year")
+      == refused(1, "no series has a value for a whole year")
+  })
+}
+
+test "with no --to, the rows run between the boundaries that the series share" with scenarios {
+  with_tool(() => {
+    write_file(
+      "terms.csv",
+      "period,Fines\n2024-01-01..2024-02-10,5\n2024-02-11..2024-02-29,6\n2024-03-01..2024-03-31,7",
+    )
+    expect run_command("monthly.csv terms.csv --average Rent --total Fines").stdout == """
+      period                   Rent    Fines
+      2024-01-01..2024-02-29  14.83       11
+      2024-03-01..2024-03-31  10.00        7
+
+      No value is an estimate.
+      The series share 3 boundaries, at the start of 2024-01-01, 2024-03-01,
+      2024-04-01.
+
+      Rent: averages by month, from monthly.csv. Estimated: 0 of 2 values.
+
+      Fines: totals by period, from terms.csv. Estimated: 0 of 2 values. The column
+      adds up to 18, as the source does.
+
+      """
+    expect run_command("weekly.csv monthly.csv --total Visits --average Rent") == refused(
+      1,
+      "the series share no whole period, so choose periods to estimate, as in --to quarter",
+    )
   })
 }
 
@@ -118,6 +147,8 @@ test "a wrong command line or an unreadable file exits with 2" with scenarios {
   with_tool(() => {
     expect run_command("x.csv --total A --to year") == refused(2, `"x.csv": no such file or folder`)
     expect run_command("monthly.csv --to year").exit_code == 2
+    expect run_command("monthly.csv --average Rent --to {each("fortnight", "period")}").exit_code
+      == 2
     expect run_command("--total A --to year").exit_code == 2
   })
 }

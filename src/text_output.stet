@@ -39,7 +39,13 @@ pub fn write(chart: Chart) -> Text {
   rows.insert(0, headings)
   has_estimates = chart.columns.any(column => column.cells.any(cell => cell is :estimate(_, _)))
   key = if has_estimates { "~ marks an estimate." } else { "No value is an estimate." }
-  "{unicode.format_table(rows, alignments)}\n{key}\n{notes}"
+  in_common = if chart.columns.size > 1 {
+    paragraph("", footnotes.list_shared(chart.shared_boundaries))
+  } else {
+    ""
+  }
+
+  "{unicode.format_table(rows, alignments)}\n{key}\n{in_common}{notes}"
 }
 
 fn cell_text(cell: Cell, places: Places) -> Text {
