@@ -2,10 +2,11 @@
 import cli
 import io
 import system
+import time { Date }
 import ./amounts { Places }
 import ./charts { Chart }
 import ./sheets { Declaration, InputError, Sheet }
-import ./targets { Target }
+import ./targets { Target, Window }
 import ./text_output
 
 // Puts weekly, monthly and fiscal-year figures onto shared periods for a chart.
@@ -16,6 +17,8 @@ data Options {
   files: List<cli.File>,
   columns: List<ColumnOption>,
   to: Target = :shared_periods,  // the rows, such as month or year-starting-july
+  from: Date?,                   // leave out periods that start before this day, as in 2024-01-01
+  until: Date?,                  // leave out periods that end after this day
   decimals: Places = 0,          // show at least N decimal places
 }
   where files.size > 0, "name at least one FILE",
@@ -26,7 +29,9 @@ type ColumnOption =
   | average(Text)   // a column of averages, such as a price
   | snapshot(Text)  // a column of levels at each period's end, such as a head count
 
-Options is cli.Cli { files as "FILE", to as "--to PERIODS" }
+Options is cli.Cli {
+  files as "FILE", to as "--to PERIODS", from as "--from DATE", until as "--until DATE"
+}
 
 ColumnOption is cli.Cli {
   total as "--total COLUMN", average as "--average COLUMN", snapshot as "--snapshot COLUMN"
@@ -44,7 +49,7 @@ fn run(options: Options) -> Text {
   files = options.files.map(file => Sheet.parse(file.text(), io.read_text(file.path())))
   declarations = options.columns.map(column => column.declaration())
   all_series = sheets.find_series(files, declarations, options.decimals)
-  periods = options.to.periods(all_series)
+  periods = options.to.periods(Window { from: options.from, until: options.until }, all_series)
   text_output.write(Chart(options.to.calendar(), periods, all_series))
 }
 

@@ -119,6 +119,32 @@ test "with no --to, the rows run between the boundaries that the series share" w
   })
 }
 
+// Returns the rows under the table's headings, with one space between cells.
+fn rows_of(arguments: Str) -> List<Text> {
+  output = run_command(arguments).stdout
+  output.cut_text("\n\n").0.lines()[1..].map(line => line.words().list().join(" "))
+}
+
+test "--from and --until keep whole periods, and cut none" with scenarios {
+  with_tool(() => {
+    command = "monthly.csv --snapshot Staff --to month"
+    expect rows_of("{command} --from 2024-02-01") == ["2024-02 60", "2024-03 55"]
+    expect rows_of("{command} --from 2024-01-02 --until 2024-03-30") == ["2024-02 60"]
+    expect rows_of("{command} --until 2024-01-31") == ["2024-01 50"]
+    expect run_command("{command} --from 2024-03-01 --until 2024-01-31")
+      == refused(1, "no series has a value for a whole month within those dates")
+  })
+}
+
+test "the editor can list periods of her own, if they don't overlap" with scenarios {
+  with_tool(() => {
+    command = "fiscal.csv --total Budget --to"
+    expect rows_of("{command} 2023-06-01..2023-07-01,2023-12-24..2023-12-26")
+      == ["2023-06-01..2023-07-01 n/a [1]", "2023-12-24..2023-12-26 ~30 [2]"]
+    expect run_command("{command} 2023-07-01..2023-07-05,2023-07-05..2023-07-09").exit_code == 2
+  })
+}
+
 test "a heading can't send control codes to the terminal" with scenarios {
   with_tool(() => {
     write_file("odd.csv", "year,A\u{1b}[2J\n2024,1")
