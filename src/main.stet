@@ -5,6 +5,7 @@ import system
 import time { Date }
 import ./amounts { Places }
 import ./charts { Chart }
+import ./csv_output
 import ./sheets { Declaration, InputError, Sheet }
 import ./targets { Target, Window }
 import ./text_output
@@ -20,9 +21,12 @@ data Options {
   from: Date?,                   // leave out periods that start before this day, as in 2024-01-01
   until: Date?,                  // leave out periods that end after this day
   decimals: Places = 0,          // show at least N decimal places
+  format: Format = :text,        // csv suits a charting program
 }
   where files.size > 0, "name at least one FILE",
     columns.size > 0, "declare a column with --total, --average or --snapshot"
+
+type Format = text | csv
 
 type ColumnOption =
   | total(Text)     // a column that adds up over time, such as sales
@@ -30,7 +34,11 @@ type ColumnOption =
   | snapshot(Text)  // a column of levels at each period's end, such as a head count
 
 Options is cli.Cli {
-  files as "FILE", to as "--to PERIODS", from as "--from DATE", until as "--until DATE"
+  files as "FILE",
+  to as "--to PERIODS",
+  from as "--from DATE",
+  until as "--until DATE",
+  format as "--format"
 }
 
 ColumnOption is cli.Cli {
@@ -50,7 +58,11 @@ fn run(options: Options) -> Text {
   declarations = options.columns.map(column => column.declaration())
   all_series = sheets.find_series(files, declarations, options.decimals)
   periods = options.to.periods(Window { from: options.from, until: options.until }, all_series)
-  text_output.write(Chart(options.to.calendar(), periods, all_series))
+  chart = Chart(options.to.calendar(), periods, all_series)
+  match options.format {
+    :text => text_output.write(chart)
+    :csv => csv_output.write(chart)
+  }
 }
 
 fn main() -> u8 {

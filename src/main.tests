@@ -145,6 +145,31 @@ test "the editor can list periods of her own, if they don't overlap" with scenar
   })
 }
 
+test "a CSV has each cell's status and note, and the two parts of a total" with scenarios {
+  with_tool(() => {
+    result = run_command(
+      "weekly.csv monthly.csv --total Visits --snapshot Staff --to month --until 2024-02-29 --format csv"
+    )
+    expect result.stdout == """
+      month,first day,last day,Visits,Visits status,Visits exact part,Visits apportioned part,Visits note,Staff,Staff status,Staff note
+      2024-01,2024-01-01,2024-01-31,3929,estimate,3500,429,"Exact: 3,500 for 2024-W01 to 2024-W04. Apportioned by days: 429 of the 1,000 for 2024-W05 (3 of 7 days).",50,exact,
+      2024-02,2024-02-01,2024-02-29,,missing,,,"No value, since the source covers only 11 of the 29 days.",60,exact,
+
+      """
+  })
+}
+
+test "a heading can't run as a spreadsheet formula, and a loss stays a number" with scenarios {
+  with_tool(() => {
+    write_file("odd.csv", "year,=1+1\n2024,-5.0")
+    expect run_command("odd.csv --average =1+1 --to year --format csv").stdout == """
+      "year","first day","last day","'=1+1","'=1+1 status","'=1+1 note"
+      "2024","2024-01-01","2024-12-31","-5.0","exact",""
+
+      """
+  })
+}
+
 test "a heading can't send control codes to the terminal" with scenarios {
   with_tool(() => {
     write_file("odd.csv", "year,A\u{1b}[2J\n2024,1")

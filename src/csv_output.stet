@@ -1,0 +1,61 @@
+// Writes a chart's table for a charting program or a spreadsheet. Each cell's status and footnote
+// are in the columns beside it, so that they can't be separated from the number.
+import csv
+import ./amounts
+import ./cells { Cell }
+import ./charts { Chart }
+import ./footnotes
+import ./labels
+import ./series { Series }
+import ./spans { Span }
+
+pub fn write(chart: Chart) -> Text {
+  var out = csv.Writer.for_people(',', line_ending: :lf)
+  out.write_row(
+    [chart.calendar.name(), "first day", "last day"]
+      + chart.columns.flat_map(column => headings(column.series))
+  )
+  for at, period in chart.periods {
+    var row: List<Text> = [
+      labels.write(chart.calendar, period),
+      "{period.first_day()}",
+      "{period.last_day()}",
+    ]
+    for column in chart.columns { row.append(fields(column.series, period, column.cells[at])) }
+    out.write_row(row)
+  }
+
+  out.take_text()
+}
+
+fn headings(series: Series) -> List<Text> {
+  name = series.name
+  var names: List<Text> = [name, "{name} status"]
+  if series.kind is :total {
+    names.append(["{name} exact part", "{name} apportioned part"])
+  }
+
+  names + ["{name} note"]
+}
+
+fn fields(series: Series, period: Span, cell: Cell) -> List<Text> {
+  places = series.places
+  var row: List<Text> = match cell {
+    :exact(value) => [amounts.plain(value, places), "exact"]
+    :estimate(value, _) => [amounts.plain(value, places), "estimate"]
+    :missing(_) => ["", "missing"]
+  }
+
+  if series.kind is :total {
+    row.append(match cell {
+      :exact(value) => [amounts.plain(value, places), amounts.plain(0, places)]
+      :estimate(value, sources) => {
+        exact = cells.exact_part(sources, period)
+        [amounts.plain(exact, places), amounts.plain(value - exact, places)]
+      }
+      :missing(_) => ["", ""]
+    })
+  }
+
+  row + [footnotes.explain(series, period, cell) else ""]
+}
