@@ -211,3 +211,21 @@ test "a reader that goes away ends the tool with 141" with scenarios {
     expect process.wait_for_exit(1m) == 141
   })
 }
+
+// Changes one byte of a valid file, or cuts the file there.
+test "a damaged file gives a table or a message, and never a crash" (position: u16, new_byte: u8?)
+    with scenarios {
+  var input = copy "week ending,A\n2024-01-27,\"1,200.5\"\n2024-02-03,-7\n2024-02-10,n/a\n".bytes
+  index = Int(position) % input.size
+  if new_byte is some(byte) { input[index] = byte } else { input.truncate(index) }
+  with_tool(() => {
+    write_file("damaged.csv", input)
+    result = run_command("damaged.csv --total A --to week --from 2024-01-01 --until 2024-12-31")
+    expect (result.exit_code == 2) == (input.utf8() is none)
+    expect if result.exit_code == 0 {
+      result.stderr == ""
+    } else {
+      result.exit_code <= 2 and result.stdout == ""
+    }
+  })
+}

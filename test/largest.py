@@ -1,0 +1,31 @@
+#!/usr/bin/env python3
+"""Runs the longest series and the largest number that the program can take."""
+import os
+import subprocess
+from datetime import date
+
+
+def rows(*arguments):
+    output = subprocess.check_output([os.environ["PROGRAM"], *arguments, "--format", "csv"], text=True)
+    return [line.split(",") for line in output.splitlines()[1:]]
+
+
+# A figure for every day of the years 1 to 9999.
+days = range(1, date.max.toordinal() + 1)
+with open("days.csv", "w") as file:
+    file.write("day,A\n")
+    file.writelines(f"{date.fromordinal(day)},{day % 1000}\n" for day in days)
+months = rows("days.csv", "--total", "A", "--to", "month")
+assert len(months) == 9999 * 12
+assert all(row[4] == "exact" for row in months)
+assert sum(int(row[3]) for row in months) == sum(day % 1000 for day in days)
+
+# Thirty digits, spread over ten thousand years.
+largest = 10**30 - 1
+with open("one.csv", "w") as file:
+    file.write(f"period,A\n0000-01-01..9999-12-31,{largest}\n")
+months = rows("one.csv", "--total", "A", "--to", "month")
+assert len(months) == 10000 * 12
+assert all(row[4] == "estimate" for row in months)
+assert sum(int(row[3]) for row in months) == largest
+assert rows("one.csv", "--average", "A")[0][3:5] == [str(largest), "exact"]
