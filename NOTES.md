@@ -20,3 +20,23 @@
 4. Any cell that depends on splitting a source period is marked as an estimate, and no other is.
 5. Every estimate has a footnote that says which source periods it came from.
 6. A day that I have no figure for is never counted as zero, and no day is counted twice.
+
+## Other rules that a user would notice
+
+- A total's running sum is rounded, not each part, so equally long periods can differ by one unit.
+- A half rounds away from zero. An average that splits nothing counts as exact, though it's rounded.
+- A split is an estimate even if the figure is zero or divides evenly.
+- Rows run from the first period that any series has a value for to the last. Ranges that are listed
+  after `--to` are kept even if they're empty, and have to be in order with no overlap.
+- Source rows may be in any order, but two figures for one day are refused.
+- `FY2024` is refused under `year starting July`, since publishers disagree on which year it means.
+  It's accepted under `year ending June`.
+- `--to week-starting` or `week-ending` with no weekday means Monday to Sunday.
+- A snapshot is interpolated across a gap of any length. Its boundaries are its readings, and the
+  start of its first period.
+- Shared boundaries are found over all of the data, whatever `--from` and `--until` say.
+- A heading has to match exactly one column in all the files, can be declared only once, and every
+  file needs a declared column. Columns come out in the order in which they were declared.
+- A decimal comma, a currency sign, a lone dash and a row with too few or too many cells are refused.
+- In CSV output, a heading that a spreadsheet would run as a formula gets a leading apostrophe. The
+  column sums and the list of shared boundaries are only in the text output.
