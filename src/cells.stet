@@ -192,12 +192,6 @@ fn interpolate(before: Figure, after: Figure, boundary: Boundary) -> i128 {
   days_since = boundary - before.span.end
   days_until = after.span.end - boundary
   sum = before.value * days_until + after.value * days_since
-  proof nearest_is_in_range(
-    sum,
-    days_since + days_until,
-    min(before.value, after.value),
-    max(before.value, after.value),
-  )
   divide(sum, days_since + days_until)
 }
 

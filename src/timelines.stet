@@ -30,8 +30,6 @@ pub fn Timeline.new(unsorted: [Figure]) -> Timeline {
 
   figures = unsorted.sorted_by(figure => figure.span.start)
   for at in 1..figures.size {
-    invariant is_in_order(figures.first_items(at))
-
     earlier = figures[at - 1].span
     later = figures[at].span
     if earlier.end > later.start { fail Overlap { earlier, later } }
@@ -54,7 +52,5 @@ pub fn Timeline.during(self, span: Span) -> [Figure] {
   proof filter_none(@figures[..from], figure => touches(figure, span))
   proof filter_all(@figures[from..to], figure => touches(figure, span))
   proof filter_none(@figures[to..], figure => touches(figure, span))
-  proof filter_join(@figures[..from], @figures[from..to], figure => touches(figure, span))
-  proof filter_join(@figures[..to], @figures[to..], figure => touches(figure, span))
   @figures[from..to]
 }

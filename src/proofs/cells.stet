@@ -11,11 +11,6 @@ pub proof fn totals_add_up(timeline: Timeline, periods: [Span], values: [i128], 
   claim values.sum() == timeline.figures.sum(figure => value_if_within(figure, whole))
 
   run_adds_up(timeline, periods, values, whole)
-  sum_same(
-    timeline.figures,
-    figure => share(figure, whole),
-    figure => value_if_within(figure, whole),
-  )
 }
 
 spec fn is_run(periods: [Span], whole: Span) -> Bool {
@@ -41,6 +36,8 @@ proof fn run_adds_up(timeline: Timeline, periods: [Span], values: [i128], whole:
   if last > 0 {
     before = Span { start: whole.start, end: periods[last].start }
     run_adds_up(timeline, periods[..last], values[..last], before)
+
+    // The rounded running total where two periods meet is added once and taken away once.
     shares_join(timeline.figures, before, periods[last], whole)
   }
 }
@@ -68,12 +65,6 @@ pub proof fn average_is_in_range(timeline: Timeline, span: Span, low: Int, high:
   claim if average(timeline, span).value() is some(value) { low <= value <= high }
 
   weighted_is_in_range(timeline.figures, span, low, high)
-  nearest_is_in_range(
-    timeline.figures.sum(figure => weighted(figure, span)),
-    span.end - span.start,
-    low,
-    high,
-  )
 }
 
 proof fn weighted_is_in_range(figures: [Figure], span: Span, low: Int, high: Int) {
@@ -89,11 +80,6 @@ proof fn weighted_is_in_range(figures: [Figure], span: Span, low: Int, high: Int
   }
 }
 
-proof fn nearest_is_in_range(amount: Int, days: Int, low: Int, high: Int) {
-  require days >= 1
-  claim if low * days <= amount <= high * days { low <= nearest(amount, days) <= high }
-}
-
 proof fn covers_at_most(figures: [Figure], start: Int, end: Int) {
   require is_in_order(figures)
   claim figures.sum(figure => days_in(figure, start, end)) <= max(end - start, 0)
@@ -102,7 +88,6 @@ proof fn covers_at_most(figures: [Figure], start: Int, end: Int) {
     earlier = figures[..figures.size - 1]
     cut = min(end, last.span.start)
     covers_at_most(earlier, start, cut)
-    sum_same(earlier, figure => days_in(figure, start, end), figure => days_in(figure, start, cut))
   }
 }
 
