@@ -9,6 +9,7 @@ import os
 import random
 import re
 import subprocess
+from collections import Counter, namedtuple
 from datetime import date, timedelta
 from fractions import Fraction
 from itertools import groupby
@@ -43,32 +44,74 @@ PERIODS = {
 }
 
 
-def make_series(rng, kind):
-    """Writes a file, and returns its figures as (label, days, cents)."""
-    calendar = rng.choice(list(CALENDARS))
-    start = date(2018, 1, 1) + DAY * rng.randrange(400)
-    end = start + DAY * rng.randrange(400, 2600)
+# Its figures are (label, days, units), where a unit is the last of `places` decimal places.
+Series = namedtuple("Series", "kind calendar places figures on_day")
+
+# How often each kind of input and outcome came up, so that none is left out unnoticed.
+seen = Counter()
+
+
+def range_label(days):
+    return f"{days[0]}..{days[-1]}"
+
+
+def make_ranges(rng, count, gaps):
+    """Returns periods of uneven lengths, in order. `gaps` is the chance of a gap after each."""
+    at, ranges = ALL_DAYS.index(date(2018, 1, 1)) + rng.randrange(400), []
+    for _ in range(count):
+        length = rng.choice([1, 2, rng.randint(1, 40), rng.randint(1, 400)])
+        ranges.append(ALL_DAYS[at : at + length])
+        at += length + (rng.randint(1, 50) if rng.random() < gaps else 0)
+    return [days for days in ranges if days]
+
+
+def written(units, places, comma=""):
+    whole, fraction = divmod(abs(units), 10**places)
+    return f"{'-' if units < 0 else ''}{whole:{comma}}" + (f".{fraction:0{places}}" if places else "")
+
+
+def make_series(rng, kind, decimals):
+    """Writes a file, whose column is headed by its kind."""
+    calendar = rng.choice([*CALENDARS, "period"])
+    if calendar == "period":
+        chosen = [(range_label(days), days) for days in make_ranges(rng, rng.randint(1, 30), 0)]
+    else:
+        start = date(2018, 1, 1) + DAY * rng.randrange(400)
+        end = start + DAY * rng.randrange(400, 2600)
+        chosen = [(label, days) for label, days in PERIODS[calendar].items() if start <= days[0] <= end]
     gaps = rng.choice([0, 0, 0.05])
-    chosen = [(label, days) for label, days in PERIODS[calendar].items() if start <= days[0] <= end]
     size = rng.choice([5, 10**6, 10**20])
-    figures = [
-        (label, days, rng.randint(-size // 4, size))
-        for at, (label, days) in enumerate(chosen)
-        if at == 0 or rng.random() >= gaps
-    ]
-    with open(f"{kind}.csv", "w") as file:
-        print(f"{calendar},{kind}", file=file)
-        for label, _, cents in rng.sample(figures, len(figures)):
-            sign = "-" if cents < 0 else ""
-            print(f"{label},{sign}{abs(cents) // 100}.{abs(cents) % 100:02}", file=file)
-    return figures
+    choices_of_places = rng.choice([[0], [2], [0, 1, 2, 3]])
+    amounts, rows = [], []
+    for at, (label, days) in enumerate(chosen):
+        if at == 0 or rng.random() >= gaps:
+            units, places = rng.randint(-size // 4, size), rng.choice(choices_of_places)
+            amounts.append((label, days, units, places))
+            rows.append([label, written(units, places, rng.choice(["", ","]))])
+        elif rng.random() < 0.5:
+            rows.append([label, rng.choice(["", "NA", "n/a"])])
+
+    # The other column isn't declared, so neither its figures nor its places may show.
+    other = rng.choice([1, 2])
+    with open(f"{kind}.csv", "w", newline="") as file:
+        out = csv.writer(file)
+        out.writerow([calendar, kind][:other] + ["other"] + [calendar, kind][other:])
+        out.writerows(row[:other] + ["0.1234567"] + row[other:] for row in rng.sample(rows, len(rows)))
+
+    used = {places for _, _, _, places in amounts}
+    finest = max(decimals, *used)
+    seen.update({"period file": calendar == "period", "mixed places": len(used) > 1})
+    seen.update({"places added": decimals > max(used), "places kept": 0 < decimals < max(used)})
+    figures = [(label, days, units * 10 ** (finest - places)) for label, days, units, places in amounts]
+    return Series(kind, calendar, finest, figures, {day: f for f in figures for day in f[1]})
 
 
-def expected(kind, figures, on_day, days):
+def expected(series, days):
     """Returns a cell's status, its unrounded value, its rounding allowance, and what its note names."""
+    kind, _, _, figures, on_day = series
     if kind == "snapshot":
-        before = [(own[-1], cents) for _, own, cents in figures if own[-1] <= days[-1]]
-        after = [(own[-1], cents) for _, own, cents in figures if own[-1] >= days[-1]]
+        before = [(own[-1], units) for _, own, units in figures if own[-1] <= days[-1]]
+        after = [(own[-1], units) for _, own, units in figures if own[-1] >= days[-1]]
         if not before or not after:
             return "missing", None, 0, []
         (early, first), (late, second) = before[-1], after[0]
@@ -83,8 +126,8 @@ def expected(kind, figures, on_day, days):
     split = {label for label, own, _ in used if own[0] < days[0] or own[-1] > days[-1]}
     status = "estimate" if split else "exact"
     if kind == "average":
-        return status, Fraction(sum(cents for _, _, cents in used), len(days)), Fraction(1, 2), split
-    return status, sum(Fraction(cents, len(own)) for _, own, cents in used), 1 if split else 0, split
+        return status, Fraction(sum(units for _, _, units in used), len(days)), Fraction(1, 2), split
+    return status, sum(Fraction(units, len(own)) for _, own, units in used), 1 if split else 0, split
 
 
 def days_of(row):
@@ -92,40 +135,46 @@ def days_of(row):
     return [first + DAY * n for n in range((last - first).days + 1)]
 
 
-def cents_of(text):
-    return Fraction(text) * 100
+def units_of(text, series):
+    assert len(text.partition(".")[2]) == series.places, text
+    return int(text.replace(".", ""))
 
 
-def check_column(kind, figures, rows):
-    on_day = {day: figure for figure in figures for day in figure[1]}
+def check_column(series, rows):
+    kind, figures = series.kind, series.figures
     for row in rows:
         days = days_of(row)
-        status, value, allowance, names = expected(kind, figures, on_day, days)
+        status, value, allowance, names = expected(series, days)
         assert row[f"{kind} status"] == status, row
         assert (row[f"{kind} note"] == "") == (status == "exact"), row
         assert all(name in row[f"{kind} note"] for name in names), row
         if value is None:
             assert row[kind] == "", row
             continue
-        assert abs(cents_of(row[kind]) - value) <= allowance, (row, value)
+        assert abs(units_of(row[kind], series) - value) <= allowance, (row, value)
         if kind == "total":
-            whole = sum(cents for _, own, cents in figures if days[0] <= own[0] and own[-1] <= days[-1])
-            assert cents_of(row["total exact part"]) == whole, row
-            assert cents_of(row["total apportioned part"]) == cents_of(row[kind]) - whole, row
+            whole = sum(units for _, own, units in figures if days[0] <= own[0] and own[-1] <= days[-1])
+            assert units_of(row["total exact part"], series) == whole, row
+            assert units_of(row["total apportioned part"], series) == units_of(row[kind], series) - whole, row
 
 
-def check_sums(figures, rows):
-    """Between any two dates that both tables have as boundaries, the totals agree to the cent."""
+def check_sums(series, rows):
+    """Between any two dates that both tables have as boundaries, the totals agree to the unit."""
+    figures = series.figures
     starts = {str(own[0]): at for at, (_, own, _) in enumerate(figures)}
     ends = {str(own[-1]): at for at, (_, own, _) in enumerate(figures)}
-    first, running = None, 0
+    first, running, next_day = None, 0, None
     for row in rows:
+        days = days_of(row)
+        if days[0] != next_day:  # Listed ranges may leave days out.
+            first = None
+        next_day = days[-1] + DAY
         if row["first day"] in starts and first is None:
             first, running = starts[row["first day"]], 0
         if row["total"] == "":
             first = None
         if first is not None:
-            running += cents_of(row["total"])
+            running += units_of(row["total"], series)
             if row["last day"] in ends:
                 assert running == sum(f[2] for f in figures[first : ends[row["last day"]] + 1]), row
                 first = None
@@ -147,10 +196,10 @@ def check_text(text, kinds, rows):
         assert not words, line
 
 
-def shared_periods(series):
+def shared_periods(columns):
     """Returns the spans between the days after which every series can be cut."""
     cuts = None
-    for kind, figures in series.items():
+    for kind, _, _, figures, _ in columns:
         opening = figures[:1] if kind == "snapshot" else figures
         own_cuts = {own[-1] for _, own, _ in figures} | {own[0] - DAY for _, own, _ in opening}
         cuts = own_cuts if cuts is None else cuts & own_cuts
@@ -158,42 +207,72 @@ def shared_periods(series):
     return [[a + DAY * n for n in range(1, (b - a).days + 1)] for a, b in zip(cuts, cuts[1:])]
 
 
+def choose_periods(rng, columns):
+    """Returns the heading of the rows, what to give --to, and every period that could be a row."""
+    target = rng.choice([*CALENDARS, "shared", "shared", "listed", "listed"])
+    if target == "shared":
+        return "period", target, shared_periods(columns)
+    if target == "listed":
+        periods = make_ranges(rng, rng.randint(1, 30), rng.choice([0, 0.3]))
+        return "period", ",".join(map(range_label, periods)), periods
+    return target, target, list(PERIODS[target].values())
+
+
+def choose_limit(rng, periods, edge):
+    """Returns none, or a date that's on one period's edge or a day to either side of it."""
+    near = [days for days in periods if 2018 <= days[edge].year <= 2023]
+    if not near or rng.random() < 0.7:
+        return None
+    return rng.choice(near)[edge] + DAY * rng.randint(-1, 1)
+
+
 def check_case(rng):
     kinds = rng.sample(["total", "average", "snapshot"], rng.randint(1, 3))
-    series = {kind: make_series(rng, kind) for kind in kinds}
-    target = rng.choice(list(CALENDARS) + ["shared"] * 2)
-    command = [os.environ["PROGRAM"], "--to", target]
+    decimals = rng.choice([0, 0, 1, 5])
+    columns = [make_series(rng, kind, decimals) for kind in kinds]
+    heading, target, periods = choose_periods(rng, columns)
+    is_listed = ".." in target
+    first, last = choose_limit(rng, periods, 0), choose_limit(rng, periods, -1)
+    command = [os.environ["PROGRAM"]]
+    options = {"--to": target != "shared" and target, "--decimals": decimals, "--from": first, "--until": last}
+    for option, value in options.items():
+        command += [option, str(value)] if value else []
+    command += [f"{kind}.csv" for kind in sorted(kinds)]
     for kind in kinds:
-        command += [f"{kind}.csv", f"--{kind}", kind]
+        command += [f"--{kind}", kind]
 
-    periods = shared_periods(series) if target == "shared" else list(PERIODS[target].values())
-    on_day = {kind: {day: f for f in series[kind] for day in f[1]} for kind in kinds}
+    periods = [days for days in periods if (first or date.min) <= days[0] and days[-1] <= (last or date.max)]
     filled = [
         at
         for at, days in enumerate(periods)
-        if any(expected(kind, series[kind], on_day[kind], days)[0] != "missing" for kind in kinds)
+        if any(expected(series, days)[0] != "missing" for series in columns)
     ]
     result = subprocess.run(command + ["--format", "csv"], capture_output=True, text=True)
     assert result.returncode == (0 if filled else 1), result.stderr
     if not filled:
+        seen["refused"] += 1
         return
 
+    seen.update({"--from": bool(first), "--until": bool(last), "shared rows": target == "shared"})
+    seen.update({"listed rows": is_listed, "empty listed row": is_listed and filled[-1] < len(periods) - 1})
     rows = list(csv.DictReader(io.StringIO(result.stdout)))
-    assert [days_of(row) for row in rows] == periods[filled[0] : filled[-1] + 1]
+    assert [days_of(row) for row in rows] == (periods if is_listed else periods[filled[0] : filled[-1] + 1])
     if target == "shared":
         assert all(row[f"{kind} status"] != "estimate" for row in rows for kind in kinds)
-    else:
-        assert all(row[target] == CALENDARS[target](days_of(row)[0]) for row in rows)
-    for kind in kinds:
-        check_column(kind, series[kind], rows)
-    if "total" in kinds:
-        check_sums(series["total"], rows)
+    for row in rows:
+        days = days_of(row)
+        assert row[heading] == (range_label(days) if heading == "period" else CALENDARS[heading](days[0]))
+    for series in columns:
+        check_column(series, rows)
+        if series.kind == "total":
+            check_sums(series, rows)
     check_text(subprocess.check_output(command, text=True), kinds, rows)
 
 
-for seed in range(200):
+for seed in range(400):
     try:
         check_case(random.Random(seed))
     except AssertionError:
         print(f"failed with seed {seed}")
         raise
+assert min(seen.values()) >= 5, seen
