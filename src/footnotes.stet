@@ -87,7 +87,7 @@ pub fn summarize(column: Column) -> Text {
   Series { name, kind, file, calendar, places, timeline } = column.series
   estimates = column.cells.count(cell => cell is :estimate(_, _))
   values = column.cells.count(cell => cell is not :missing(_))
-  summary = "{name}: {kind.name}s by {calendar.name()}, from {file}. Estimated: {estimates} of {values.with_noun("value", "values")}."
+  summary = "{name}: {kind.name}s by {calendar.name()}, from {file}. Estimated: {estimates.with_commas()} of {values.with_noun("value", "values")}."
   if kind is not :total { return summary }
 
   shown = column.cells.filter_map(cell => cell.value()).sum()

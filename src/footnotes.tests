@@ -55,6 +55,13 @@ test "a total's summary accounts for all of its source" {
     == "A: totals by week, from a.csv. Estimated: 1 of 1 value. The column adds up to 900. Another 1,277 falls on days with no value here, making the source's 2,177."
 }
 
+test "a summary writes both of its counts with commas" {
+  series = declared(:average, weeks)
+  cell = series.cell(dates("2024-01-01", "2024-01-01"))
+  expect summarize(Column { series, cells: List.filled(1200, cell) })
+    == "A: averages by week, from a.csv. Estimated: 1,200 of 1,200 values."
+}
+
 test "a long list of shared boundaries is shortened" {
   expect list_shared([]) == "The series share no boundary."
   expect list_shared([2_932_897]) == "The series share 1 boundary, at the start of 10000-01-01."
