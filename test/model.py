@@ -7,12 +7,12 @@ import csv
 import io
 import os
 import random
-import re
 import subprocess
+from bisect import bisect_left, bisect_right
 from collections import Counter, namedtuple
 from datetime import date, timedelta
 from fractions import Fraction
-from itertools import groupby
+from itertools import groupby, zip_longest
 
 DAY = timedelta(1)
 
@@ -130,6 +130,70 @@ def expected(series, days):
     return status, sum(Fraction(units, len(own)) for _, own, units in used), 1 if split else 0, split
 
 
+def rounded(fraction):
+    """A half goes away from zero."""
+    return int(abs(fraction) + Fraction(1, 2)) * (-1 if fraction < 0 else 1)
+
+
+def part_of(figure, days):
+    """Returns how much of a total falls on these days. It's the running sum that is rounded."""
+    _, own, units = figure
+    before, through = bisect_left(own, days[0]), bisect_right(own, days[-1])
+    return rounded(Fraction(units * through, len(own))) - rounded(Fraction(units * before, len(own)))
+
+
+def sources_of(series, days):
+    return [figure for figure, _ in groupby(series.on_day[day] for day in days)]
+
+
+def name_of(series, figures):
+    first, last = figures[0][0], figures[-1][0]
+    labels = first if first == last else f"{first} to {last}"
+    if not series.calendar.startswith("week "):
+        return labels
+    return f"the week{'s' * (first != last)} {series.calendar.split()[1]} {labels}"
+
+
+def expected_note(series, days, status):
+    """Returns a cell's whole footnote, with every amount and count of days worked out afresh."""
+
+    def amount(units):
+        return written(units, series.places, ",")
+
+    def with_days(figure):
+        own = figure[1]
+        return f"{name_of(series, [figure])} ({len(set(own) & set(days))} of {len(own)} days)"
+
+    if status == "exact":
+        return ""
+    if status == "missing":
+        covered = sum(day in series.on_day for day in days)
+        if series.kind == "snapshot":
+            return "No value, since the period ends before the first reading or after the last."
+        if covered == 0:
+            return "No value, since the source has no figures for these days."
+        return f"No value, since the source covers only {covered} of the {len(days)} days."
+    if series.kind == "snapshot":
+        after = next(at for at, (_, own, _) in enumerate(series.figures) if own[-1] > days[-1])
+        readings = [f"{own[-1]} ({amount(units)})" for _, own, units in series.figures[after - 1 : after + 1]]
+        return f"Interpolated by days between the readings on {' and '.join(readings)}."
+
+    used = sources_of(series, days)
+    split = [figure for figure in used if figure[1][0] < days[0] or figure[1][-1] > days[-1]]
+    whole = [figure for figure in used if figure not in split]
+    if series.kind == "average":
+        if len(used) == 1:
+            return f"Assumed to equal the average for all of {name_of(series, used)}."
+        unchanged = " or ".join(map(with_days, split))
+        return f"Weighted by days from {name_of(series, used)}, assuming no change within {unchanged}."
+    if len(used) == 1:
+        _, own, units = used[0]
+        return f"Apportioned by days from {name_of(series, used)} ({amount(units)} over {len(own)} days)."
+    exact = f"Exact: {amount(sum(f[2] for f in whole))} for {name_of(series, whole)}. " if whole else ""
+    parts = [f"{amount(part_of(f, days))} of the {amount(f[2])} for {with_days(f)}" for f in split]
+    return f"{exact}Apportioned by days: {' and '.join(parts)}."
+
+
 def days_of(row):
     first, last = date.fromisoformat(row["first day"]), date.fromisoformat(row["last day"])
     return [first + DAY * n for n in range((last - first).days + 1)]
@@ -148,10 +212,13 @@ def check_column(series, rows):
         assert row[f"{kind} status"] == status, row
         assert (row[f"{kind} note"] == "") == (status == "exact"), row
         assert all(name in row[f"{kind} note"] for name in names), row
+        assert row[f"{kind} note"] == expected_note(series, days, status), row
         if value is None:
             assert row[kind] == "", row
             continue
         assert abs(units_of(row[kind], series) - value) <= allowance, (row, value)
+        parts = [part_of(f, days) for f in sources_of(series, days)] if kind == "total" else [rounded(value)]
+        assert units_of(row[kind], series) == sum(parts), row
         if kind == "total":
             whole = sum(units for _, own, units in figures if days[0] <= own[0] and own[-1] <= days[-1])
             assert units_of(row["total exact part"], series) == whole, row
@@ -180,30 +247,83 @@ def check_sums(series, rows):
                 first = None
 
 
-def check_text(text, kinds, rows):
-    """The text table has the same values, a ~ on each estimate, and a footnote for each mark."""
-    table, notes = text.split("\n\n", 1)
-    footnotes = set(re.findall(r"^  (\[\d+\]) ", notes, re.MULTILINE))
-    lines = table.splitlines()[1:]
-    assert len(lines) == len(rows)
-    for line, row in zip(lines, rows):
-        words = line.replace(",", "").split()[1:]
-        for kind in kinds:
-            status = row[f"{kind} status"]
-            shown = {"exact": row[kind], "estimate": "~" + row[kind], "missing": "n/a"}[status]
-            assert words.pop(0) == shown, line
-            assert status == "exact" or words.pop(0) in footnotes, line
-        assert not words, line
+def expected_summary(series, rows):
+    kind = series.kind
+    values = [units_of(row[kind], series) for row in rows if row[kind]]
+    estimates = sum(row[f"{kind} status"] == "estimate" for row in rows)
+    summary = f"{kind}: {kind}s by {series.calendar}, from {kind}.csv."
+    summary += f" Estimated: {estimates:,} of {len(values):,} value{'s' * (len(values) != 1)}."
+    if kind != "total":
+        return summary
+
+    # What's left over is counted from the days that aren't shown, and not by subtracting.
+    shown_days = {day for row in rows if row[kind] for day in days_of(row)}
+    rest = sum(
+        part_of(figure, list(run))
+        for figure in series.figures
+        for is_shown, run in groupby(figure[1], lambda day: day in shown_days)
+        if not is_shown
+    )
+    shown, left, source = (
+        written(units, series.places, ",") for units in (sum(values), rest, sum(f[2] for f in series.figures))
+    )
+    seen["total shown in part" if rest else "total shown in full"] += 1
+    summary += f" The column adds up to {shown}"
+    if rest == 0:
+        return f"{summary}, as the source does."
+    return f"{summary}. Another {left} falls on days with no value here, making the source's {source}."
 
 
-def shared_periods(columns):
-    """Returns the spans between the days after which every series can be cut."""
+def expected_boundaries(columns):
+    dates = [str(cut + DAY) for cut in shared_cuts(columns)]
+    if not dates:
+        return "The series share no boundary."
+    listed = dates if len(dates) <= 6 else [*dates[:2], f"... {dates[-1]}"]
+    count = "1 boundary" if len(dates) == 1 else f"{len(dates):,} boundaries"
+    return f"The series share {count}, at the start of {', '.join(listed)}."
+
+
+def check_text(text, heading, columns, rows):
+    """The text has the CSV's values, a ~ on each estimate, and beside each cell its own note's number."""
+    has_estimates = any(row[f"{series.kind} status"] == "estimate" for row in rows for series in columns)
+    key = ["~ marks an estimate." if has_estimates else "No value is an estimate."]
+    blocks = [key + [expected_boundaries(columns)] * (len(columns) > 1)]
+    lines = [[heading]] + [[row[heading]] for row in rows]
+    number = 0
+    for series in columns:
+        kind = series.kind
+        lines[0].append(kind)
+        blocks.append([expected_summary(series, rows)])
+
+        # Neighboring cells with the same note share it.
+        for note, run in groupby(zip(rows, lines[1:]), lambda pair: pair[0][f"{kind} note"]):
+            run = list(run)
+            if note:
+                number += 1
+                through = f" to {run[-1][0][heading]}" if len(run) > 1 else ""
+                blocks[-1].append(f"[{number}] {run[0][0][heading]}{through}: {note}")
+            for row, line in run:
+                shown = written(units_of(row[kind], series), series.places, ",") if row[kind] else "n/a"
+                line.append("~" + shown if row[f"{kind} status"] == "estimate" else shown)
+                line += [f"[{number}]"] if note else []
+
+    table, *below = text.split("\n\n")
+    for got, wanted in zip_longest(table.splitlines() + below, lines + blocks):
+        assert got.split() == " ".join(wanted).split(), (got, wanted)
+
+
+def shared_cuts(columns):
+    """Returns the days after which every series can be cut."""
     cuts = None
     for kind, _, _, figures, _ in columns:
         opening = figures[:1] if kind == "snapshot" else figures
         own_cuts = {own[-1] for _, own, _ in figures} | {own[0] - DAY for _, own, _ in opening}
         cuts = own_cuts if cuts is None else cuts & own_cuts
-    cuts = sorted(cuts)
+    return sorted(cuts)
+
+
+def shared_periods(columns):
+    cuts = shared_cuts(columns)
     return [[a + DAY * n for n in range(1, (b - a).days + 1)] for a, b in zip(cuts, cuts[1:])]
 
 
@@ -266,7 +386,7 @@ def check_case(rng):
         check_column(series, rows)
         if series.kind == "total":
             check_sums(series, rows)
-    check_text(subprocess.check_output(command, text=True), kinds, rows)
+    check_text(subprocess.check_output(command, text=True), heading, columns, rows)
 
 
 for seed in range(400):
