@@ -24,8 +24,12 @@ spec fn days_in(figure: Figure, start: Int, end: Int) -> Int {
   max(min(figure.span.end, end) - max(figure.span.start, start), 0)
 }
 
+spec fn days_with_figures(figures: [Figure], span: Span) -> Int {
+  figures.sum(figure => days_in(figure, span.start, span.end))
+}
+
 spec fn is_covered(figures: [Figure], span: Span) -> Bool {
-  figures.sum(figure => days_in(figure, span.start, span.end)) == span.end - span.start
+  days_with_figures(figures, span) == span.end - span.start
 }
 
 spec fn is_cut_at(figure: Figure, boundary: Int) -> Bool {
@@ -40,7 +44,7 @@ spec fn splits_any(figures: [Figure], span: Span) -> Bool {
 // splits a source period, and then it names every figure that it draws on.
 spec fn is_marked_truly(cell: Cell, figures: [Figure], span: Span) -> Bool {
   match cell {
-    :missing(_) => not is_covered(figures, span)
+    :missing(days) => not is_covered(figures, span) and days == days_with_figures(figures, span)
     :exact(_) => is_covered(figures, span) and not splits_any(figures, span)
     :estimate(_, sources) => is_covered(figures, span)
       and splits_any(figures, span)
@@ -72,6 +76,10 @@ spec fn share(figure: Figure, span: Span) -> Int {
   running_share(figure, span.end) - running_share(figure, span.start)
 }
 
+spec fn value_if_within(figure: Figure, span: Span) -> Int {
+  if span.start <= figure.span.start and figure.span.end <= span.end { figure.value } else { 0 }
+}
+
 spec fn weighted(figure: Figure, span: Span) -> Int {
   figure.value * days_in(figure, span.start, span.end)
 }
@@ -86,6 +94,16 @@ spec fn are_nearest_readings(
     and figures.has(after)
     and before.span.end < boundary < after.span.end
     and every figure in figures { not (before.span.end < figure.span.end < after.span.end) }
+}
+
+// The earlier reading, plus as much of the change to the later one as the days since then account
+// for. It's rounded once, at the end.
+spec fn on_line(before: Figure, after: Figure, boundary: Int) -> Int {
+  require before.span.end < after.span.end
+
+  gap = after.span.end - before.span.end
+  change = after.value - before.value
+  nearest(before.value * gap + change * (boundary - before.span.end), gap)
 }
 
 // Rounds as a spreadsheet does.
@@ -138,6 +156,8 @@ pub fn total(timeline: Timeline, span: Span) -> Cell {
 
 // Returns the part of an estimated total that comes from whole source periods.
 pub fn exact_part(sources: [Figure], span: Span) -> i128 {
+  claim result == sources.sum(figure => value_if_within(figure, span))
+
   sources.sum(figure => if figure.span.is_within(span) { i128(figure.value) } else { 0 })
 }
 
@@ -173,6 +193,7 @@ pub fn snapshot(timeline: Timeline, span: Span) -> Cell {
   claim if result is :estimate(value, sources) {
     sources.size == 2
       and are_nearest_readings(sources[0], sources[1], figures, span.end)
+      and value == on_line(sources[0], sources[1], span.end)
       and min(sources[0].value, sources[1].value)
         <= value
         <= max(sources[0].value, sources[1].value)
@@ -187,6 +208,7 @@ pub fn snapshot(timeline: Timeline, span: Span) -> Cell {
 
 fn interpolate(before: Figure, after: Figure, boundary: Boundary) -> i128 {
   require before.span.end < boundary < after.span.end
+  claim result == on_line(before, after, boundary)
   claim min(before.value, after.value) <= result <= max(before.value, after.value)
 
   days_since = boundary - before.span.end

@@ -20,10 +20,6 @@ spec fn is_run(periods: [Span], whole: Span) -> Bool {
     and every at in 1..periods.size { periods[at - 1].end == periods[at].start }
 }
 
-spec fn value_if_within(figure: Figure, span: Span) -> Int {
-  if span.start <= figure.span.start and figure.span.end <= span.end { figure.value } else { 0 }
-}
-
 proof fn run_adds_up(timeline: Timeline, periods: [Span], values: [i128], whole: Span) {
   require is_run(periods, whole), values.size == periods.size
   require every at in 0..periods.size {
@@ -40,6 +36,22 @@ proof fn run_adds_up(timeline: Timeline, periods: [Span], values: [i128], whole:
     // The rounded running total where two periods meet is added once and taken away once.
     shares_join(timeline.figures, before, periods[last], whole)
   }
+}
+
+// An estimated total's exact part is all of the source periods that lie wholly within it. The rest
+// is its shares of the ones that it splits, and nothing else.
+pub proof fn parts_are_kept_apart(timeline: Timeline, span: Span) {
+  spec figures = timeline.figures
+  claim if total(timeline, span) is :estimate(value, sources) {
+    exact_part(sources, span) == figures.sum(figure => value_if_within(figure, span))
+      and value - exact_part(sources, span) == figures.sum(figure => share_if_split(figure, span))
+  }
+
+  sum_touching(figures, span, figure => value_if_within(figure, span))
+}
+
+spec fn share_if_split(figure: Figure, span: Span) -> Int {
+  if is_cut_at(figure, span.start) or is_cut_at(figure, span.end) { share(figure, span) } else { 0 }
 }
 
 // A cell is only given a value if each of its days has a figure.
