@@ -106,6 +106,33 @@ spec fn on_line(before: Figure, after: Figure, boundary: Int) -> Int {
   nearest(before.value * gap + change * (boundary - before.span.end), gap)
 }
 
+// What a cell has to be, for each kind of series.
+
+pub spec fn is_total(cell: Cell, figures: [Figure], span: Span) -> Bool {
+  is_marked_truly(cell, figures, span)
+    and if cell.value() is some(value) { value == figures.sum(figure => share(figure, span)) }
+}
+
+pub spec fn is_average(cell: Cell, figures: [Figure], span: Span) -> Bool {
+  is_marked_truly(cell, figures, span)
+    and if cell.value() is some(value) {
+      value == nearest(figures.sum(figure => weighted(figure, span)), span.end - span.start)
+    }
+}
+
+// It's the reading on the last day if there is one, and otherwise lies between the nearest two.
+pub spec fn is_snapshot(cell: Cell, figures: [Figure], span: Span) -> Bool {
+  match cell {
+    :exact(value) => any figure in figures { figure.span.end == span.end and figure.value == value }
+    :missing(_) => figures.all(figure => figure.span.end < span.end)
+      or figures.all(figure => figure.span.end > span.end)
+    :estimate(value, sources) => sources is [before, after]
+      and are_nearest_readings(before, after, figures, span.end)
+      and value == on_line(before, after, span.end)
+      and min(before.value, after.value) <= value <= max(before.value, after.value)
+  }
+}
+
 // Rounds as a spreadsheet does.
 fn divide(amount: i128, days: Int) -> i128 {
   require days >= 1
@@ -144,8 +171,7 @@ pub fn portion(figure: Figure, span: Span) -> i128 {
 
 pub fn total(timeline: Timeline, span: Span) -> Cell {
   spec figures = timeline.figures
-  claim is_marked_truly(result, figures, span)
-  claim if result.value() is some(value) { value == figures.sum(figure => share(figure, span)) }
+  claim is_total(result, figures, span)
 
   sources = timeline.during(span)
   value = sources.sum(figure => portion(figure, span))
@@ -163,10 +189,7 @@ pub fn exact_part(sources: [Figure], span: Span) -> i128 {
 
 pub fn average(timeline: Timeline, span: Span) -> Cell {
   spec figures = timeline.figures
-  claim is_marked_truly(result, figures, span)
-  claim if result.value() is some(value) {
-    value == nearest(figures.sum(figure => weighted(figure, span)), span.end - span.start)
-  }
+  claim is_average(result, figures, span)
 
   sources = timeline.during(span)
   sum = sources.sum(figure => figure.value * figure.span.days_shared_with(span))
@@ -178,26 +201,17 @@ pub fn average(timeline: Timeline, span: Span) -> Cell {
 // Returns the level at the close of the span's last day. Each figure is a reading taken at the
 // close of its own last day, and the level is taken to move in a straight line between readings.
 pub fn snapshot(timeline: Timeline, span: Span) -> Cell {
+  claim is_snapshot(result, timeline.figures, span)
+
+  // A reading on the last day is always used, and a cell with one on each side is never empty.
   spec figures = timeline.figures
   claim every figure in figures {
     if figure.span.end == span.end { result == :exact(figure.value) }
   }
 
-  claim if result is :exact(_) {
-    any figure in figures { figure.span.end == span.end }
-  }
-
   claim (result is :missing(_))
     == (figures.all(figure => figure.span.end < span.end)
       or figures.all(figure => figure.span.end > span.end))
-  claim if result is :estimate(value, sources) {
-    sources.size == 2
-      and are_nearest_readings(sources[0], sources[1], figures, span.end)
-      and value == on_line(sources[0], sources[1], span.end)
-      and min(sources[0].value, sources[1].value)
-        <= value
-        <= max(sources[0].value, sources[1].value)
-  }
 
   next = timeline.figures.partition_point(figure => figure.span.end < span.end)
   after = timeline.figures.get(next) else return :missing(0)

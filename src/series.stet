@@ -16,7 +16,25 @@ pub data Series {
   timeline: Timeline,
 }
 
+// A series is only ever recast as the kind that it was declared to be.
+pub spec fn is_cell_for(cell: Cell, series: Series, period: Span) -> Bool {
+  figures = series.timeline.figures
+  match series.kind {
+    :total => cells.is_total(cell, figures, period)
+    :average => cells.is_average(cell, figures, period)
+    :snapshot => cells.is_snapshot(cell, figures, period)
+  }
+}
+
 pub fn Series.cell(self, period: Span) -> Cell {
+  claim is_cell_for(result, self, period)
+
+  // A snapshot is never summed, so no cell is above all of its readings, or below them all.
+  claim if @kind is :snapshot and result.value() is some(value) {
+    (any figure in @timeline.figures { figure.value <= value })
+      and (any figure in @timeline.figures { figure.value >= value })
+  }
+
   match @kind {
     :total => cells.total(@timeline, period)
     :average => cells.average(@timeline, period)

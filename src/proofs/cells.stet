@@ -48,6 +48,13 @@ pub proof fn parts_are_kept_apart(timeline: Timeline, span: Span) {
   }
 
   sum_touching(figures, span, figure => value_if_within(figure, span))
+  shares_are_whole_or_split(figures, span)
+}
+
+proof fn shares_are_whole_or_split(figures: [Figure], span: Span) {
+  claim figures.sum(figure => share(figure, span))
+    == figures.sum(figure => value_if_within(figure, span))
+      + figures.sum(figure => share_if_split(figure, span))
 }
 
 spec fn share_if_split(figure: Figure, span: Span) -> Int {
