@@ -1,6 +1,8 @@
 // Ways of dividing time into periods. The same words name one in a file's heading and after --to.
-import time { Date, Month }
-import ./spans { Span }
+part proofs/calendars
+
+import time { Date, Month, date_of_epoch_day, epoch_day }
+import ./spans { Span, are_in_order, end_of_time, have_no_gap, start_of_time }
 
 // Whether a week or a year goes by where it starts or by where it ends.
 pub type Edge = starting | ending
@@ -60,9 +62,67 @@ pub fn Calendar.name(self) -> Text {
   }
 }
 
+// The terms that the claims use. They call none of the code below.
+
+spec fn weekday_on(day: Int) -> Int { (day + 3).floor_mod(7) + 1 }  // Day 0 was a Thursday.
+
+// It's 0 unless the boundary is at the start of a month.
+spec fn month_starting_at(boundary: Int) -> Int {
+  opaque
+
+  claim 0 <= result <= 12
+
+  if boundary == end_of_time { return 1 }
+  date = date_of_epoch_day(boundary)
+  if date.day == 1 { date.month } else { 0 }
+}
+
+// One of the calendar's periods ends at this boundary, and the next begins.
+pub spec fn turns_at(calendar: Calendar, boundary: Int) -> Bool {
+  opaque
+
+  month = month_starting_at(boundary)
+  match calendar {
+    :days => true
+    :iso_weeks | :weeks(_, none) => weekday_on(boundary) == 1
+    :weeks(:starting, some(weekday)) => weekday_on(boundary) == weekday
+    :weeks(:ending, some(weekday)) => weekday_on(boundary - 1) == weekday
+    :months => month != 0
+    :quarters => month is 1 | 4 | 7 | 10
+    :years(:starting, first) => month == first
+    :years(:ending, last) => if last == 12 { month == 1 } else { month == last + 1 }
+    :ranges => false
+  }
+}
+
+spec fn never_turns(calendar: Calendar, from: Int, to: Int) -> Bool {
+  every boundary in from..to { not turns_at(calendar, boundary) }
+}
+
+// It runs from one turn of the calendar to the very next.
+pub spec fn is_period_of(calendar: Calendar, span: Span) -> Bool {
+  turns_at(calendar, span.start)
+    and turns_at(calendar, span.end)
+    and never_turns(calendar, span.start + 1, span.end)
+}
+
+// The day is before the calendar's first turn or after its last, so it's in no whole period.
+spec fn is_outside(calendar: Calendar, day: Int) -> Bool {
+  never_turns(calendar, start_of_time, day + 1) or never_turns(calendar, day + 1, end_of_time + 1)
+}
+
+spec fn is_period_on(found: Span?, calendar: Calendar, day: Int) -> Bool {
+  match found {
+    some(period) => is_period_of(calendar, period) and period.start <= day < period.end
+    none => is_outside(calendar, day)
+  }
+}
+
 // Returns the period that holds `date`. There's none for :ranges, or if the period would reach
 // outside the years 0000 to 9999.
 pub fn Calendar.period_on(self, date: Date) -> Span? {
+  claim is_period_on(result, self, epoch_day(date)) by { is_found_rightly(result, self, date) }
+
   match self {
     :days => Span.of_dates(date, date)
     :iso_weeks | :weeks(_, none) => week_on(date, 1)
@@ -77,19 +137,58 @@ pub fn Calendar.period_on(self, date: Date) -> Span? {
 }
 
 fn week_on(date: Date, first_weekday: Weekday) -> Span? {
+  claim is_week_on(result, epoch_day(date), first_weekday)
+
   first = try date.plus_days(-(date.weekday() - first_weekday).floor_mod(7))
+  proof time.date_round_trip_from_day(week_start(epoch_day(date), first_weekday))
+  proof time.date_round_trip_from_day(epoch_day(first) + 6)
   Span.of_dates(first, try first.plus_days(6))
 }
 
 fn months_on(date: Date, length: Month, first_month: Month) -> Span? {
+  claim is_months_on(result, date, length, first_month)
+
   first = try date.year_month().plus_months(-(date.month - first_month).floor_mod(length))
-  Span.of_dates(first.first_day(), (try first.plus_months(length - 1)).last_day())
+  last = try first.plus_months(length - 1)
+  proof month_has_edges(first)
+  proof month_has_edges(last)
+  proof time.epoch_day_is_monotonic(last.last_day(), first.first_day())
+  Span.of_dates(first.first_day(), last.last_day())
 }
 
 // Returns the periods that share a day with `span`, in order.
 pub fn Calendar.periods_over(self, span: Span) -> List<Span> {
+  claim are_in_order(result) and have_no_gap(result)
+  claim every period in result {
+    is_period_of(self, period) and period.days_shared_with(span) > 0
+  }
+
+  // None is left out.
+  claim every period: Span {
+    if is_period_of(self, period) and period.days_shared_with(span) > 0 { result.has(period) }
+  }
+
   var periods = List<Span>(), day: Int = span.start
   while day < span.end {
+    invariant span.start <= day and are_in_order(periods) and have_no_gap(periods)
+    invariant every period in periods {
+      is_period_of(self, period) and period.days_shared_with(span) > 0 and period.end <= day
+    }
+
+    invariant if periods.last() is some(last) {
+      last.end == day or never_turns(self, last.end + 1, end_of_time + 1)
+    }
+
+    invariant every period: Span {
+      if is_period_of(self, period)
+          and span.start < period.end
+          and period.start < day
+          and span.start < day {
+        periods.has(period)
+      }
+    }
+
+    proof time.date_round_trip_from_day(day)
     if @period_on(Date.from_day_number(day)) is some(period) {
       periods.push(period)
       day = period.end
