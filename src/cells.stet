@@ -28,8 +28,13 @@ spec fn days_with_figures(figures: [Figure], span: Span) -> Int {
   figures.sum(figure => days_in(figure, span.start, span.end))
 }
 
-spec fn is_covered(figures: [Figure], span: Span) -> Bool {
+pub spec fn is_covered(figures: [Figure], span: Span) -> Bool {
   days_with_figures(figures, span) == span.end - span.start
+}
+
+pub spec fn has_reading_on_each_side(figures: [Figure], boundary: Int) -> Bool {
+  (any figure in figures { figure.span.end <= boundary })
+    and (any figure in figures { figure.span.end >= boundary })
 }
 
 spec fn is_cut_at(figure: Figure, boundary: Int) -> Bool {
@@ -124,8 +129,7 @@ pub spec fn is_average(cell: Cell, figures: [Figure], span: Span) -> Bool {
 pub spec fn is_snapshot(cell: Cell, figures: [Figure], span: Span) -> Bool {
   match cell {
     :exact(value) => any figure in figures { figure.span.end == span.end and figure.value == value }
-    :missing(_) => figures.all(figure => figure.span.end < span.end)
-      or figures.all(figure => figure.span.end > span.end)
+    :missing(_) => not has_reading_on_each_side(figures, span.end)
     :estimate(value, sources) => sources is [before, after]
       and are_nearest_readings(before, after, figures, span.end)
       and value == on_line(before, after, span.end)

@@ -26,8 +26,16 @@ pub spec fn is_cell_for(cell: Cell, series: Series, period: Span) -> Bool {
   }
 }
 
+pub spec fn has_value_for(series: Series, period: Span) -> Bool {
+  match series.kind {
+    :total | :average => cells.is_covered(series.timeline.figures, period)
+    :snapshot => cells.has_reading_on_each_side(series.timeline.figures, period.end)
+  }
+}
+
 pub fn Series.cell(self, period: Span) -> Cell {
   claim is_cell_for(result, self, period)
+  claim (result is not :missing(_)) == has_value_for(self, period)
 
   // A snapshot is never summed, so no cell is above all of its readings, or below them all.
   claim if @kind is :snapshot and result.value() is some(value) {

@@ -1,16 +1,21 @@
 // Chooses the periods that become the table's rows.
-import time { Date }
-import ./boundaries
-import ./calendars { Calendar }
+part proofs/targets
+
+import time { Date, epoch_day }
+import ./boundaries { is_shared }
+import ./calendars { Calendar, is_period_of }
 import ./labels
-import ./series { Series }
+import ./series { Series, has_value_for }
 import ./sheets { InputError }
-import ./spans { Span }
+import ./spans { Boundary, Span, are_in_order, have_no_gap }
 
 pub type Target =
   | shared_periods  // They run from each shared boundary to the next, so nothing is estimated.
   | regular(Calendar)
-  | listed(List<Span>)
+  | listed(Ranges)
+
+pub type Ranges { pub readonly periods: List<Span> }
+  claim are_in_order(@periods)
 
 pub Target is Shown, FromText {
   misfit = "must be like shared, day, week, week-ending-saturday, month, quarter, year, year-starting-july or 2024-01-01..2024-03-15, with commas between ranges, in order and not overlapping"
@@ -19,7 +24,7 @@ pub Target is Shown, FromText {
     match self {
       :shared_periods => "shared"
       :regular(calendar) => calendar.name()
-      :listed(periods) => periods.map(period => labels.write(:ranges, period)).join(",")
+      :listed(ranges) => ranges.periods.map(period => labels.write(:ranges, period)).join(",")
     }
   }
 
@@ -31,15 +36,17 @@ pub Target is Shown, FromText {
 }
 
 // Overlapping rows are refused, since the column's sum would count some days twice.
-fn read_list(text: Str) -> List<Span>? {
+fn read_list(text: Str) -> Ranges? {
   var periods = List<Span>()
   for label in text.split(',') {
+    invariant are_in_order(periods)
+
     period = try labels.read(:ranges, label)
     if periods.last() is some(previous) and previous.end > period.start { return none }
     periods.push(period)
   }
 
-  periods
+  Ranges { periods }
 }
 
 // Returns the calendar that labels the rows.
@@ -53,22 +60,84 @@ pub fn Target.calendar(self) -> Calendar {
 // The dates that the editor wants. It only leaves periods out, and never cuts one short.
 pub data Window { from: Date?, until: Date? }
 
+// The terms that the claims use. They call none of the code below.
+
+spec fn is_in_window(period: Span, window: Window) -> Bool {
+  (if window.from is some(from) { epoch_day(from) <= period.start })
+    and (if window.until is some(until) { period.end - 1 <= epoch_day(until) })
+}
+
+// It runs from one shared boundary to the very next.
+spec fn is_shared_period(all_series: [Series], period: Span) -> Bool {
+  is_shared(all_series, period.start)
+    and is_shared(all_series, period.end)
+    and every boundary in period.start + 1..period.end { not is_shared(all_series, boundary) }
+}
+
+spec fn is_offered(period: Span, target: Target, all_series: [Series]) -> Bool {
+  match target {
+    :shared_periods => is_shared_period(all_series, period)
+    :regular(calendar) => is_period_of(calendar, period)
+    :listed(ranges) => ranges.periods.has(period)
+  }
+}
+
+// It's one of the periods that the editor chose, and lies wholly within her dates.
+pub spec fn is_asked_for(
+  period: Span,
+  target: Target,
+  window: Window,
+  all_series: [Series],
+) -> Bool {
+  is_offered(period, target, all_series) and is_in_window(period, window)
+}
+
+pub spec fn is_filled(period: Span, all_series: [Series]) -> Bool {
+  any one in all_series { has_value_for(one, period) }
+}
+
 fn Window.holds(self, period: Span) -> Bool {
-  if @from is some(from) and period.first_day() < from { return false }
-  if @until is some(until) and period.last_day() > until { return false }
+  claim result == is_in_window(period, self)
+
+  if @from is some(from) and period.start < from.day_number() { return false }
+  if @until is some(until) and period.end - 1 > until.day_number() { return false }
   true
 }
 
 // Returns the window's periods, from the first that any series has a value for to the last. Periods
 // that the editor listed herself are kept even if they're empty.
 pub fn Target.periods(self, window: Window, all_series: [Series]) -> List<Span> {
-  var candidates = match self {
-    :shared_periods => between_shared_boundaries(all_series)
-    :regular(calendar) => calendar.periods_over(extent(all_series))
-    :listed(periods) => periods
+  // The rows are in order, and no day is in two. Only listed ranges can leave a gap.
+  claim if succeeds {
+    are_in_order(result) and (self is :listed(_) or have_no_gap(result))
   }
 
+  claim if succeeds {
+    every period in result { is_asked_for(period, self, window, all_series) }
+  }
+
+  // No period that has a value is left out, and nor is one that she listed.
+  claim every period: Span {
+    if is_asked_for(period, self, window, all_series) {
+      (if is_filled(period, all_series) { succeeds and result.has(period) })
+        and (if succeeds and self is :listed(_) { result.has(period) })
+    }
+  }
+
+  // The table is never blank, and only listed ranges can leave its first or last row blank.
+  claim if succeeds {
+    any period in result { is_filled(period, all_series) }
+  }
+
+  claim if succeeds and self is not :listed(_) {
+    is_filled(result[0], all_series) and is_filled(result[result.size - 1], all_series)
+  }
+
+  var candidates = @offered_periods(all_series)
+  spec offered = candidates
   candidates.retain(period => window.holds(period))
+  prove candidates == offered.filter(period => is_in_window(period, window))
+  proof window_keeps_a_run(offered, window)
 
   first = candidates.find_where(period => has_value(all_series, period)) else {
     within = if window.from is none and window.until is none { "" } else { " within those dates" }
@@ -78,10 +147,43 @@ pub fn Target.periods(self, window: Window, all_series: [Series]) -> List<Span> 
   if self is :listed(_) { return candidates }
   last = candidates.find_last_where(period => has_value(all_series, period))
     else panic("one was just found")
+  proof trimming_keeps_the_filled(candidates, first, last, all_series)
   candidates[first..last + 1]
 }
 
+fn Target.offered_periods(self, all_series: [Series]) -> List<Span> {
+  claim if succeeds {
+    are_in_order(result) and (self is :listed(_) or have_no_gap(result))
+  }
+
+  claim if succeeds {
+    every period in result { is_offered(period, self, all_series) }
+  }
+
+  claim every period: Span {
+    if is_offered(period, self, all_series)
+        and (self is :listed(_) or is_filled(period, all_series)) {
+      succeeds and result.has(period)
+    }
+  }
+
+  match self {
+    :shared_periods => between_shared_boundaries(all_series)
+    :regular(calendar) => calendar.periods_over(extent(all_series))
+    :listed(ranges) => ranges.periods
+  }
+}
+
 fn between_shared_boundaries(all_series: [Series]) -> List<Span> {
+  claim if succeeds { are_in_order(result) and have_no_gap(result) }
+  claim if succeeds {
+    every period in result { is_shared_period(all_series, period) }
+  }
+
+  claim every period: Span {
+    if is_shared_period(all_series, period) { succeeds and result.has(period) }
+  }
+
   cuts = boundaries.shared_by(all_series)
   if cuts.size < 2 {
     fail InputError {
@@ -93,6 +195,10 @@ fn between_shared_boundaries(all_series: [Series]) -> List<Span> {
 }
 
 fn extent(all_series: [Series]) -> Span {
+  claim every one in all_series {
+    every figure in one.timeline.figures { figure.span.is_within(result) }
+  }
+
   extents = all_series.filter_map(one => one.timeline.extent())
   Span {
     start: extents.map(span => span.start).min() else panic("every series has a figure"),
@@ -101,5 +207,7 @@ fn extent(all_series: [Series]) -> Span {
 }
 
 fn has_value(all_series: [Series], period: Span) -> Bool {
+  claim result == is_filled(period, all_series)
+
   all_series.any(one => one.cell(period) is not :missing(_))
 }

@@ -40,6 +40,8 @@ pub fn Timeline.new(unsorted: [Figure]) -> Timeline {
 
 // Returns the span from the first figure to the last, if there are any.
 pub fn Timeline.extent(self) -> Span? {
+  claim every figure in @figures { result is some(whole) and figure.span.is_within(whole) }
+
   Span { start: (try @figures.first()).span.start, end: (try @figures.last()).span.end }
 }
 
