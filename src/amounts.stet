@@ -1,5 +1,5 @@
 // Decimal numbers as they're written. No float is involved, so no digit is lost.
-import ./timelines { Units }
+import ./timelines { Units, max_units }
 
 pub const max_digits = 30  // That's what Units can hold.
 
@@ -39,13 +39,34 @@ fn is_grouped_well(whole: Str) -> Bool {
     and rest.split(',').all(group => group.size == 3)
 }
 
+// The same amount, counted in the last of `places` decimal places.
+pub spec fn scaled(amount: Amount, places: Int) -> Int {
+  amount.units * 10.power(max(places - amount.places, 0))
+}
+
 // Counts the same amount in a finer decimal place, or returns none if that takes too many digits.
 pub fn Amount.units_in(self, places: Places) -> Units? {
   require places >= @places
+  claim (result is not none) == (-max_units <= scaled(self, places) <= max_units)
+  claim if result is some(units) { units == scaled(self, places) }
 
   var units = @units
-  for _ in @places..places { units = try Units.of(units * 10) }
+  for place in @places..places {
+    invariant units == scaled(self, place)
+
+    proof never_shrinks(self, place + 1, places)
+    units = try Units.of(units * 10)
+  }
+
   units
+}
+
+proof fn never_shrinks(amount: Amount, places: Int, more_places: Int) {
+  require amount.places <= places <= more_places
+  claim scaled(amount, places).abs() <= scaled(amount, more_places).abs()
+  decreases more_places
+
+  if places < more_places { never_shrinks(amount, places, more_places - 1) }
 }
 
 // Writes a number for a charting program, as in -1234.50.

@@ -60,14 +60,76 @@ fn next_row(file: Str, edit reader: csv.Reader) -> List<Text>? {
   }
 }
 
+// The terms that the claims use. They take each cell's number from `Amount.parse`, which is only
+// tested.
+
+spec fn has_figure(row: Row, column: Int) -> Bool {
+  row.cells.get(column) is some(cell) and not is_no_figure(cell)
+}
+
+spec fn amount_in(row: Row, column: Int) -> Amount? {
+  opaque
+
+  if row.cells.get(column) is some(cell) and Amount.parse(cell) returns amount {
+    amount
+  } else {
+    none
+  }
+}
+
+spec fn is_figure_of(figure: Figure, row: Row, column: Int, places: Int) -> Bool {
+  has_figure(row, column)
+    and amount_in(row, column) is some(amount)
+    and figure.span == row.period
+    and amount.places <= places
+    and figure.value == amounts.scaled(amount, places)
+}
+
+// Every number in the column is a figure for its row's period, with no digit lost. There are no
+// other figures, so an empty cell is never a zero.
+spec fn is_read_from(series: Series, sheet: Sheet, column: Int) -> Bool {
+  figures = series.timeline.figures
+  (every figure in figures {
+    any row in sheet.rows { is_figure_of(figure, row, column, series.places) }
+  })
+    and every row in sheet.rows {
+      if has_figure(row, column) {
+        any figure in figures { is_figure_of(figure, row, column, series.places) }
+      }
+    }
+}
+
+pub spec fn is_declared(series: Series, sheets: [Sheet], declared: Declaration) -> Bool {
+  series.name == declared.name and series.kind == declared.kind and any sheet in sheets {
+    any column, heading in sheet.columns {
+      heading == declared.name and is_read_from(series, sheet, column)
+    }
+  }
+}
+
+spec fn are_declared(
+  all_series: [Series],
+  sheets: [Sheet],
+  declarations: [Declaration],
+  min_places: Int,
+) -> Bool {
+  all_series.size == declarations.size and every at, one in all_series {
+    is_declared(one, sheets, declarations[at]) and one.places >= min_places
+  }
+}
+
 // Reads the declared columns, in the order of their declarations. Other columns are left unread.
 pub fn find_series(
   sheets: [Sheet],
   declarations: [Declaration],
   min_places: Places,
 ) -> List<Series> {
+  claim if succeeds { are_declared(result, sheets, declarations, min_places) }
+
   var found = List<Series>()
-  for declared in declarations {
+  for done, declared in declarations {
+    invariant are_declared(found, sheets, declarations[..done], min_places)
+
     if found.any(earlier => earlier.name == declared.name) {
       fail InputError { message: "\"{declared.name}\" is declared twice" }
     }
@@ -89,6 +151,10 @@ pub fn find_series(
 
 // Returns the positions of the sheet and the column that have this heading.
 fn locate(sheets: [Sheet], name: Str) -> (Int, Int) {
+  claim if succeeds {
+    sheets.get(result.0) is some(sheet) and sheet.columns.get(result.1) == name
+  }
+
   var matches = List<(Int, Int)>()
   for at, sheet in sheets {
     for column, heading in sheet.columns {
@@ -114,11 +180,28 @@ fn locate(sheets: [Sheet], name: Str) -> (Int, Int) {
 
 fn is_no_figure(cell: Str) -> Bool { cell.lower_ascii() is "" | "na" | "n/a" }
 
+spec fn are_amounts_of(found: [(Int, Span, Amount)], rows: [Row], column: Int) -> Bool {
+  found.size == rows.size and every at, row in rows {
+    found[at].1 == row.period and amount_in(row, column) == found[at].2
+  }
+}
+
 // Every figure is counted in the finest place that the column uses, or in `min_places`.
 fn Sheet.series(self, column: Int, declared: Declaration, min_places: Places) -> Series {
+  claim if succeeds {
+    result.name == declared.name and result.kind == declared.kind
+  }
+
+  claim if succeeds {
+    is_read_from(result, self, column) and result.places >= min_places
+  }
+
   Declaration { name, kind } = declared
   var found = List<(Int, Span, Amount)>(), places = min_places
-  for row in @rows {
+  for done, row in @rows {
+    invariant places >= min_places and every entry in found { entry.2.places <= places }
+    invariant are_amounts_of(found, @rows[..done].filter(one => has_figure(one, column)), column)
+
     cell = row.cells[column]
     if is_no_figure(cell) { continue }
     amount = Amount.parse(cell) catch e {
@@ -147,6 +230,10 @@ fn Sheet.series(self, column: Int, declared: Declaration, min_places: Places) ->
     Figure { span, value }
   })
 
+  spec filled = @rows.filter(one => has_figure(one, column))
+  prove are_amounts_of(found, filled, column)
+  prove figures.size == filled.size
+  prove every at, figure in figures { is_figure_of(figure, filled[at], column, places) }
   timeline = Timeline(figures) catch overlap {
     earlier = labels.describe(@calendar, overlap.earlier)
     later = labels.describe(@calendar, overlap.later)

@@ -27,6 +27,9 @@ pub spec fn touches(figure: Figure, span: Span) -> Bool {
 // Takes figures in any order, and fails if two of them share a day.
 pub fn Timeline.new(unsorted: [Figure]) -> Timeline {
   claim if succeeds { is_permutation(result.figures, unsorted) }
+  claim if fails {
+    any figure in unsorted { unsorted.count(other => touches(other, figure.span)) > 1 }
+  }
 
   figures = unsorted.sorted_by(figure => figure.span.start)
   for at in 1..figures.size {
