@@ -41,7 +41,7 @@ spec fn is_cut_at(figure: Figure, boundary: Int) -> Bool {
   figure.span.start < boundary < figure.span.end
 }
 
-spec fn splits_any(figures: [Figure], span: Span) -> Bool {
+pub spec fn splits_any(figures: [Figure], span: Span) -> Bool {
   any figure in figures { is_cut_at(figure, span.start) or is_cut_at(figure, span.end) }
 }
 
@@ -81,7 +81,7 @@ spec fn share(figure: Figure, span: Span) -> Int {
   running_share(figure, span.end) - running_share(figure, span.start)
 }
 
-spec fn value_if_within(figure: Figure, span: Span) -> Int {
+pub spec fn value_if_within(figure: Figure, span: Span) -> Int {
   if span.start <= figure.span.start and figure.span.end <= span.end { figure.value } else { 0 }
 }
 

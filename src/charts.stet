@@ -1,9 +1,9 @@
 // The finished table, before it's written in any format.
 import ./boundaries
 import ./calendars { Calendar }
-import ./cells { Cell }
+import ./cells { Cell, splits_any, value_if_within }
 import ./series { Series, is_cell_for }
-import ./spans { Boundary, Span }
+import ./spans { Boundary, Span, are_in_order, have_no_gap }
 
 pub type Chart {
   pub readonly calendar: Calendar,
@@ -11,6 +11,9 @@ pub type Chart {
   pub readonly columns: List<Column>,
   pub readonly shared_boundaries: List<Boundary>,
 }
+  // No day is in two rows.
+  claim are_in_order(@periods)
+
   // Each cell is its own column's series, recast onto its own row's period.
   claim every column in @columns { is_column_for(column, @periods) }
 
@@ -26,6 +29,7 @@ pub fn Chart.new(
   take periods: List<Span>,
   take all_series: List<Series>,
 ) -> Chart {
+  proved require are_in_order(periods)
   claim result.calendar == calendar and result.periods == old periods
   claim result.columns.map(column => column.series) == old all_series
 
@@ -37,4 +41,37 @@ pub fn Chart.new(
   }
 
   Chart { calendar, periods, columns, shared_boundaries }
+}
+
+// Take any filled rows of a total, with no gap between them, whose two ends split no source period.
+// They add up to exactly the source totals between those ends.
+pub proof fn column_adds_up(chart: Chart, column: Column, first: Int, last: Int, whole: Span) {
+  spec figures = column.series.timeline.figures
+
+  require chart.columns.has(column), column.series.kind is :total
+  require 0 <= first <= last < chart.periods.size, have_no_gap(chart.periods[first..last + 1])
+  require whole.start == chart.periods[first].start, whole.end == chart.periods[last].end
+  require not splits_any(figures, whole)
+
+  spec filled = column.cells[first..last + 1]
+
+  require filled.all(cell => cell is not :missing(_))
+
+  claim filled.sum(cell => cell.value() else 0)
+    == figures.sum(figure => value_if_within(figure, whole))
+
+  cells.cells_add_up(column.series.timeline, chart.periods[first..last + 1], filled, whole)
+}
+
+// Nothing is counted twice or made up: whatever the rows, a total with no losses in it never comes
+// to more than its source.
+pub proof fn column_never_exceeds_source(chart: Chart, column: Column) {
+  spec figures = column.series.timeline.figures
+
+  require chart.columns.has(column), column.series.kind is :total
+  require figures.all(figure => figure.value >= 0)
+
+  claim column.cells.sum(cell => cell.value() else 0) <= figures.sum(figure => figure.value)
+
+  cells.cells_never_exceed(figures, chart.periods, column.cells, spans.end_of_time)
 }

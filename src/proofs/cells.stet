@@ -13,6 +13,69 @@ pub proof fn totals_add_up(timeline: Timeline, periods: [Span], values: [i128], 
   run_adds_up(timeline, periods, values, whole)
 }
 
+// The same, for cells that are known to be totals.
+pub proof fn cells_add_up(timeline: Timeline, periods: [Span], cells: [Cell], whole: Span) {
+  require is_run(periods, whole), not splits_any(timeline.figures, whole)
+  require cells.size == periods.size
+  require every at, cell in cells {
+    is_total(cell, timeline.figures, periods[at]) and cell is not :missing(_)
+  }
+
+  claim cells.sum(cell => cell.value() else 0)
+    == timeline.figures.sum(figure => value_if_within(figure, whole))
+
+  run_adds_up(timeline, periods, cells.map(cell => cell.value() else 0), whole)
+}
+
+// If no figure is a loss, then no periods, wherever they fall, add up to more than the source has
+// built up by the end of the last.
+pub proof fn cells_never_exceed(figures: [Figure], periods: [Span], cells: [Cell], end: Int) {
+  require figures.all(figure => figure.value >= 0)
+  require spans.are_in_order(periods), periods.all(period => period.end <= end)
+  require cells.size == periods.size
+  require every at, cell in cells { is_total(cell, figures, periods[at]) }
+  claim cells.sum(cell => cell.value() else 0) <= figures.sum(figure => running_share(figure, end))
+  claim figures.sum(figure => running_share(figure, end)) <= figures.sum(figure => figure.value)
+
+  if periods.last() is some(period) {
+    cells_never_exceed(figures, periods[..periods.size - 1], cells[..cells.size - 1], period.start)
+    shares_build_up(figures, period, end)
+  }
+
+  prove every figure in figures { 0 <= running_share(figure, end) <= figure.value } by {
+    running_share_rises(figure, min(figure.span.start, end), end)
+    running_share_rises(figure, end, max(figure.span.end, end))
+  }
+}
+
+proof fn shares_build_up(figures: [Figure], period: Span, end: Int) {
+  require figures.all(figure => figure.value >= 0), period.end <= end
+  claim figures.sum(figure => running_share(figure, period.start))
+      + figures.sum(figure => share(figure, period))
+    <= figures.sum(figure => running_share(figure, end))
+  claim figures.sum(figure => share(figure, period)) >= 0
+
+  prove every figure in figures {
+    running_share(figure, period.start)
+      <= running_share(figure, period.end)
+      <= running_share(figure, end)
+  } by {
+    running_share_rises(figure, period.start, period.end)
+    running_share_rises(figure, period.end, end)
+  }
+}
+
+proof fn running_share_rises(figure: Figure, earlier: Int, later: Int) {
+  require figure.value >= 0, earlier <= later
+  claim running_share(figure, earlier) <= running_share(figure, later)
+
+  spec days = figure.span.end - figure.span.start
+  spec before = figure.value * days_in(figure, figure.span.start, earlier)
+  spec through = figure.value * days_in(figure, figure.span.start, later)
+  prove 0 <= before <= through
+  prove nearest(before, days) <= nearest(through, days)
+}
+
 spec fn is_run(periods: [Span], whole: Span) -> Bool {
   periods.size > 0
     and periods[0].start == whole.start
