@@ -1,5 +1,5 @@
 // The finished table, before it's written in any format.
-import ./boundaries
+import ./boundaries { is_shared }
 import ./calendars { Calendar }
 import ./cells { Cell, splits_any, value_if_within }
 import ./series { Series, is_cell_for }
@@ -74,4 +74,28 @@ pub proof fn column_never_exceeds_source(chart: Chart, column: Column) {
   claim column.cells.sum(cell => cell.value() else 0) <= figures.sum(figure => figure.value)
 
   cells.cells_never_exceed(figures, chart.periods, column.cells, spans.end_of_time)
+}
+
+pub spec fn has_no_estimate(chart: Chart) -> Bool {
+  every column in chart.columns { column.cells.all(cell => cell is not :estimate(_, _)) }
+}
+
+pub proof fn shared_rows_have_no_estimate(chart: Chart) {
+  spec all_series = chart.columns.map(column => column.series)
+  spec are_shared = every period in chart.periods {
+    is_shared(all_series, period.start) and is_shared(all_series, period.end)
+  }
+
+  claim if are_shared { has_no_estimate(chart) }
+
+  if are_shared {
+    prove every column in chart.columns {
+      column.cells.all(cell => cell is not :estimate(_, _))
+    } by {
+      prove all_series.has(column.series)
+      prove every at in 0..chart.periods.size { column.cells[at] is not :estimate(_, _) } by {
+        boundaries.nothing_is_estimated(column.series, chart.periods[at], column.cells[at])
+      }
+    }
+  }
 }

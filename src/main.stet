@@ -4,10 +4,12 @@ import io
 import system
 import time { Date }
 import ./amounts { Places }
-import ./charts { Chart }
+import ./charts { Chart, has_no_estimate }
 import ./csv_output
-import ./sheets { Declaration, InputError, Sheet }
-import ./targets { Target, Window }
+import ./series { Series }
+import ./sheets { Declaration, InputError, Sheet, is_declared }
+import ./spans { Span, have_no_gap }
+import ./targets { Target, Window, is_asked_for, is_filled }
 import ./text_output
 
 // Puts weekly, monthly and fiscal-year figures onto shared periods for a chart.
@@ -53,12 +55,53 @@ fn ColumnOption.declaration(self) -> Declaration {
   }
 }
 
-fn run(options: Options) -> Text {
-  files = options.files.map(file => Sheet.parse(file.text(), io.read_text(file.path())))
+// The series is the column with the option's heading, and is of the option's kind.
+spec fn is_named_by(series: Series, option: ColumnOption, files: [Sheet]) -> Bool {
+  match option {
+    :total(name) => is_declared(series, files, Declaration { name, kind: :total })
+    :average(name) => is_declared(series, files, Declaration { name, kind: :average })
+    :snapshot(name) => is_declared(series, files, Declaration { name, kind: :snapshot })
+  }
+}
+
+spec fn has_right_rows(chart: Chart, options: Options) -> Bool {
+  all_series = chart.columns.map(column => column.series)
+  window = Window { from: options.from, until: options.until }
+  (every period in chart.periods { is_asked_for(period, options.to, window, all_series) })
+    and every period: Span {
+      if is_asked_for(period, options.to, window, all_series) and is_filled(period, all_series) {
+        chart.periods.has(period)
+      }
+    }
+}
+
+fn make_chart(options: Options, files: [Sheet]) -> Chart {
+  // There's a column for each declaration, in the same order.
+  claim if succeeds {
+    result.columns.size == options.columns.size and every at, column in result.columns {
+      is_named_by(column.series, options.columns[at], files)
+        and column.series.places >= options.decimals
+    }
+  }
+
+  // Each row is one that the editor asked for, and none that has a value is left out.
+  claim if succeeds { has_right_rows(result, options) }
+  claim if succeeds and options.to is not :listed(_) { have_no_gap(result.periods) }
+
+  // With no --to, nothing is estimated.
+  claim if succeeds and options.to is :shared_periods { has_no_estimate(result) }
+
   declarations = options.columns.map(column => column.declaration())
   all_series = sheets.find_series(files, declarations, options.decimals)
   periods = options.to.periods(Window { from: options.from, until: options.until }, all_series)
   chart = Chart(options.to.calendar(), periods, all_series)
+  proof charts.shared_rows_have_no_estimate(chart)
+  chart
+}
+
+fn run(options: Options) -> Text {
+  files = options.files.map(file => Sheet.parse(file.text(), io.read_text(file.path())))
+  chart = make_chart(options, files)
   match options.format {
     :text => text_output.write(chart)
     :csv => csv_output.write(chart)
