@@ -8,9 +8,44 @@ import ./series { Series }
 import ./spans { Boundary, Span }
 import ./timelines { Figure }
 
+// The terms that the claims use. They take a period's label from `labels.write`, which is only
+// tested.
+
+spec fn names(note: [u8], series: Series, figure: Figure) -> Bool {
+  note.contains(labels.write(series.calendar, figure.span))
+}
+
+// A run of figures is named by its first and its last.
+spec fn names_run(note: [u8], series: Series, figures: [Figure]) -> Bool {
+  figures.size == 0
+    or (names(note, series, figures[0]) and names(note, series, figures[figures.size - 1]))
+}
+
+spec fn is_whole(figure: Figure, period: Span) -> Bool {
+  period.start <= figure.span.start and figure.span.end <= period.end
+}
+
+spec fn names_each_split(note: [u8], series: Series, period: Span, sources: [Figure]) -> Bool {
+  every figure in sources { is_whole(figure, period) or names(note, series, figure) }
+}
+
+spec fn names_sources(note: [u8], series: Series, period: Span, sources: [Figure]) -> Bool {
+  match series.kind {
+    :total => names_each_split(note, series, period, sources)
+      and names_run(note, series, sources.filter(figure => is_whole(figure, period)))
+    :average => names_each_split(note, series, period, sources) and names_run(note, series, sources)
+    :snapshot => every reading in sources { note.contains("{reading.span.last_day()}") }
+  }
+}
+
 pub fn explain(series: Series, period: Span, cell: Cell) -> Text? {
   // Every estimate and every empty cell has a note.
   claim (result is none) == (cell is :exact(_))
+
+  // An estimate's note names the source periods that it came from.
+  claim if cell is :estimate(_, sources) {
+    result is some(note) and names_sources(note, series, period, sources)
+  }
 
   match cell {
     :exact(_) => none
@@ -24,6 +59,9 @@ pub fn explain(series: Series, period: Span, cell: Cell) -> Text? {
 }
 
 fn explain_total(series: Series, period: Span, sources: [Figure]) -> Text {
+  claim names_each_split(result, series, period, sources)
+  claim names_run(result, series, sources.filter(figure => is_whole(figure, period)))
+
   // This leaves out the cell's own days, so that all the cells inside one figure share a note.
   if sources is [only] {
     amount = amounts.grouped(only.value, series.places)
@@ -44,6 +82,8 @@ fn explain_total(series: Series, period: Span, sources: [Figure]) -> Text {
 }
 
 fn explain_average(series: Series, period: Span, sources: [Figure]) -> Text {
+  claim names_each_split(result, series, period, sources) and names_run(result, series, sources)
+
   used = name_all(series, sources)
   if sources.size == 1 { return "Assumed to equal the average for all of {used}." }
   parts = split_figures(sources, period).map(figure => name_split(series, figure, period))
@@ -51,6 +91,8 @@ fn explain_average(series: Series, period: Span, sources: [Figure]) -> Text {
 }
 
 fn explain_snapshot(series: Series, readings: [Figure]) -> Text {
+  claim every reading in readings { result.contains("{reading.span.last_day()}") }
+
   both = readings.map(
     reading => "{reading.span.last_day()} ({amounts.grouped(reading.value, series.places)})"
   )
@@ -74,11 +116,15 @@ fn split_figures(sources: [Figure], period: Span) -> List<Figure> {
 }
 
 fn name_split(series: Series, figure: Figure, period: Span) -> Text {
+  claim names(result, series, figure)
+
   name = labels.describe(series.calendar, figure.span)
   "{name} ({figure.span.days_shared_with(period)} of {figure.span.days()} days)"
 }
 
 fn name_all(series: Series, figures: [Figure]) -> Text {
+  claim names_run(result, series, figures)
+
   labels.describe_run(series.calendar, figures[0].span, figures[figures.size - 1].span)
 }
 

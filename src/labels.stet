@@ -25,12 +25,16 @@ pub fn write(calendar: Calendar, period: Span) -> Text {
 
 // Names a period in a sentence, where a bare date wouldn't say that it's a week.
 pub fn describe(calendar: Calendar, period: Span) -> Text {
+  claim result.contains(write(calendar, period))
+
   label = write(calendar, period)
   if calendar is :weeks(edge, _) { "the week {edge.name} {label}" } else { label }
 }
 
 // Names the periods from `first` to `last`, which may be the same one.
 pub fn describe_run(calendar: Calendar, first: Span, last: Span) -> Text {
+  claim result.contains(write(calendar, first)) and result.contains(write(calendar, last))
+
   if first == last { return describe(calendar, first) }
   run = "{write(calendar, first)} to {write(calendar, last)}"
   if calendar is :weeks(edge, _) { "the weeks {edge.name} {run}" } else { run }
