@@ -28,7 +28,13 @@ pub fn write(chart: Chart) -> Text {
   out.take_text()
 }
 
+spec fn width_of(series: Series) -> Int {
+  if series.kind is :total { 5 } else { 3 }
+}
+
 fn headings(series: Series) -> List<Text> {
+  claim result.size == width_of(series)
+
   name = series.name
   var names: List<Text> = [name, "{name} status"]
   if series.kind is :total {
@@ -39,6 +45,13 @@ fn headings(series: Series) -> List<Text> {
 }
 
 fn fields(series: Series, period: Span, cell: Cell) -> List<Text> {
+  // The fields line up with the headings, and an empty cell never shows a number.
+  claim result.size == width_of(series)
+  claim (result[1] == "estimate") == (cell is :estimate(_, _))
+  claim (result[1] == "exact") == (cell is :exact(_))
+  claim result[0]
+    == if cell.value() is some(value) { amounts.plain(value, series.places) } else { "" }
+
   places = series.places
   var row: List<Text> = match cell {
     :exact(value) => [amounts.plain(value, places), "exact"]

@@ -49,6 +49,11 @@ pub fn write(chart: Chart) -> Text {
 }
 
 fn cell_text(cell: Cell, places: Places) -> Text {
+  // Every estimate is marked, and an empty cell never shows a number.
+  claim if cell is :estimate(_, _) { result.starts_with("~") }
+  claim if cell is :exact(value) { result == amounts.grouped(value, places) }
+  claim if cell is :missing(_) { result == "n/a" }
+
   match cell {
     :exact(value) => amounts.grouped(value, places)
     :estimate(value, _) => "~{amounts.grouped(value, places)}"
@@ -56,10 +61,38 @@ fn cell_text(cell: Cell, places: Places) -> Text {
   }
 }
 
+spec fn is_note_for(text: Text, column: Column, periods: [Span], row: Int) -> Bool {
+  opaque
+
+  column.cells.get(row) is some(cell)
+    and periods.get(row) is some(period)
+    and footnotes.explain(column.series, period, cell) == text
+}
+
+spec fn are_notes_for(notes: [Footnote], column: Column, periods: [Span], rows: Int) -> Bool {
+  (every note in notes {
+    0 <= note.first <= note.last < rows
+      and every row in note.first..note.last + 1 { is_note_for(note.text, column, periods, row) }
+  })
+    and (every j in 0..notes.size {
+      every i in 0..j { notes[i].last < notes[j].first }
+    })
+    and every row, cell in column.cells {
+      if row < rows and cell is not :exact(_) {
+        any note in notes { note.first <= row <= note.last }
+      }
+    }
+}
+
 // Neighboring cells with the same explanation share a footnote.
 fn footnotes_of(column: Column, periods: [Span]) -> List<Footnote> {
+  // Each cell that isn't exact is under just one footnote, and that's its own explanation.
+  claim are_notes_for(result, column, periods, column.cells.size)
+
   var notes = List<Footnote>()
   for at, cell in column.cells {
+    invariant are_notes_for(notes, column, periods, at)
+
     text = footnotes.explain(column.series, periods[at], cell) else continue
     if notes.last() is some(above) and above.last == at - 1 and above.text == text {
       notes[notes.size - 1].last = at
