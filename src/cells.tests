@@ -74,3 +74,11 @@ test "a snapshot isn't guessed before the first reading or after the last" {
   expect snapshot(readings, span(0, 21)) == :missing(0)
   expect snapshot(Timeline([]), span(0, 1)) == :missing(0)
 }
+
+test "the largest readings can be interpolated over the longest span" {
+  readings = Timeline([
+    figure(-719_528, -719_527, -timelines.max_units),
+    figure(2_932_896, 2_932_897, timelines.max_units),
+  ])
+  expect snapshot(readings, span(0, 1_106_685)) == :estimate(0, readings.figures)
+}

@@ -145,6 +145,15 @@ test "the editor can list periods of her own, if they don't overlap" with scenar
   })
 }
 
+test "listed periods are refused if they're out of order, or if all are empty" with scenarios {
+  with_tool(() => {
+    command = "fiscal.csv --total Budget --to"
+    expect run_command("{command} 2023-08-01..2023-08-05,2023-07-01..2023-07-05").exit_code == 2
+    expect run_command("{command} 2020-01-01..2020-01-31")
+      == refused(1, "no series has a value for a whole period")
+  })
+}
+
 test "a CSV has each cell's status and note, and the two parts of a total" with scenarios {
   with_tool(() => {
     result = run_command(

@@ -37,6 +37,7 @@ test "a mistake in the layout is reported with its line" {
 test "a mistake in a figure is reported with its line" {
   expect refusal("year,Sales\n2024,-").starts_with("a.csv, line 2: \"-\" isn't a number")
   expect refusal("year,Sales\n2024,") == "a.csv: \"Sales\" has no figures"
+  expect refusal("year,Sales\n2024,{"9".repeat(31)}").ends_with("has more than 30 digits")
   expect refusal("year,Sales\n2023,0.5\n2024,{"9".repeat(30)}")
     == "a.csv, line 3: with 1 decimal place, \"Sales\" has more than 30 digits"
 }

@@ -354,7 +354,8 @@ def check_case(rng):
     is_listed = ".." in target
     first, last = choose_limit(rng, periods, 0), choose_limit(rng, periods, -1)
     command = [os.environ["PROGRAM"]]
-    options = {"--to": target != "shared" and target, "--decimals": decimals, "--from": first, "--until": last}
+    is_default = target == "shared" and rng.random() < 0.5
+    options = {"--to": None if is_default else target, "--decimals": decimals, "--from": first, "--until": last}
     for option, value in options.items():
         command += [option, str(value)] if value else []
     command += [f"{kind}.csv" for kind in sorted(kinds)]
@@ -373,7 +374,8 @@ def check_case(rng):
         seen["refused"] += 1
         return
 
-    seen.update({"--from": bool(first), "--until": bool(last), "shared rows": target == "shared"})
+    seen.update({"--from": bool(first), "--until": bool(last)})
+    seen.update({"no --to": is_default, "--to shared": target == "shared" and not is_default})
     seen.update({"listed rows": is_listed, "empty listed row": is_listed and filled[-1] < len(periods) - 1})
     rows = list(csv.DictReader(io.StringIO(result.stdout)))
     assert [days_of(row) for row in rows] == (periods if is_listed else periods[filled[0] : filled[-1] + 1])

@@ -28,5 +28,11 @@ expect_text err 'no column is headed "Rent"'
 expect_exit 2 "$PROGRAM" missing.csv --total Sales --to quarter
 expect_text err 'no such file or folder'
 
+# A table that couldn't be written mustn't look like a success.
+if [ -w /dev/full ]; then
+  expect_exit 3 sh -c '"$PROGRAM" sales.csv --total Sales --to quarter > /dev/full'
+  expect_text err 'the output is incomplete'
+fi
+
 expect_exit 0 "$PROGRAM" --help
 expect_text out usage
