@@ -46,7 +46,6 @@ pub fn shared_by(all_series: [Series]) -> List<Boundary> {
   var edges = List<Boundary>()
   spec figures = first.timeline.figures
   for at, figure in first.timeline.figures {
-    invariant is_rising(edges)
     invariant if at == 0 { edges.is_empty() } else { edges.last() == figures[at - 1].span.end }
     invariant every i in 0..at {
       edges.has(figures[i].span.start) and edges.has(figures[i].span.end)

@@ -197,6 +197,8 @@ pub fn average(timeline: Timeline, span: Span) -> Cell {
 
   sources = timeline.during(span)
   sum = sources.sum(figure => figure.value * figure.span.days_shared_with(span))
+
+  // The figures outside the span have no weight.
   proof sum_touching(figures, span, figure => weighted(figure, span))
   prove sum == sources.sum(figure => weighted(figure, span))
   cell_from(timeline, span, divide(sum, span.days()))

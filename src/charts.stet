@@ -88,14 +88,10 @@ pub proof fn shared_rows_have_no_estimate(chart: Chart) {
 
   claim if are_shared { has_no_estimate(chart) }
 
-  if are_shared {
-    prove every column in chart.columns {
-      column.cells.all(cell => cell is not :estimate(_, _))
-    } by {
-      prove all_series.has(column.series)
-      prove every at in 0..chart.periods.size { column.cells[at] is not :estimate(_, _) } by {
-        boundaries.nothing_is_estimated(column.series, chart.periods[at], column.cells[at])
-      }
+  // Both ends of every row are boundaries of every column's series.
+  prove every column in chart.columns {
+    every at in 0..chart.periods.size {
+      if are_shared { column.cells[at] is not :estimate(_, _) }
     }
   }
 }

@@ -127,9 +127,7 @@ pub fn find_series(
   claim if succeeds { are_declared(result, sheets, declarations, min_places) }
 
   var found = List<Series>()
-  for done, declared in declarations {
-    invariant are_declared(found, sheets, declarations[..done], min_places)
-
+  for declared in declarations {
     if found.any(earlier => earlier.name == declared.name) {
       fail InputError { message: "\"{declared.name}\" is declared twice" }
     }

@@ -28,7 +28,6 @@ pub fn Span.of_dates(first: Date, last: Date) -> Span? {
     span.start == time.epoch_day(first) and span.end == time.epoch_day(last) + 1
   }
 
-  proof time.epoch_day_is_monotonic(last, first)
   if last < first { return none }
   Span { start: first.day_number(), end: last.day_number() + 1 }
 }

@@ -39,8 +39,6 @@ pub Target is Shown, FromText {
 fn read_list(text: Str) -> Ranges? {
   var periods = List<Span>()
   for label in text.split(',') {
-    invariant are_in_order(periods)
-
     period = try labels.read(:ranges, label)
     if periods.last() is some(previous) and previous.end > period.start { return none }
     periods.push(period)

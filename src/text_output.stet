@@ -91,8 +91,6 @@ fn footnotes_of(column: Column, periods: [Span]) -> List<Footnote> {
 
   var notes = List<Footnote>()
   for at, cell in column.cells {
-    invariant are_notes_for(notes, column, periods, at)
-
     text = footnotes.explain(column.series, periods[at], cell) else continue
     if notes.last() is some(above) and above.last == at - 1 and above.text == text {
       notes[notes.size - 1].last = at

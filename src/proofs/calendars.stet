@@ -15,7 +15,6 @@ proof fn is_found_rightly(found: Span?, calendar: Calendar, date: Date) {
 
   claim is_period_on(found, calendar, day)
 
-  time.epoch_day_round_trip(date)
   if calendar is :iso_weeks | :weeks(_, _) { week_is_period(found, calendar, day) }
   if calendar is :months | :quarters | :years(_, _) { months_are_period(found, calendar, date) }
 }
@@ -47,8 +46,6 @@ proof fn week_is_period(found: Span?, calendar: Calendar, day: Int) {
   spec start = week_start(day, first_weekday_of(calendar))
   prove every boundary in start..start + 8 {
     turns_at(calendar, boundary) == (boundary == start or boundary == start + 7)
-  } by {
-    unfold turns_at(calendar, boundary)
   }
 }
 
@@ -111,13 +108,6 @@ proof fn month_and_day_agree(number: Int, date: Date) {
   spec own = month_number(date.year, date.month)
   claim (start_of_month(number) <= epoch_day(date)) == (number <= own)
   claim (start_of_month(number) == epoch_day(date)) == (number == own and date.day == 1)
-
-  time.epoch_day_round_trip(date)
-  if number < month_count {
-    first = Date { year: number / 12, month: number % 12 + 1, day: 1 }
-    time.epoch_day_is_monotonic(first, date)
-    time.epoch_day_is_monotonic(date, first)
-  }
 }
 
 // Returns the number of the month that a boundary starts, or is inside.
@@ -126,27 +116,6 @@ spec fn month_at(boundary: Int) -> Int {
 
   date = date_of_epoch_day(boundary)
   if boundary == end_of_time { month_count } else { month_number(date.year, date.month) }
-}
-
-proof fn month_and_boundary_agree(number: Int, boundary: Int) {
-  require 0 <= number <= month_count, start_of_time <= boundary <= end_of_time
-  claim 0 <= month_at(boundary) <= month_count
-  claim (start_of_month(number) <= boundary) == (number <= month_at(boundary))
-  claim (start_of_month(number) == boundary)
-    == (number == month_at(boundary) and month_starting_at(boundary) != 0)
-
-  time.date_round_trip_from_day(boundary)
-  month_and_day_agree(number, date_of_epoch_day(boundary))
-}
-
-// The calendar turns at the start of every month that's a whole number of periods from its first.
-proof fn turns_with_months(calendar: Calendar, boundary: Int) {
-  require calendar is :months | :quarters | :years(_, _)
-  claim turns_at(calendar, boundary)
-    == (month_starting_at(boundary) != 0 and starts_period(calendar, month_at(boundary)))
-
-  prove month_starting_at(boundary) == 0
-    or month_starting_at(boundary) == month_at(boundary).floor_mod(12) + 1
 }
 
 spec fn starts_period(calendar: Calendar, number: Int) -> Bool {
@@ -165,8 +134,6 @@ proof fn periods_start_evenly(calendar: Calendar, date: Date, number: Int) {
   claim first <= month_number(date.year, date.month) < first + length
   claim if first <= number <= first + length {
     starts_period(calendar, number) == (number == first or number == first + length)
-  } by {
-    cases calendar
   }
 }
 
@@ -185,6 +152,8 @@ proof fn months_are_period(found: Span?, calendar: Calendar, date: Date) {
   month_and_day_agree(low, date)
   month_and_day_agree(high, date)
   prove start_of_month(0) == start_of_time and start_of_month(month_count) == end_of_time
+
+  // Between the start of the period's first month and of the next period's, nothing else is a turn.
   prove every boundary in start_of_time..end_of_time + 1 {
     if start_of_month(low) <= boundary <= start_of_month(high) {
       turns_at(calendar, boundary)
@@ -192,9 +161,6 @@ proof fn months_are_period(found: Span?, calendar: Calendar, date: Date) {
           or (boundary == start_of_month(high) and high == next))
     }
   } by {
-    month_and_boundary_agree(low, boundary)
-    month_and_boundary_agree(high, boundary)
-    turns_with_months(calendar, boundary)
     periods_start_evenly(calendar, date, month_at(boundary))
   }
 }

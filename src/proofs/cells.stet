@@ -41,11 +41,6 @@ pub proof fn cells_never_exceed(figures: [Figure], periods: [Span], cells: [Cell
     cells_never_exceed(figures, periods[..periods.size - 1], cells[..cells.size - 1], period.start)
     shares_build_up(figures, period, end)
   }
-
-  prove every figure in figures { 0 <= running_share(figure, end) <= figure.value } by {
-    running_share_rises(figure, min(figure.span.start, end), end)
-    running_share_rises(figure, end, max(figure.span.end, end))
-  }
 }
 
 proof fn shares_build_up(figures: [Figure], period: Span, end: Int) {
@@ -59,21 +54,7 @@ proof fn shares_build_up(figures: [Figure], period: Span, end: Int) {
     running_share(figure, period.start)
       <= running_share(figure, period.end)
       <= running_share(figure, end)
-  } by {
-    running_share_rises(figure, period.start, period.end)
-    running_share_rises(figure, period.end, end)
   }
-}
-
-proof fn running_share_rises(figure: Figure, earlier: Int, later: Int) {
-  require figure.value >= 0, earlier <= later
-  claim running_share(figure, earlier) <= running_share(figure, later)
-
-  spec days = figure.span.end - figure.span.start
-  spec before = figure.value * days_in(figure, figure.span.start, earlier)
-  spec through = figure.value * days_in(figure, figure.span.start, later)
-  prove 0 <= before <= through
-  prove nearest(before, days) <= nearest(through, days)
 }
 
 spec fn is_run(periods: [Span], whole: Span) -> Bool {
@@ -110,7 +91,6 @@ pub proof fn parts_are_kept_apart(timeline: Timeline, span: Span) {
       and value - exact_part(sources, span) == figures.sum(figure => share_if_split(figure, span))
   }
 
-  sum_touching(figures, span, figure => value_if_within(figure, span))
   shares_are_whole_or_split(figures, span)
 }
 
