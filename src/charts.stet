@@ -32,6 +32,9 @@ pub fn Chart.new(
   proved require are_in_order(periods)
   claim result.calendar == calendar and result.periods == old periods
   claim result.columns.map(column => column.series) == old all_series
+  claim every boundary: Boundary {
+    result.shared_boundaries.has(boundary) == is_shared(old all_series, boundary)
+  }
 
   shared_boundaries = boundaries.shared_by(all_series)
   var columns = List<Column>()

@@ -60,8 +60,8 @@ fn next_row(file: Str, edit reader: csv.Reader) -> List<Text>? {
   }
 }
 
-// The terms that the claims use. They take each cell's number from `Amount.parse`, which is only
-// tested.
+// The terms that the claims use. They read a cell with `is_no_figure` and `Amount.parse`, which are
+// only tested.
 
 spec fn has_figure(row: Row, column: Int) -> Bool {
   row.cells.get(column) is some(cell) and not is_no_figure(cell)

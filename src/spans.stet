@@ -32,9 +32,17 @@ pub fn Span.of_dates(first: Date, last: Date) -> Span? {
   Span { start: first.day_number(), end: last.day_number() + 1 }
 }
 
-pub fn Span.first_day(self) -> Date { Date.from_day_number(@start) }
+pub fn Span.first_day(self) -> Date {
+  claim time.epoch_day(result) == @start
 
-pub fn Span.last_day(self) -> Date { Date.from_day_number(@end - 1) }
+  Date.from_day_number(@start)
+}
+
+pub fn Span.last_day(self) -> Date {
+  claim time.epoch_day(result) == @end - 1
+
+  Date.from_day_number(@end - 1)
+}
 
 pub fn Span.days(self) -> Int { @end - @start }
 
