@@ -25,9 +25,12 @@
 
 - A total's running sum is rounded, not each part, so equally long periods can differ by one unit.
 - A half rounds away from zero. An average that splits nothing counts as exact, though it's rounded.
-- A split is an estimate even if the figure is zero or divides evenly.
+- A split is an estimate even if the figure is zero or divides evenly. For a snapshot, what's split
+  is the time between two readings.
 - Rows run from the first period that any series has a value for to the last. Ranges that are listed
-  after `--to` are kept even if they're empty, and have to be in order with no overlap.
+  after `--to` are kept even if they're empty, and have to be in order with no overlap. A table with
+  no value at all is refused.
+- A period that would reach outside the years 0000 to 9999 is left out.
 - Source rows may be in any order, but two figures for one day are refused.
 - `FY2024` is refused under `year starting July`, since publishers disagree on which year it means.
   It's accepted under `year ending June`.

@@ -70,23 +70,45 @@ unreadable file, and 3 if it couldn't write the output.
 
 ## How sure it is
 
-**Proved,** for the code that turns dated figures into cells:
+**Proved,** from the parsed options and files to the finished table, whenever a table is made:
 
-- Recast totals add up exactly to the source totals, over any run of filled cells whose two ends
-  split no source period. Each apportioned part is within one unit, in the last place, of its true
-  share by days.
+- Each column is the one that you declared, and is recast as the kind that you declared. Its figures
+  are that column's numbers with no digit lost, whatever their decimal places, and no others.
+- Each row is a period that you asked for, within `--from` and `--until`, and none that has a value
+  is left out. Rows are in order and never overlap, and only your own ranges can leave a gap. A
+  calendar's rows are whole days, weeks, months, quarters or years.
+- Each cell is for its own row's period.
+- A column of totals adds up exactly to its source, over any unbroken run of filled rows whose two
+  ends split no source period. If no figure is negative, it never adds up to more than its source.
+- Each apportioned part is within one unit, in the last place, of its true share by days. An
+  estimate's exact part is its whole source periods, and the rest comes only from split ones.
 - An average is the day-weighted mean, rounded to the nearest unit, and stays within its figures.
-- A snapshot is the reading on the cell's last day if there is one. Otherwise it's an estimate that
-  lies between the nearest two readings, or is empty if one side has none.
-- A total or an average is an estimate just when it splits a source period. It has a value only if
-  every one of its days has a figure, and no day has two.
-- There is a note for every cell that isn't exact, and no shared boundary is inside a source period.
+- A snapshot is the reading on the cell's last day if there is one. Otherwise it's an estimate on
+  the straight line between the nearest two readings, rounded, or is empty if one side has none.
+- A total or an average has a value just when each of its days has a figure, and no day has two.
+  That value is an estimate just when it splits a source period.
+- Every shared boundary is found, and none is inside a source period. When the rows run between
+  them, nothing is estimated.
 
-**Only tested:** reading files, numbers and calendars; applying the declared kind; choosing the rows
-and finding every shared boundary; where between two readings a snapshot falls; the exact and
-apportioned parts; the footnotes' words; and printing. test/model.py compares the built program with
-a day-by-day model on random series.
+**Proved of the pieces of the output,** though putting them on the page is only tested:
+
+- An estimate's text begins with `~`, and its CSV status is `estimate`. An empty cell has no number.
+- Each cell that isn't exact is under just one footnote, which is its own.
+- An estimate's footnote names each source period that it splits, and the two ends of a run that
+  holds the others. A snapshot's gives the dates of both readings.
+
+**Only tested:**
+
+- Reading text: the options, a file's rows, a calendar's name, a period's label and a number, and
+  which cells mean "no figure". The proofs take what those give as right.
+- That valid files and declarations are accepted, and the messages for those that aren't.
+- Writing a label or a number, the amounts and days in a footnote or a column's summary, the
+  footnotes' numbers, the CSV's fields for a total's two parts, and the layout of both formats.
+
+test/model.py compares the built program with a day-by-day model, on 400 random sets of files and
+options. It checks every value to its last digit, and every word of the footnotes and summaries.
 
 **Checked as it runs:** arithmetic stops the program if it overflows, though 30 digits over ten
-thousand years fit. A series with a figure for each of those 3.65 million days takes a few seconds
-and about 1 GB.
+thousand years fit. So does an index that's out of range, and the proofs are about runs that don't
+stop in those ways. A series with a figure for each of 3.65 million days takes a few seconds and
+about 1 GB.
