@@ -203,6 +203,18 @@ test "each declaration has to match just one column, and each file has to be use
   })
 }
 
+test "a fiscal year is refused until its heading says when it runs" with scenarios {
+  with_tool(() => {
+    write_file("budget.csv", "Year,Budget\nFY2023,100\nFY2024,200")
+    expect run_command("budget.csv --total Budget --to year") == refused(
+      1,
+      `budget.csv, line 2: "FY2023" isn't clearly a year: write it like 2024, or for a fiscal year, head the column like "year ending June"`,
+    )
+    write_file("budget.csv", "Year ending June,Budget\nFY2023,100\nFY2024,200")
+    expect rows_of("budget.csv --total Budget --to year") == ["2023 ~151 [1]"]
+  })
+}
+
 test "a wrong command line or an unreadable file exits with 2" with scenarios {
   with_tool(() => {
     expect run_command("x.csv --total A --to year") == refused(2, `"x.csv": no such file or folder`)
