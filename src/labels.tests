@@ -51,3 +51,53 @@ test "a range includes both of its dates" {
 }
 
 test "no label causes a panic" (calendar: Calendar, label: Text) { _ = read(calendar, label) }
+
+type Spelling = one_year | fiscal_year | two_years | two_fiscal_years
+type Year = Int where 1000 <= it <= 9000
+
+// Returns every run of twelve months that a publisher could mean by this heading and label.
+fn meanings(heading: (Edge, time.Month)?, spelling: Spelling, year: Year) -> List<Span> {
+  var found = List<Span>()
+  for months_before in 0..24 {
+    start = time.YearMonth { year, month: 12 }.plus_months(-months_before) else panic("it fits")
+    first = start.first_day()
+    last = (start.plus_months(11) else panic("it fits")).last_day()
+    fits_heading = match heading {
+      some((:starting, month)) => first.month == month
+      some((:ending, month)) => last.month == month
+      none => first.month == 1 or spelling is not :one_year
+    }
+
+    fits_label = match (spelling, heading) {
+      (:two_years | :two_fiscal_years, _) => first.year == year and last.year == year + 1
+      (_, some((:ending, _))) => last.year == year
+      (:one_year, _) => first.year == year
+      (:fiscal_year, _) => first.year == year or last.year == year
+    }
+
+    if fits_heading and fits_label { found.push(dates("{first}", "{last}")) }
+  }
+
+  found
+}
+
+test "a year is read just when its heading and label leave one meaning" (year: Year) {
+  month = each(1..=12)
+  heading: (Edge, time.Month)? = each(none, (:starting, month), (:ending, month))
+  name = match heading {
+    some((edge, _)) => "year {edge.name} {time.month_names[month - 1]}"
+    none => "year"
+  }
+
+  for spelling in Spelling.all {
+    label = match spelling {
+      :one_year => "{year}"
+      :fiscal_year => "FY{year}"
+      :two_years => "{year}/{((year + 1) % 100).zero_pad(2)}"
+      :two_fiscal_years => "FY {year}-{year + 1}"
+    }
+
+    expect read_as(name, label)
+      == if meanings(heading, spelling, year) is [only] { only } else { none }
+  }
+}
