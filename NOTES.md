@@ -32,8 +32,9 @@
   no value at all is refused.
 - A period that would reach outside the years 0000 to 9999 is left out.
 - Source rows may be in any order, but two figures for one day are refused.
-- `FY2024` is refused under `year starting July`, since publishers disagree on which year it means.
-  It's accepted under `year ending June`.
+- `FY2024` is refused under `year`, which doesn't say when a fiscal year runs, and under
+  `year starting July`, since publishers disagree on which year it means. It's accepted under
+  `year ending June`.
 - `--to week-starting` or `week-ending` with no weekday means Monday to Sunday.
 - A snapshot is interpolated across a gap of any length. Its boundaries are its readings, and the
   start of its first period.

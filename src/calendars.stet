@@ -15,7 +15,8 @@ pub type Calendar =
   | weeks(Edge, Weekday?)
   | months
   | quarters
-  | years(Edge, Month)
+  | years  // January to December
+  | fiscal_years(Edge, Month)
   | ranges  // Each period gives its own two dates.
 
 const weekday_names: [Str; 7] = [
@@ -34,9 +35,9 @@ pub fn Calendar.from_name(name: Str) -> Calendar? {
     ["week", edge, day] => :weeks(try Edge.from_name(edge), try number_of(day, weekday_names))
     ["month"] => :months
     ["quarter"] => :quarters
-    ["year"] => :years(:starting, 1)
+    ["year"] => :years
     ["year", edge, month] =>
-      :years(try Edge.from_name(edge), try number_of(month, time.month_names))
+      :fiscal_years(try Edge.from_name(edge), try number_of(month, time.month_names))
     ["period"] => :ranges
     else => none
   }
@@ -56,8 +57,8 @@ pub fn Calendar.name(self) -> Text {
     :weeks(edge, some(weekday)) => "week {edge.name} {weekday_names[weekday - 1]}"
     :months => "month"
     :quarters => "quarter"
-    :years(:starting, 1) => "year"
-    :years(edge, month) => "year {edge.name} {time.month_names[month - 1]}"
+    :years => "year"
+    :fiscal_years(edge, month) => "year {edge.name} {time.month_names[month - 1]}"
     :ranges => "period"
   }
 }
@@ -89,8 +90,9 @@ pub spec fn turns_at(calendar: Calendar, boundary: Int) -> Bool {
     :weeks(:ending, some(weekday)) => weekday_on(boundary - 1) == weekday
     :months => month != 0
     :quarters => month is 1 | 4 | 7 | 10
-    :years(:starting, first) => month == first
-    :years(:ending, last) => if last == 12 { month == 1 } else { month == last + 1 }
+    :years => month == 1
+    :fiscal_years(:starting, first) => month == first
+    :fiscal_years(:ending, last) => if last == 12 { month == 1 } else { month == last + 1 }
     :ranges => false
   }
 }
@@ -130,8 +132,9 @@ pub fn Calendar.period_on(self, date: Date) -> Span? {
     :weeks(:ending, some(weekday)) => week_on(date, weekday % 7 + 1)
     :months => months_on(date, 1, 1)
     :quarters => months_on(date, 3, 1)
-    :years(:starting, month) => months_on(date, 12, month)
-    :years(:ending, month) => months_on(date, 12, month % 12 + 1)
+    :years => months_on(date, 12, 1)
+    :fiscal_years(:starting, month) => months_on(date, 12, month)
+    :fiscal_years(:ending, month) => months_on(date, 12, month % 12 + 1)
     :ranges => none
   }
 }

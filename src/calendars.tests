@@ -7,7 +7,7 @@ test "a calendar's name reads back" (calendar: Calendar) {
 }
 
 test "a name may have any case, hyphens and short names" {
-  expect named("Year-Starting-JUL") == :years(:starting, 7)
+  expect named("Year-Starting-JUL") == :fiscal_years(:starting, 7)
   expect named(" week_ending  sat ") == :weeks(:ending, 6)
 }
 

@@ -18,7 +18,12 @@ pub fn write(calendar: Calendar, period: Span) -> Text {
     }
     :months => "{first.year_month()}"
     :quarters => "{year}-Q{(first.month + 2) / 3}"
-    :years(_, _) => if first.month == 1 { year } else { "{year}/{(last.year % 100).zero_pad(2)}" }
+    :years => year
+    :fiscal_years(_, _) => if first.month == 1 {
+      year
+    } else {
+      "{year}/{(last.year % 100).zero_pad(2)}"
+    }
     :ranges => "{first}..{last}"
   }
 }
@@ -55,7 +60,8 @@ pub fn read(calendar: Calendar, label: Str) -> Span? {
       (year, quarter) = try read_numbered(text, "q")
       calendar.period_on(try Date.of(year, quarter * 3, 1))
     }
-    :years(edge, month) => read_year(text, edge, month)
+    :years => calendar.period_on(try Date.of(try read_digits(text, 4), 1, 1))
+    :fiscal_years(edge, month) => read_fiscal_year(text, edge, month)
     :ranges => {
       (first, last) = text.cut_text("..")
       Span.of_dates(try Date.parse(first.trim()), try Date.parse((try last).trim()))
@@ -89,8 +95,8 @@ fn read_numbered(text: Str, letter: Str) -> (Int, Int)? {
 }
 
 // Reads 2023/24, 2023-2024, FY2023-24, or one year, which is the one that `month` falls in.
-fn read_year(text: Str, edge: Edge, month: time.Month) -> Span? {
-  calendar = Calendar.years(edge, month)
+fn read_fiscal_year(text: Str, edge: Edge, month: time.Month) -> Span? {
+  calendar = Calendar.fiscal_years(edge, month)
   years = text.trim_prefix("fy").trim().replace("-", "/").replace("–", "/")
   (first, second) = years.cut('/')
   year = try read_digits(first, 4)
@@ -119,7 +125,7 @@ pub fn hint(calendar: Calendar) -> Text {
   advice = "write it like {write(calendar, example)}"
   match calendar {
     :iso_weeks => "{advice}, or for dates, head the column \"week starting\" or \"week ending\""
-    :years(:starting, 1) => "{advice}, or head the column like \"year starting July\""
+    :years => "{advice}, or for a fiscal year, head the column like \"year ending June\""
     else => advice
   }
 }

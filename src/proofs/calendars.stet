@@ -8,7 +8,7 @@ proof fn is_found_rightly(found: Span?, calendar: Calendar, date: Date) {
   require match calendar {
     :days => found is some(span) and span.start == day and span.end == day + 1
     :iso_weeks | :weeks(_, _) => is_week_on(found, day, first_weekday_of(calendar))
-    :months | :quarters | :years(_, _) =>
+    :months | :quarters | :years | :fiscal_years(_, _) =>
       is_months_on(found, date, months_in(calendar), first_month_of(calendar))
     :ranges => found is none
   }
@@ -16,7 +16,9 @@ proof fn is_found_rightly(found: Span?, calendar: Calendar, date: Date) {
   claim is_period_on(found, calendar, day)
 
   if calendar is :iso_weeks | :weeks(_, _) { week_is_period(found, calendar, day) }
-  if calendar is :months | :quarters | :years(_, _) { months_are_period(found, calendar, date) }
+  if calendar is :months | :quarters | :years | :fiscal_years(_, _) {
+    months_are_period(found, calendar, date)
+  }
 }
 
 spec fn first_weekday_of(calendar: Calendar) -> Int {
@@ -55,8 +57,8 @@ spec fn months_in(calendar: Calendar) -> Int {
 
 spec fn first_month_of(calendar: Calendar) -> Int {
   match calendar {
-    :years(:starting, month) => month
-    :years(:ending, month) => month % 12 + 1
+    :fiscal_years(:starting, month) => month
+    :fiscal_years(:ending, month) => month % 12 + 1
     else => 1
   }
 }
@@ -127,7 +129,7 @@ spec fn starts_period(calendar: Calendar, number: Int) -> Bool {
 }
 
 proof fn periods_start_evenly(calendar: Calendar, date: Date, number: Int) {
-  require calendar is :months | :quarters | :years(_, _)
+  require calendar is :months | :quarters | :years | :fiscal_years(_, _)
 
   spec length = months_in(calendar)
   spec first = first_month_number(date, length, first_month_of(calendar))
@@ -138,7 +140,7 @@ proof fn periods_start_evenly(calendar: Calendar, date: Date, number: Int) {
 }
 
 proof fn months_are_period(found: Span?, calendar: Calendar, date: Date) {
-  require calendar is :months | :quarters | :years(_, _)
+  require calendar is :months | :quarters | :years | :fiscal_years(_, _)
   require is_months_on(found, date, months_in(calendar), first_month_of(calendar))
   claim is_period_on(found, calendar, epoch_day(date))
 
