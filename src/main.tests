@@ -168,6 +168,22 @@ test "a CSV has each cell's status and note, and the two parts of a total" with 
   })
 }
 
+test "a CSV is refused if two of its columns would have the same heading" with scenarios {
+  with_tool(() => {
+    write_file("meter.csv", "month,day,night,night status\n2024-01,310,62,1")
+    expect run_command("meter.csv --total day --total night --to day --format csv")
+      == refused(1, `the CSV would have two columns headed "day", so rename the one in your file`)
+    expect run_command("meter.csv --total night --snapshot 'night status' --format csv") == refused(
+      1,
+      `the CSV would have two columns headed "night status", so rename the one in your file`,
+    )
+
+    // Nothing clashes with these rows, or in text.
+    expect run_command("meter.csv --total day --total night --to week --format csv").exit_code == 0
+    expect rows_of("meter.csv --total day --to day --until 2024-01-01") == ["2024-01-01 ~10 [1]"]
+  })
+}
+
 test "a heading can't run as a spreadsheet formula, and a loss stays a number" with scenarios {
   with_tool(() => {
     write_file("odd.csv", "year,=1+1\n2024,-5.0")
