@@ -11,10 +11,7 @@ import ./spans { Span }
 
 pub fn write(chart: Chart) -> Text {
   var out = csv.Writer.for_people(',', line_ending: :lf)
-  out.write_row(
-    [chart.calendar.name(), "first day", "last day"]
-      + chart.columns.flat_map(column => headings(column.series))
-  )
+  out.write_row(heading_row(chart))
   for at, period in chart.periods {
     var row: List<Text> = [
       labels.write(chart.calendar, period),
@@ -26,6 +23,18 @@ pub fn write(chart: Chart) -> Text {
   }
 
   out.take_text()
+}
+
+fn heading_row(chart: Chart) -> List<Text> {
+  // A program that finds a column by its heading can't get the wrong one.
+  claim if succeeds {
+    every j in 0..result.size {
+      every i in 0..j { result[i] != result[j] }
+    }
+  }
+
+  [chart.calendar.name(), "first day", "last day"]
+    + chart.columns.flat_map(column => headings(column.series))
 }
 
 spec fn width_of(series: Series) -> Int {
