@@ -44,3 +44,5 @@
 - A decimal comma, a currency sign, a lone dash and a row with too few or too many cells are refused.
 - In CSV output, a heading that a spreadsheet would run as a formula gets a leading apostrophe. The
   column sums and the list of shared boundaries are only in the text output.
+- CSV output is refused if two of its headings would be the same, as with a column named `day` and
+  `--to day`, or columns named `Sales` and `Sales status`.

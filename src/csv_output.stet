@@ -7,6 +7,7 @@ import ./charts { Chart }
 import ./footnotes
 import ./labels
 import ./series { Series }
+import ./sheets { InputError }
 import ./spans { Span }
 
 pub fn write(chart: Chart) -> Text {
@@ -33,8 +34,17 @@ fn heading_row(chart: Chart) -> List<Text> {
     }
   }
 
-  [chart.calendar.name(), "first day", "last day"]
+  row: List<Text> = [chart.calendar.name(), "first day", "last day"]
     + chart.columns.flat_map(column => headings(column.series))
+  for at, heading in row {
+    if row[..at].has(heading) {
+      fail InputError {
+        message: "the CSV would have two columns headed \"{heading}\", so rename the one in your file",
+      }
+    }
+  }
+
+  row
 }
 
 spec fn width_of(series: Series) -> Int {
