@@ -92,7 +92,10 @@ unreadable file, and 3 if it couldn't write the output.
 
 **Proved of the pieces of the output,** though putting them on the page is only tested:
 
-- An estimate's text begins with `~`, and its CSV status is `estimate`. An empty cell has no number.
+- A cell shows its own value. An estimate's text begins with `~`, and its CSV status is `estimate`.
+  An empty cell has no number.
+- In a CSV, a total's two parts are in their own fields, and no two columns have the same heading.
+  That last is checked on every run, which is refused if they would.
 - Each cell that isn't exact is under just one footnote, which is its own.
 - An estimate's footnote names each source period that it splits, and the two ends of a run that
   holds the others. A snapshot's gives the dates of both readings.
@@ -103,7 +106,7 @@ unreadable file, and 3 if it couldn't write the output.
   which cells mean "no figure". The proofs take what those give as right.
 - That valid files and declarations are accepted, and the messages for those that aren't.
 - Writing a label or a number, the amounts and days in a footnote or a column's summary, the
-  footnotes' numbers, the CSV's fields for a total's two parts, and the layout of both formats.
+  footnotes' numbers, and the layout of both formats.
 
 test/model.py compares the built program with a day-by-day model, on 400 random sets of files and
 options. It checks every value to its last digit, and every word of the footnotes and summaries.

@@ -2,7 +2,7 @@
 // are in the columns beside it, so that they can't be separated from the number.
 import csv
 import ./amounts
-import ./cells { Cell }
+import ./cells { Cell, value_if_within }
 import ./charts { Chart }
 import ./footnotes
 import ./labels
@@ -70,6 +70,18 @@ fn fields(series: Series, period: Span, cell: Cell) -> List<Text> {
   claim (result[1] == "exact") == (cell is :exact(_))
   claim result[0]
     == if cell.value() is some(value) { amounts.plain(value, series.places) } else { "" }
+
+  // A total's exact part is its whole source periods, and the rest is shown as apportioned.
+  claim if series.kind is :total and cell.value() is some(value) {
+    exact = if cell is :estimate(_, sources) {
+      sources.sum(figure => value_if_within(figure, period))
+    } else {
+      value
+    }
+
+    result[2] == amounts.plain(exact, series.places)
+      and result[3] == amounts.plain(value - exact, series.places)
+  }
 
   places = series.places
   var row: List<Text> = match cell {

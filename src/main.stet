@@ -4,6 +4,7 @@ import io
 import system
 import time { Date }
 import ./amounts { Places }
+import ./calendars { Calendar }
 import ./charts { Chart, has_no_estimate }
 import ./csv_output
 import ./series { Series }
@@ -87,6 +88,11 @@ fn make_chart(options: Options, files: [Sheet]) -> Chart {
   // Each row is one that the editor asked for, and none that has a value is left out.
   claim if succeeds { has_right_rows(result, options) }
   claim if succeeds and options.to is not :listed(_) { have_no_gap(result.periods) }
+
+  // The rows are labeled by the calendar that she chose, or else by their dates.
+  claim if succeeds {
+    result.calendar == if options.to is :regular(calendar) { calendar } else { Calendar.ranges }
+  }
 
   // With no --to, nothing is estimated.
   claim if succeeds and options.to is :shared_periods { has_no_estimate(result) }

@@ -86,12 +86,14 @@ spec fn is_figure_of(figure: Figure, row: Row, column: Int, places: Int) -> Bool
 }
 
 // Every number in the column is a figure for its row's period, with no digit lost. There are no
-// other figures, so an empty cell is never a zero.
+// other figures, so an empty cell is never a zero. Footnotes go by the sheet's file and calendar.
 spec fn is_read_from(series: Series, sheet: Sheet, column: Int) -> Bool {
   figures = series.timeline.figures
-  (every figure in figures {
-    any row in sheet.rows { is_figure_of(figure, row, column, series.places) }
-  })
+  series.file == sheet.file
+    and series.calendar == sheet.calendar
+    and (every figure in figures {
+      any row in sheet.rows { is_figure_of(figure, row, column, series.places) }
+    })
     and every row in sheet.rows {
       if has_figure(row, column) {
         any figure in figures { is_figure_of(figure, row, column, series.places) }

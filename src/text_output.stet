@@ -50,7 +50,8 @@ pub fn write(chart: Chart) -> Text {
 
 fn cell_text(cell: Cell, places: Places) -> Text {
   // Every estimate is marked, and an empty cell never shows a number.
-  claim if cell is :estimate(_, _) { result.starts_with("~") }
+  claim if cell is :estimate(value, _) { result == "~" + amounts.grouped(value, places) }
+
   claim if cell is :exact(value) { result == amounts.grouped(value, places) }
   claim if cell is :missing(_) { result == "n/a" }
 
