@@ -2,15 +2,30 @@
 
 ## Open questions about the spec
 
+- **Should a figure that its file calls an estimate stay one?** Every source figure is taken as
+  exact, and undeclared columns aren't read. So if a year is spread over months with `--format csv`,
+  and that file is recast to quarters, the table says "No value is an estimate". The program could
+  refuse a column whose `status` column says `estimate`, or carry the mark through.
+- **Does `FY2024` always end in 2024?** Under `year ending March` it's read that way. Japan's FY2024
+  ends in March 2025, as some retailers' ends in January 2025, and such a series lands a year early
+  with no warning. The program could refuse it, and ask for `2024/25`.
 - **What is a snapshot on a day with no reading?** A figure is taken as the reading at the close of
   its period's last day. Between two readings the program draws a straight line by days, and marks
   the cell as an estimate. That suits a head count. For a level that moves in steps, such as a bank
-  rate, carrying the last reading forward would be better, and there's no option for it.
+  rate, carrying the last reading forward would be better, and there's no option for it. Nor is there
+  a limit on the gap: readings seven years apart give six or seven years of estimates.
 - **What about a period that a series covers only in part?** Its cell is left empty, since part of a
   total would look like a fall on a chart. So a column can add up to less than its whole source, and
-  the footnotes say by how much.
+  the text output says by how much. An average is treated alike, so prices for trading days alone
+  give no weekly or monthly value. It could be the average of the days that have a figure.
 - **Is "the boundaries they share" an output, or only a step?** It's both. They're listed under the
   table, and they are the periods when the editor chooses none.
+- **Should a shared period need a snapshot's boundary at its start?** It does now, though the cell
+  uses only the last day. So with no `--to`, a budget for 2023/24 and a head count dated 2024-06-30
+  "share no whole period", while `--to year-starting-july` gives both exactly. Only the ends could
+  be required.
+- **Should an average show more places than its source?** It doesn't without `--decimals`, so 1 for
+  January and 2 for February average to an exact 1.
 
 ## Rules that must always hold
 
@@ -41,7 +56,8 @@
 - Shared boundaries are found over all of the data, whatever `--from` and `--until` say.
 - A heading has to match exactly one column in all the files, can be declared only once, and every
   file needs a declared column. Columns come out in the order in which they were declared.
-- A decimal comma, a currency sign, a lone dash and a row with too few or too many cells are refused.
+- A currency sign, a lone dash and a row with too few or too many cells are refused. So is a decimal
+  comma, unless it could separate thousands: `"1,759"` is always 1759.
 - In CSV output, a heading that a spreadsheet would run as a formula gets a leading apostrophe. The
   column sums and the list of shared boundaries are only in the text output.
 - CSV output is refused if two of its headings would be the same, as with a column named `day` and

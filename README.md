@@ -37,7 +37,7 @@ Each is a UTF-8 CSV with commas. The first column's heading says what its period
 | `week starting`, `week ending` | the week's first or last date. You can add its weekday, as in `week ending Saturday` |
 | `month` | `2024-03` or `March 2024` |
 | `quarter` | `2024-Q1` or `Q1 2024`, which is always January to March |
-| `year` | `2024` |
+| `year` | `2024`, which is always January to December |
 | `year starting July`, `year ending June`, or any month | `2023/24` or `2023-24`, or the one year in which the heading's month falls |
 | `period` | `2024-04-06..2025-04-05`, including both days |
 
@@ -48,6 +48,9 @@ that there's no figure. Declare each column that you want by its heading:
 - `--average`: figures are weighted by days.
 - `--snapshot`: each figure is the level on its period's last day. A cell is the level on its own
   last day, interpolated by days if that falls between two readings.
+
+Every figure in a file is taken as exact. So recast your original files, and not a CSV that recast
+wrote, whose estimates would lose their marks.
 
 A cell is `n/a` if a total or an average lacks any of its days, or a snapshot lacks a reading on one
 side.
