@@ -101,10 +101,32 @@ spec fn is_read_from(series: Series, sheet: Sheet, column: Int) -> Bool {
     }
 }
 
+spec fn is_status_of(status: Str, heading: Str) -> Bool {
+  status.strip_suffix(" status") is some(name)
+    and (heading == name
+      or heading == name + " exact part"
+      or heading == name + " apportioned part")
+}
+
+spec fn has_marked_estimate(sheet: Sheet, column: Int) -> Bool {
+  sheet.columns.get(column) is some(heading) and any row in sheet.rows {
+    has_figure(row, column)
+      and amount_in(row, column) is not none
+      and any at, status in sheet.columns {
+        is_status_of(status, heading)
+          and row.cells.get(at) is some(cell)
+          and cell.lower_ascii() == "estimate"
+      }
+  }
+}
+
+// A series' figures are all taken as exact, so its file can't mark any of them as an estimate.
 pub spec fn is_declared(series: Series, sheets: [Sheet], declared: Declaration) -> Bool {
   series.name == declared.name and series.kind == declared.kind and any sheet in sheets {
     any column, heading in sheet.columns {
-      heading == declared.name and is_read_from(series, sheet, column)
+      heading == declared.name
+        and is_read_from(series, sheet, column)
+        and not has_marked_estimate(sheet, column)
     }
   }
 }
