@@ -2,10 +2,6 @@
 
 ## Open questions about the spec
 
-- **Should a figure that its file calls an estimate stay one?** Every source figure is taken as
-  exact, and undeclared columns aren't read. So if a year is spread over months with `--format csv`,
-  and that file is recast to quarters, the table says "No value is an estimate". The program could
-  refuse a column whose `status` column says `estimate`, or carry the mark through.
 - **Does `FY2024` always end in 2024?** Under `year ending March` it's read that way. Japan's FY2024
   ends in March 2025, as some retailers' ends in January 2025, and such a series lands a year early
   with no warning. The program could refuse it, and ask for `2024/25`.
@@ -35,6 +31,8 @@
 4. Any cell that depends on splitting a source period is marked as an estimate, and no other is.
 5. Every estimate has a footnote that says which source periods it came from.
 6. A day that I have no figure for is never counted as zero, and no day is counted twice.
+7. A figure that its own file marks as an estimate never reaches my table as exact.
+8. A status changes nothing about a run that has no such figure.
 
 ## Other rules that a user would notice
 
@@ -56,6 +54,8 @@
 - Shared boundaries are found over all of the data, whatever `--from` and `--until` say.
 - A heading has to match exactly one column in all the files, can be declared only once, and every
   file needs a declared column. Columns come out in the order in which they were declared.
+- A marked estimate is reported before any mistake in the declarations or the numbers. The message
+  names the first file that has one, its first such line, and the leftmost such column on that line.
 - A currency sign, a lone dash and a row with too few or too many cells are refused. So is a decimal
   comma, unless it could separate thousands: `"1,759"` is always 1759.
 - In CSV output, a heading that a spreadsheet would run as a formula gets a leading apostrophe. The

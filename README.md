@@ -49,8 +49,18 @@ that there's no figure. Declare each column that you want by its heading:
 - `--snapshot`: each figure is the level on its period's last day. A cell is the level on its own
   last day, interpolated by days if that falls between two readings.
 
-Every figure in a file is taken as exact. So recast your original files, and not a CSV that recast
-wrote, whose estimates would lose their marks.
+A figure that its own file marks as an estimate would come out as exact, so the run is refused,
+whatever `--to`, `--from` and `--until` say. Use the original figures instead. The mark is the word
+`estimate`, with any capitals or spaces around it, on the figure's row and in a status column:
+
+| If you declare | Its status columns are |
+|-|-|
+| `Budget` | any headed exactly `Budget status` |
+| `Budget exact part` or `Budget apportioned part` | any with that heading and ` status`, and any headed `Budget status` |
+
+Any other status is ignored, and so is `estimate` beside a cell with no figure, in another file or
+for a column that you didn't declare. So a column of recast's CSV that has no estimate can be read
+back. **Once a status column is removed or renamed, its estimates can't be told from exact figures.**
 
 A cell is `n/a` if a total or an average lacks any of its days, or a snapshot lacks a reading on one
 side.
@@ -77,6 +87,7 @@ unreadable file, and 3 if it couldn't write the output.
 
 - Each column is the one that you declared, and is recast as the kind that you declared. Its figures
   are that column's numbers with no digit lost, whatever their decimal places, and no others.
+- None of those numbers is marked as an estimate in a status column of its own file.
 - Each row is a period that you asked for, within `--from` and `--until`, and none that has a value
   is left out. Rows are in order and never overlap, and only your own ranges can leave a gap. A
   calendar's rows are whole days, weeks, months, quarters or years.
@@ -107,12 +118,15 @@ unreadable file, and 3 if it couldn't write the output.
 
 - Reading text: the options, a file's rows, a calendar's name, a period's label and a number, and
   which cells mean "no figure". The proofs take what those give as right.
-- That valid files and declarations are accepted, and the messages for those that aren't.
+- That valid files and declarations are accepted, and the messages for those that aren't, such as
+  which estimate's line is named.
 - Writing a label or a number, the amounts and days in a footnote or a column's summary, the
   footnotes' numbers, and the layout of both formats.
 
 test/model.py compares the built program with a day-by-day model, on 400 random sets of files and
-options. It checks every value to its last digit, and every word of the footnotes and summaries.
+options. It checks every value to its last digit, and every word of the footnotes and summaries. On
+400 more, with status columns, it checks that a run is either refused for its first estimate or gives
+just what it would with no statuses.
 
 **Checked as it runs:** arithmetic stops the program if it overflows, though 30 digits over ten
 thousand years fit. So does an index that's out of range, and the proofs are about runs that don't

@@ -108,15 +108,15 @@ spec fn is_status_of(status: Str, heading: Str) -> Bool {
       or heading == name + " apportioned part")
 }
 
+spec fn is_marked(row: Row, column: Int, status: Int) -> Bool {
+  amount_in(row, column) is not none
+    and row.cells.get(status) is some(cell)
+    and cell.equals_no_case_ascii("estimate")
+}
+
 spec fn has_marked_estimate(sheet: Sheet, column: Int) -> Bool {
-  sheet.columns.get(column) is some(heading) and any row in sheet.rows {
-    has_figure(row, column)
-      and amount_in(row, column) is not none
-      and any at, status in sheet.columns {
-        is_status_of(status, heading)
-          and row.cells.get(at) is some(cell)
-          and cell.lower_ascii() == "estimate"
-      }
+  sheet.columns.get(column) is some(heading) and any status, other in sheet.columns {
+    is_status_of(other, heading) and any row in sheet.rows { is_marked(row, column, status) }
   }
 }
 
@@ -142,13 +142,16 @@ spec fn are_declared(
   }
 }
 
-// Reads the declared columns, in the order of their declarations. Other columns are left unread.
+// Reads the declared columns, in the order of their declarations. Of the other columns, only their
+// statuses are read.
 pub fn find_series(
   sheets: [Sheet],
   declarations: [Declaration],
   min_places: Places,
 ) -> List<Series> {
   claim if succeeds { are_declared(result, sheets, declarations, min_places) }
+
+  for sheet in sheets { sheet.refuse_estimates(declarations) }
 
   var found = List<Series>()
   for declared in declarations {
@@ -198,6 +201,79 @@ fn locate(sheets: [Sheet], name: Str) -> (Int, Int) {
       }
     }
   }
+}
+
+// Fails at the first line that marks a declared figure as an estimate.
+fn Sheet.refuse_estimates(self, declarations: [Declaration]) {
+  claim fails == any column, heading in @columns {
+    declarations.any(declared => declared.name == heading) and has_marked_estimate(self, column)
+  }
+
+  pairs = @columns_with_statuses(declarations)
+  for done, row in @rows {
+    invariant every earlier in @rows[..done] {
+      every (column, status) in pairs { not is_marked(earlier, column, status) }
+    }
+
+    for (column, status) in pairs {
+      if row.marks_estimate(column, status) {
+        fail error_at(
+          @file,
+          row.line,
+          "the figure for \"{@columns[column]}\" is marked as an estimate, so use the original figures",
+        )
+      }
+    }
+  }
+}
+
+// Pairs the position of each declared column with that of each of its status columns.
+fn Sheet.columns_with_statuses(self, declarations: [Declaration]) -> List<(Int, Int)> {
+  claim every (column, status) in result {
+    @columns.get(column) is some(heading)
+      and @columns.get(status) is some(other)
+      and declarations.any(declared => declared.name == heading)
+      and is_status_of(other, heading)
+  }
+
+  claim every column, heading in @columns {
+    every status, other in @columns {
+      if declarations.any(declared => declared.name == heading) and is_status_of(other, heading) {
+        result.has((column, status))
+      }
+    }
+  }
+
+  var pairs = List<(Int, Int)>()
+  for column, heading in @columns {
+    if not declarations.any(declared => declared.name == heading) { continue }
+    wanted = status_headings(heading)
+    for status, other in @columns {
+      if wanted.has(other) { pairs.push((column, status)) }
+    }
+  }
+
+  pairs
+}
+
+// In recast's own CSV, a total's two parts share its status.
+fn status_headings(heading: Str) -> List<Text> {
+  claim every status: Text { result.has(status) == is_status_of(status, heading) }
+
+  var headings: List<Text> = ["{heading} status"]
+  for part in [" exact part", " apportioned part"] {
+    if heading.strip_suffix(part) is some(total) { headings.push("{total} status") }
+  }
+
+  headings
+}
+
+fn Row.marks_estimate(self, column: Int, status: Int) -> Bool {
+  claim result == is_marked(self, column, status)
+
+  if not @cells[status].equals_no_case_ascii("estimate") { return false }
+  _ = Amount.parse(@cells[column]) catch _ { return false }
+  true
 }
 
 fn is_no_figure(cell: Str) -> Bool { cell.lower_ascii() is "" | "na" | "n/a" }
