@@ -250,6 +250,17 @@ test "a year that was spread over months can't come back as exact quarters" with
   })
 }
 
+test "an estimate can't come back under a heading that looks like a number" with scenarios {
+  with_tool(() => {
+    write_file("cases.csv", "year,+5%\n2024,1260")
+    months = run_command("cases.csv --total +5% --to month --format csv").stdout
+    expect months.contains(`"+5%","'+5% status"`)
+    write_file("months.csv", months)
+    expect run_command("months.csv --total +5% --to quarter")
+      == refused_as_estimate("months.csv", 2, "+5%")
+  })
+}
+
 test "an estimate is refused even if it's outside the chart's dates" with scenarios {
   with_tool(() => {
     write_file(
