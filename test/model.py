@@ -461,10 +461,26 @@ def check_statuses(rng):
     seen.update({"estimate ignored": has_word and got[0] == 0})
 
 
+def check_round_trip(rng):
+    """Whatever a series is called, no number that recast estimated can be read back from its CSV."""
+    pieces = ["A", "5", "%", "+", "-", "-5", "=", "@", "'", '"', ",", ";", " ", "\n", " status", " exact part"]
+    name = "".join(rng.choices(pieces, k=rng.randint(0, 4))).strip()
+    kind = rng.choice(["total", "average", "snapshot"])
+    years = [["year", name], ["2023", "100"], ["2024", "1200"]]
+    code, output, _ = run_on({"years.csv": years}, [f"--{kind}={name}", "--to", "quarter", "--format", "csv"])
+    assert code == 0, name
+    rows = list(csv.reader(io.StringIO(output)))
+    for column in [3, 5, 6] if kind == "total" else [3]:
+        code, output, message = run_on({"quarters.csv": rows}, [f"--{kind}={rows[0][column].strip()}"])
+        assert (code, output) == (1, "") and "is marked as an estimate" in message, rows[0]
+    seen.update({"blank heading": name == "", "status escaped alone": rows[0][4] != f"{rows[0][3]} status"})
+
+
 for seed in range(400):
     try:
         check_case(random.Random(seed))
         check_statuses(random.Random(seed))
+        check_round_trip(random.Random(seed))
     except AssertionError:
         print(f"failed with seed {seed}")
         raise
