@@ -60,5 +60,7 @@
   comma, unless it could separate thousands: `"1,759"` is always 1759.
 - In CSV output, a heading that a spreadsheet would run as a formula gets a leading apostrophe. The
   column sums and the list of shared boundaries are only in the text output.
+- Such an apostrophe doesn't hide a status column: `'+5% status`, which is what recast writes beside
+  `+5%`, counts as `+5% status`. A blank heading's status column is ` status`, with its space.
 - CSV output is refused if two of its headings would be the same, as with a column named `day` and
   `--to day`, or columns named `Sales` and `Sales status`.

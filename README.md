@@ -116,8 +116,9 @@ unreadable file, and 3 if it couldn't write the output.
 
 **Only tested:**
 
-- Reading text: the options, a file's rows, a calendar's name, a period's label and a number, and
-  which cells mean "no figure". The proofs take what those give as right.
+- Reading text: the options, a file's rows, a calendar's name, a period's label and a number,
+  which cells mean "no figure", and the apostrophes that a CSV adds to headings. The proofs take what
+  those give as right.
 - That valid files and declarations are accepted, and the messages for those that aren't, such as
   which estimate's line is named.
 - Writing a label or a number, the amounts and days in a footnote or a column's summary, the
@@ -126,7 +127,8 @@ unreadable file, and 3 if it couldn't write the output.
 test/model.py compares the built program with a day-by-day model, on 400 random sets of files and
 options. It checks every value to its last digit, and every word of the footnotes and summaries. On
 400 more, with status columns, it checks that a run is either refused for its first estimate or gives
-just what it would with no statuses.
+just what it would with no statuses. It also gives recast its own estimates back, under 400 random
+headings, and each has to be refused.
 
 **Checked as it runs:** arithmetic stops the program if it overflows, though 30 digits over ten
 thousand years fit. So does an index that's out of range, and the proofs are about runs that don't

@@ -13,7 +13,15 @@ pub data InputError { message: Text }
 
 pub data Declaration { name: Text, kind: Kind }
 
-pub type Sheet { file: Text, calendar: Calendar, columns: List<Text>, rows: List<Row> }
+pub type Sheet {
+  file: Text,
+  calendar: Calendar,
+  columns: List<Text>,
+  // The same headings as recast's CSV meant them: untrimmed, and without the apostrophes that guard
+  // against formulas. It gives one to "+5% status", but none to "+5%".
+  unescaped: List<Text>,
+  rows: List<Row>,
+}
 
 data Row { line: Int, period: Span, cells: List<Text> }
 
@@ -30,6 +38,7 @@ pub fn Sheet.parse(file: Str, text: Str) -> Sheet {
     "the first heading is \"{headings[0]}\", but it has to name the periods, as in: {calendars.choices}",
   )
 
+  unescaped = reader.row[1..].map(heading => csv.unescape_formula(heading))
   var rows = List<Row>()
   while next_row(file, edit reader) is some(cells) {
     line = reader.line
@@ -47,7 +56,7 @@ pub fn Sheet.parse(file: Str, text: Str) -> Sheet {
     rows.push(Row { line, period, cells: cells[1..] })
   }
 
-  Sheet { file, calendar, columns: headings[1..], rows }
+  Sheet { file, calendar, columns: headings[1..], unescaped, rows }
 }
 
 // Returns the trimmed cells of the next row that has anything in it.
@@ -108,6 +117,16 @@ spec fn is_status_of(status: Str, heading: Str) -> Bool {
       or heading == name + " apportioned part")
 }
 
+spec fn is_status_column(sheet: Sheet, status: Int, column: Int) -> Bool {
+  is_status_in(sheet.columns, status, column) or is_status_in(sheet.unescaped, status, column)
+}
+
+spec fn is_status_in(headings: [Text], status: Int, column: Int) -> Bool {
+  headings.get(status) is some(other)
+    and headings.get(column) is some(heading)
+    and is_status_of(other, heading)
+}
+
 spec fn is_marked(row: Row, column: Int, status: Int) -> Bool {
   amount_in(row, column) is not none
     and row.cells.get(status) is some(cell)
@@ -115,8 +134,9 @@ spec fn is_marked(row: Row, column: Int, status: Int) -> Bool {
 }
 
 spec fn has_marked_estimate(sheet: Sheet, column: Int) -> Bool {
-  sheet.columns.get(column) is some(heading) and any status, other in sheet.columns {
-    is_status_of(other, heading) and any row in sheet.rows { is_marked(row, column, status) }
+  any status in 0..sheet.columns.size {
+    is_status_column(sheet, status, column)
+      and any row in sheet.rows { is_marked(row, column, status) }
   }
 }
 
@@ -231,14 +251,15 @@ fn Sheet.refuse_estimates(self, declarations: [Declaration]) {
 fn Sheet.columns_with_statuses(self, declarations: [Declaration]) -> List<(Int, Int)> {
   claim every (column, status) in result {
     @columns.get(column) is some(heading)
-      and @columns.get(status) is some(other)
       and declarations.any(declared => declared.name == heading)
-      and is_status_of(other, heading)
+      and 0 <= status < @columns.size
+      and is_status_column(self, status, column)
   }
 
   claim every column, heading in @columns {
-    every status, other in @columns {
-      if declarations.any(declared => declared.name == heading) and is_status_of(other, heading) {
+    every status in 0..@columns.size {
+      if declarations.any(declared => declared.name == heading)
+          and is_status_column(self, status, column) {
         result.has((column, status))
       }
     }
@@ -248,8 +269,11 @@ fn Sheet.columns_with_statuses(self, declarations: [Declaration]) -> List<(Int, 
   for column, heading in @columns {
     if not declarations.any(declared => declared.name == heading) { continue }
     wanted = status_headings(heading)
+    wanted_unescaped = status_headings(@unescaped[column])
     for status, other in @columns {
-      if wanted.has(other) { pairs.push((column, status)) }
+      if wanted.has(other) or wanted_unescaped.has(@unescaped[status]) {
+        pairs.push((column, status))
+      }
     }
   }
 
