@@ -41,13 +41,17 @@ Each is a UTF-8 CSV with commas. The first column's heading says what its period
 | `year starting July`, `year ending June`, or any month | `2023/24` or `2023-24`, or the one year in which the heading's month falls |
 | `period` | `2024-04-06..2025-04-05`, including both days |
 
-Numbers look like `-1234.5` or `"1,234.5"`, with up to 30 digits. An empty cell, `NA` or `n/a` means
-that there's no figure. Declare each column that you want by its heading:
+`FY2024` under `year ending March` is the year that ends in March 2024. A file can't show that its
+publisher meant otherwise, so where a year is named for its start, as in Japan, write `2024/25`.
+
+Numbers look like `-1234.5` or `"1,234.5"`, with up to 30 digits. Decimal commas aren't read:
+`"1,759"` is always 1759, and `"1,5"` is refused. An empty cell, `NA` or `n/a` means that there's no
+figure. Declare each column that you want by its heading:
 
 - `--total`: figures are added, and one that straddles a boundary is shared out by days.
 - `--average`: figures are weighted by days.
 - `--snapshot`: each figure is the level on its period's last day. A cell is the level on its own
-  last day, interpolated by days if that falls between two readings.
+  last day, interpolated by days if that falls between two readings, however far apart they are.
 
 A figure that its own file marks as an estimate would come out as exact, so the run is refused,
 whatever `--to`, `--from` and `--until` say. Use the original figures instead. The mark is the word
@@ -70,9 +74,12 @@ side.
 - `--to` takes a heading from the table above, such as `month` or `year-starting-july`, or ranges of
   your own, as in `2024-01-01..2024-03-15,2024-03-16..2024-06-30`.
 - With no `--to`, the rows run between the boundaries that all the series share, so nothing is
-  estimated.
+  estimated. Such a row needs a shared boundary at both ends, for a snapshot too. With two or more
+  series, the text output lists those boundaries.
 - `--from DATE` and `--until DATE` keep only the periods that lie wholly within those dates.
-- Values are rounded to their source's decimal places. `--decimals 2` shows at least two.
+- Values are rounded to their source's decimal places. `--decimals 2` shows at least two. That goes
+  for an average too, and rounding doesn't make it an estimate: 1 for January and 2 for February
+  average to an exact 1.
 - `--format csv` is for a charting program. Beside each value are its status (`exact`, `estimate` or
   `missing`) and its footnote, and for a total, its exact and apportioned parts.
 

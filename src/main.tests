@@ -231,6 +231,27 @@ test "a fiscal year is refused until its heading says when it runs" with scenari
   })
 }
 
+test "FY2024 is the year that ends in 2024, and 2024/25 is the next" with scenarios {
+  with_tool(() => {
+    write_file("tax.csv", "year ending March,Tax\nFY2024,100\n2024/25,110\n")
+    expect run_command("tax.csv --total Tax --to year-starting-april --format csv").stdout == """
+      year starting April,first day,last day,Tax,Tax status,Tax exact part,Tax apportioned part,Tax note
+      2023/24,2023-04-01,2024-03-31,100,exact,100,0,
+      2024/25,2024-04-01,2025-03-31,110,exact,110,0,
+
+      """
+  })
+}
+
+test "an average keeps its source's places, and is exact though it's rounded" with scenarios {
+  with_tool(() => {
+    write_file("wait.csv", "month,Wait\n2024-01,1\n2024-02,2")
+    command = "wait.csv --average Wait --to 2024-01-01..2024-02-29"
+    expect rows_of(command) == ["2024-01-01..2024-02-29 1"]
+    expect rows_of("{command} --decimals 2") == ["2024-01-01..2024-02-29 1.48"]
+  })
+}
+
 fn refused_as_estimate(file: Str, line: Int, column: Str) -> CommandResult {
   refused(
     1,
