@@ -29,3 +29,11 @@ assert len(months) == 10000 * 12
 assert all(row[4] == "estimate" for row in months)
 assert sum(int(row[3]) for row in months) == largest
 assert rows("one.csv", "--average", "A")[0][3:5] == [str(largest), "exact"]
+
+# The only estimate is on the last of all those days.
+with open("marked.csv", "w") as file:
+    file.write("day,A,A status\n")
+    file.writelines(f"{date.fromordinal(day)},1,{'estimate' if day == days[-1] else 'exact'}\n" for day in days)
+result = subprocess.run([os.environ["PROGRAM"], "marked.csv", "--total", "A"], capture_output=True, text=True)
+assert (result.returncode, result.stdout) == (1, ""), result.stderr
+assert f'line {len(days) + 1}: the figure for "A" is marked as an estimate' in result.stderr
