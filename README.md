@@ -61,10 +61,12 @@ whatever `--to`, `--from` and `--until` say. Use the original figures instead. T
 |-|-|
 | `Budget` | any headed exactly `Budget status` |
 | `Budget exact part` or `Budget apportioned part` | any with that heading and ` status`, and any headed `Budget status` |
+| `+5%` | any headed `+5% status`, or `'+5% status` with the apostrophe that recast's CSV adds |
 
 Any other status is ignored, and so is `estimate` beside a cell with no figure, in another file or
 for a column that you didn't declare. So a column of recast's CSV that has no estimate can be read
-back. **Once a status column is removed or renamed, its estimates can't be told from exact figures.**
+back. **Once a status column is removed or renamed, its estimates can't be told from exact
+figures.**
 
 A cell is `n/a` if a total or an average lacks any of its days, or a snapshot lacks a reading on one
 side.
@@ -123,8 +125,8 @@ unreadable file, and 3 if it couldn't write the output.
 
 **Only tested:**
 
-- Reading text: the options, a file's rows, a calendar's name, a period's label and a number,
-  which cells mean "no figure", and the apostrophes that a CSV adds to headings. The proofs take what
+- Reading text: the options, a file's rows, a calendar's name, a period's label and a number, which
+  cells mean "no figure", and the apostrophes that a CSV adds to headings. The proofs take what
   those give as right.
 - That valid files and declarations are accepted, and the messages for those that aren't, such as
   which estimate's line is named.
@@ -133,9 +135,9 @@ unreadable file, and 3 if it couldn't write the output.
 
 test/model.py compares the built program with a day-by-day model, on 400 random sets of files and
 options. It checks every value to its last digit, and every word of the footnotes and summaries. On
-400 more, with status columns, it checks that a run is either refused for its first estimate or gives
-just what it would with no statuses. It also gives recast its own estimates back, under 400 random
-headings, and each has to be refused.
+400 more, with status columns, it checks that a run is either refused for its first estimate or
+gives just what it would with no statuses. It also gives recast its own estimates back, under 400
+random headings, and each has to be refused.
 
 **Checked as it runs:** arithmetic stops the program if it overflows, though 30 digits over ten
 thousand years fit. So does an index that's out of range, and the proofs are about runs that don't
