@@ -2,7 +2,10 @@
 
 ## Open questions about the spec
 
-None.
+- Should a figure that's left out still set its column's decimal places? For now it doesn't, since
+  a Saturday's `1.25` among whole numbers would then change how the working days are rounded.
+- Should a row of the holidays file with too few or too many cells be refused, as in other files?
+  For now it isn't, since the other columns are "optional and ignored".
 
 ## Rules that must always hold
 
@@ -14,6 +17,12 @@ None.
 6. A day that I have no figure for is never counted as zero, and no day is counted twice.
 7. A figure that its own file marks as an estimate never reaches my table as exact.
 8. A status changes nothing about a run that has no such figure.
+9. In a working-day column, a closed day never gets any of a total, weighs in an average or moves a
+   snapshot.
+10. Nothing is lost to a closed day: totals still add up exactly to their source. Rules 1 to 8 hold
+    for a working-day column too, counting working days.
+11. `--working-days`, `--weekend` and `--holidays` never change an ordinary column's cell for a given
+    period.
 
 ## Other rules that a user would notice
 
@@ -30,12 +39,16 @@ None.
   `year starting July`, since publishers disagree on which year it means.
 - `--to week-starting` or `week-ending` with no weekday means Monday to Sunday.
 - A snapshot's boundaries are its readings, and the start of its first period.
+- A figure that's left out of a working-day column gives it no boundary.
 - Shared boundaries are found over all of the data, whatever `--from` and `--until` say.
 - A heading has to match exactly one column in all the files, can be declared only once, and every
   file needs a declared column. Columns come out in the order in which they were declared.
 - A marked estimate is reported before any mistake in the declarations or the numbers. The message
   names the first file that has one, its first such line, and the leftmost such column on that line.
-- A currency sign, a lone dash and a row with too few or too many cells are refused.
+- A total other than zero with no working day is reported next, and is chosen in the same way.
+- `--weekend` may repeat a day or have spaces around its names, and `none` may have any capitals.
+- A holidays file may have just its heading, but an empty one is refused.
+- A currency sign, a lone dash and a row of figures with too few or too many cells are refused.
 - In CSV output, a heading that a spreadsheet would run as a formula gets a leading apostrophe. The
   column sums and the list of shared boundaries are only in the text output.
 - Such an apostrophe doesn't hide a status column: `'+5% status`, which is what recast writes beside
