@@ -65,7 +65,7 @@ pub fn Calendar.name(self) -> Text {
 
 // The terms that the claims use. They call none of the code below.
 
-spec fn weekday_on(day: Int) -> Int { (day + 3).floor_mod(7) + 1 }  // Day 0 was a Thursday.
+pub spec fn weekday_on(day: Int) -> Int { (day + 3).floor_mod(7) + 1 }  // Day 0 was a Thursday.
 
 // It's 0 unless the boundary is at the start of a month.
 spec fn month_starting_at(boundary: Int) -> Int {

@@ -1,0 +1,119 @@
+// Says which days a series runs on, and numbers them as if the closed days weren't there. Sharing
+// by working days is then the same arithmetic as sharing by days.
+import ./calendars { weekday_on }
+import ./spans { Boundary, Span, end_of_time, start_of_time }
+
+pub type Schedule = every_day | working(Frozen<WorkingDays>)
+
+// It starts with Monday.
+pub data Weekend { is_closed: [Bool; 7] }
+
+pub const saturday_and_sunday = Weekend {
+  is_closed: [false, false, false, false, false, true, true],
+}
+
+// The periods may be in any order, and may overlap.
+pub data Holidays { file: Text, periods: List<Span> }
+
+pub type WorkingDays {
+  pub readonly weekend: Weekend,
+  pub readonly holidays: Holidays?,
+  days_off: List<Boundary>,  // The holidays that aren't on a weekend, in order.
+}
+
+// The terms that the claims use. They go a day at a time, and call none of the code below.
+
+spec fn is_weekend(weekend: Weekend, day: Int) -> Bool { weekend.is_closed[weekday_on(day) - 1] }
+
+spec fn is_holiday(holidays: Holidays?, day: Int) -> Bool {
+  holidays is some(listed) and any period in listed.periods { period.start <= day < period.end }
+}
+
+pub spec fn runs_on(schedule: Schedule, day: Int) -> Bool {
+  match schedule {
+    :every_day => true
+    :working(days) => not is_weekend(days.weekend, day) and not is_holiday(days.holidays, day)
+  }
+}
+
+// Where a boundary would be if the closed days before it were taken out.
+pub spec fn position_of(schedule: Schedule, boundary: Int) -> Int {
+  if boundary <= start_of_time { return boundary }
+  position_of(schedule, boundary - 1) + if runs_on(schedule, boundary - 1) { 1 } else { 0 }
+}
+
+pub spec fn has_working_day(schedule: Schedule, period: Span) -> Bool {
+  position_of(schedule, period.start) < position_of(schedule, period.end)
+}
+
+pub spec fn is_span_of(span: Span, schedule: Schedule, period: Span) -> Bool {
+  span.start == position_of(schedule, period.start)
+    and span.end == position_of(schedule, period.end)
+}
+
+pub fn WorkingDays.new(weekend: Weekend, take holidays: Holidays?) -> WorkingDays {
+  claim result.weekend == weekend and result.holidays == old holidays
+
+  days_off = if holidays is some(listed) { weekend.open_days_in(listed.periods) } else { [] }
+  WorkingDays { weekend, holidays, days_off }
+}
+
+fn Weekend.has(self, day: Int) -> Bool { @is_closed[(day + 3).floor_mod(7)] }
+
+// Each day is looked at once, however many of the periods have it.
+fn Weekend.open_days_in(self, periods: [Span]) -> List<Boundary> {
+  var days = List<Boundary>(), reached: Boundary = start_of_time
+  for period in periods.sorted_by(period => period.start) {
+    for day in max(period.start, reached)..period.end {
+      if not @has(day) { days.push(day) }
+    }
+
+    reached = max(reached, period.end)
+  }
+
+  days
+}
+
+// Counts from the Monday before day 0, so it's negative for earlier boundaries.
+fn Weekend.days_before(self, boundary: Boundary) -> Int {
+  weeks = (boundary + 3).floor_div(7)
+  rest = (boundary + 3).floor_mod(7)
+  weeks * @is_closed.count(closed => closed) + @is_closed[..rest].count(closed => closed)
+}
+
+pub fn Schedule.position(self, boundary: Boundary) -> Boundary {
+  claim result == position_of(self, boundary)
+
+  :working(days) = self else return boundary
+  weekends = days.weekend.days_before(boundary) - days.weekend.days_before(start_of_time)
+  boundary - weekends - days.days_off.partition_point(day => day < boundary)
+}
+
+// Returns the positions of a period's working days, or none if it has no working day.
+pub fn Schedule.span_of(self, period: Span) -> Span? {
+  claim (result is not none) == has_working_day(self, period)
+  claim if result is some(span) { is_span_of(span, self, period) }
+
+  start = @position(period.start)
+  end = @position(period.end)
+  if start < end { Span { start, end } } else { none }
+}
+
+// Returns the first boundary that's at `position` or beyond. If there's none, the result is after
+// the end of time.
+pub fn Schedule.first_at(self, position: Int) -> Int {
+  require start_of_time <= position <= end_of_time + 1
+  claim start_of_time <= result <= end_of_time + 1
+  claim every boundary: Boundary {
+    (boundary >= result) == (position_of(self, boundary) >= position)
+  }
+
+  if self is :every_day { return position }
+  var low = start_of_time, high = end_of_time + 1
+  while low < high {
+    middle = low + (high - low) / 2
+    if @position(middle) < position { low = middle + 1 } else { high = middle }
+  }
+
+  low
+}

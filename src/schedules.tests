@@ -1,0 +1,37 @@
+import time
+import ./helpers { dates, span }
+
+fn working(weekend: Weekend, periods: [Span]) -> Schedule {
+  :working(Frozen.of(WorkingDays(weekend, Holidays { file: "", periods: copy periods })))
+}
+
+test "a period's span has a day for each of its working days" {
+  easter = working(saturday_and_sunday, [dates("2024-03-29", "2024-04-01")])
+  expect easter.span_of(dates("2024-03-01", "2024-03-31"))?.days() == 20
+  expect easter.span_of(dates("2024-04-01", "2024-04-30"))?.days() == 21
+  expect easter.span_of(dates("2024-03-29", "2024-04-01")) is none
+  expect Schedule.every_day.span_of(span(2, 4)) == span(2, 4)
+}
+
+test "just the working days move the position, whatever the weekend and the holidays" (
+  is_closed: [Bool; 7],
+  holidays: List<(u8, u8)>,
+) {
+  origin = each(start_of_time, -30, end_of_time - 60)
+  periods = holidays.map(((at, days)) => span(origin + at % 55, origin + at % 55 + days % 6 + 1))
+  schedule = working(Weekend { is_closed }, periods)
+  expect schedule.position(start_of_time) == start_of_time
+  for day in origin..origin + 60 {
+    is_off = is_closed[time.Date.from_day_number(day).weekday() - 1]
+      or periods.any(period => period.start <= day < period.end)
+    position = schedule.position(day)
+    expect schedule.position(day + 1) == position + if is_off { 0 } else { 1 }
+    if not is_off { expect schedule.first_at(position + 1) == day + 1 }
+  }
+}
+
+test "no boundary reaches a position after the last working day" {
+  schedule = each(Schedule.every_day, working(saturday_and_sunday, []))
+  expect schedule.first_at(start_of_time) == start_of_time
+  expect schedule.first_at(schedule.position(end_of_time) + 1) == end_of_time + 1
+}
