@@ -12,7 +12,7 @@ import ./timelines { Figure }
 // tested.
 
 spec fn names(note: [u8], series: Series, figure: Figure) -> Bool {
-  note.contains(labels.write(series.calendar, figure.span))
+  note.contains(labels.write(series.calendar, figure.period))
 }
 
 // A run of figures is named by its first and its last.
@@ -118,14 +118,14 @@ fn split_figures(sources: [Figure], period: Span) -> List<Figure> {
 fn name_split(series: Series, figure: Figure, period: Span) -> Text {
   claim names(result, series, figure)
 
-  name = labels.describe(series.calendar, figure.span)
+  name = labels.describe(series.calendar, figure.period)
   "{name} ({figure.span.days_shared_with(period)} of {figure.span.days()} days)"
 }
 
 fn name_all(series: Series, figures: [Figure]) -> Text {
   claim names_run(result, series, figures)
 
-  labels.describe_run(series.calendar, figures[0].span, figures[figures.size - 1].span)
+  labels.describe_run(series.calendar, figures[0].period, figures[figures.size - 1].period)
 }
 
 // Says what a column is and how much of it is estimated. For a total, it accounts for the source.

@@ -6,7 +6,7 @@ import ./timelines { Figure, Timeline, Units }
 pub fn span(start: Boundary, end: Boundary) -> Span { Span { start, end } }
 
 pub fn figure(start: Boundary, end: Boundary, value: Units) -> Figure {
-  Figure { span: span(start, end), value }
+  Figure { period: span(start, end), span: span(start, end), value }
 }
 
 pub fn date(text: Str) -> time.Date { time.Date.parse(text) else panic("that's a date") }

@@ -89,6 +89,7 @@ spec fn amount_in(row: Row, column: Int) -> Amount? {
 spec fn is_figure_of(figure: Figure, row: Row, column: Int, places: Int) -> Bool {
   has_figure(row, column)
     and amount_in(row, column) is some(amount)
+    and figure.period == row.period
     and figure.span == row.period
     and amount.places <= places
     and figure.value == amounts.scaled(amount, places)
@@ -343,13 +344,13 @@ fn Sheet.series(self, column: Int, declared: Declaration, min_places: Places) ->
     fail InputError { message: "{@file}: \"{name}\" has no figures" }
   }
 
-  figures = found.map(((line, span, amount)) => {
+  figures = found.map(((line, period, amount)) => {
     value = amount.units_in(places) else fail error_at(
       @file,
       line,
       "with {places.with_noun("decimal place", "decimal places")}, \"{name}\" has more than {amounts.max_digits} digits",
     )
-    Figure { span, value }
+    Figure { period, span: period, value }
   })
 
   spec filled = @rows.filter(one => has_figure(one, column))

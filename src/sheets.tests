@@ -14,9 +14,11 @@ test "a spreadsheet's export is read, in any order and with gaps" {
     "\u{feff}Month, Sales,Note\r\n2024-04,\"1,200\",late\r\n,,\r\n2024-03,n/a,\r\n2024-02,,\r\n 2024-01 , 0.25 ,\r\n"
   )
   expect sales.calendar == :months and sales.places == 2
+  january = dates("2024-01-01", "2024-01-31")
+  april = dates("2024-04-01", "2024-04-30")
   expect sales.timeline.figures == [
-    Figure { span: dates("2024-01-01", "2024-01-31"), value: 25 },
-    Figure { span: dates("2024-04-01", "2024-04-30"), value: 120_000 },
+    Figure { period: january, span: january, value: 25 },
+    Figure { period: april, span: april, value: 120_000 },
   ]
 }
 

@@ -6,7 +6,9 @@ import ./spans { Span }
 pub const max_units: i128 = 999_999_999_999_999_999_999_999_999_999
 pub type Units = i128 where -max_units <= it <= max_units
 
-pub data Figure { span: Span, value: Units }
+// `period` has the figure's dates, and `span` has its days as its series' schedule numbers them.
+// They're the same for a series that runs every day.
+pub data Figure { period: Span, span: Span, value: Units }
 
 pub type Timeline { pub readonly figures: List<Figure> }
   // No day is counted twice.
@@ -33,9 +35,11 @@ pub fn Timeline.new(unsorted: [Figure]) -> Timeline {
 
   figures = unsorted.sorted_by(figure => figure.span.start)
   for at in 1..figures.size {
-    earlier = figures[at - 1].span
-    later = figures[at].span
-    if earlier.end > later.start { fail Overlap { earlier, later } }
+    earlier = figures[at - 1]
+    later = figures[at]
+    if earlier.span.end > later.span.start {
+      fail Overlap { earlier: earlier.period, later: later.period }
+    }
   }
 
   Timeline { figures }
