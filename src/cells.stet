@@ -1,4 +1,6 @@
 // Works out one cell of the table: a series' value for one of the chosen periods.
+// Its spans are numbered by the series' schedule, so for a working-day column a "day" here is a
+// working day.
 part proofs/cells
 
 import ./spans { Boundary, Span }

@@ -6,6 +6,7 @@ import ./cells { Cell, value_if_within }
 import ./charts { Chart }
 import ./footnotes
 import ./labels
+import ./schedules { span_for }
 import ./series { Series }
 import ./sheets { InputError }
 import ./spans { Span }
@@ -74,7 +75,7 @@ fn fields(series: Series, period: Span, cell: Cell) -> List<Text> {
   // A total's exact part is its whole source periods, and the rest is shown as apportioned.
   claim if series.kind is :total and cell.value() is some(value) {
     exact = if cell is :estimate(_, sources) {
-      sources.sum(figure => value_if_within(figure, period))
+      sources.sum(figure => value_if_within(figure, span_for(series.schedule, period) else period))
     } else {
       value
     }
@@ -94,7 +95,8 @@ fn fields(series: Series, period: Span, cell: Cell) -> List<Text> {
     row.append(match cell {
       :exact(value) => [amounts.plain(value, places), amounts.plain(0, places)]
       :estimate(value, sources) => {
-        exact = cells.exact_part(sources, period)
+        span = series.schedule.span_of(period) else panic("an estimate has a working day")
+        exact = cells.exact_part(sources, span)
         [amounts.plain(exact, places), amounts.plain(value - exact, places)]
       }
       :missing(_) => ["", ""]

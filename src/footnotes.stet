@@ -4,6 +4,7 @@ import ./amounts
 import ./cells { Cell }
 import ./charts { Column }
 import ./labels
+import ./schedules { span_for }
 import ./series { Series }
 import ./spans { Boundary, Span }
 import ./timelines { Figure }
@@ -21,20 +22,20 @@ spec fn names_run(note: [u8], series: Series, figures: [Figure]) -> Bool {
     or (names(note, series, figures[0]) and names(note, series, figures[figures.size - 1]))
 }
 
-spec fn is_whole(figure: Figure, period: Span) -> Bool {
-  period.start <= figure.span.start and figure.span.end <= period.end
+spec fn is_whole(figure: Figure, span: Span) -> Bool {
+  span.start <= figure.span.start and figure.span.end <= span.end
 }
 
-spec fn names_each_split(note: [u8], series: Series, period: Span, sources: [Figure]) -> Bool {
-  every figure in sources { is_whole(figure, period) or names(note, series, figure) }
+spec fn names_each_split(note: [u8], series: Series, span: Span, sources: [Figure]) -> Bool {
+  every figure in sources { is_whole(figure, span) or names(note, series, figure) }
 }
 
-spec fn names_sources(note: [u8], series: Series, period: Span, sources: [Figure]) -> Bool {
+spec fn names_sources(note: [u8], series: Series, span: Span, sources: [Figure]) -> Bool {
   match series.kind {
-    :total => names_each_split(note, series, period, sources)
-      and names_run(note, series, sources.filter(figure => is_whole(figure, period)))
-    :average => names_each_split(note, series, period, sources) and names_run(note, series, sources)
-    :snapshot => every reading in sources { note.contains("{reading.span.last_day()}") }
+    :total => names_each_split(note, series, span, sources)
+      and names_run(note, series, sources.filter(figure => is_whole(figure, span)))
+    :average => names_each_split(note, series, span, sources) and names_run(note, series, sources)
+    :snapshot => every reading in sources { note.contains(date_of(series, reading)) }
   }
 }
 
@@ -44,82 +45,97 @@ pub fn explain(series: Series, period: Span, cell: Cell) -> Text? {
 
   // An estimate's note names the source periods that it came from.
   claim if cell is :estimate(_, sources) {
-    result is some(note) and names_sources(note, series, period, sources)
+    result is some(note)
+      and span_for(series.schedule, period) is some(span)
+      and names_sources(note, series, span, sources)
   }
 
   match cell {
     :exact(_) => none
     :missing(days_covered) => explain_missing(series, period, days_covered)
-    :estimate(_, sources) => match series.kind {
-      :total => explain_total(series, period, sources)
-      :average => explain_average(series, period, sources)
-      :snapshot => explain_snapshot(series, sources)
+    :estimate(_, sources) => {
+      span = series.schedule.span_of(period) else panic("an estimate has a working day")
+      match series.kind {
+        :total => explain_total(series, span, sources)
+        :average => explain_average(series, span, sources)
+        :snapshot => explain_snapshot(series, sources)
+      }
     }
   }
 }
 
-fn explain_total(series: Series, period: Span, sources: [Figure]) -> Text {
-  claim names_each_split(result, series, period, sources)
-  claim names_run(result, series, sources.filter(figure => is_whole(figure, period)))
+fn explain_total(series: Series, span: Span, sources: [Figure]) -> Text {
+  claim names_each_split(result, series, span, sources)
+  claim names_run(result, series, sources.filter(figure => is_whole(figure, span)))
+
+  days = series.schedule.days()
 
   // This leaves out the cell's own days, so that all the cells inside one figure share a note.
   if sources is [only] {
     amount = amounts.grouped(only.value, series.places)
-    return "Apportioned by days from {name_all(series, sources)} ({amount} over {only.span.days()} days)."
+    return "Apportioned by {days} from {name_all(series, sources)} ({amount} over {only.span.days()} {days})."
   }
 
-  parts = split_figures(sources, period).map(figure => {
-    part = amounts.grouped(cells.portion(figure, period), series.places)
+  parts = split_figures(sources, span).map(figure => {
+    part = amounts.grouped(cells.portion(figure, span), series.places)
     amount = amounts.grouped(figure.value, series.places)
-    "{part} of the {amount} for {name_split(series, figure, period)}"
+    "{part} of the {amount} for {name_split(series, figure, span)}"
   })
 
-  apportioned = "Apportioned by days: {parts.join(" and ")}."
-  whole = sources.filter(figure => figure.span.is_within(period))
+  apportioned = "Apportioned by {days}: {parts.join(" and ")}."
+  whole = sources.filter(figure => figure.span.is_within(span))
   if whole.is_empty() { return apportioned }
-  exact = amounts.grouped(cells.exact_part(sources, period), series.places)
+  exact = amounts.grouped(cells.exact_part(sources, span), series.places)
   "Exact: {exact} for {name_all(series, whole)}. {apportioned}"
 }
 
-fn explain_average(series: Series, period: Span, sources: [Figure]) -> Text {
-  claim names_each_split(result, series, period, sources) and names_run(result, series, sources)
+fn explain_average(series: Series, span: Span, sources: [Figure]) -> Text {
+  claim names_each_split(result, series, span, sources) and names_run(result, series, sources)
 
   used = name_all(series, sources)
   if sources.size == 1 { return "Assumed to equal the average for all of {used}." }
-  parts = split_figures(sources, period).map(figure => name_split(series, figure, period))
-  "Weighted by days from {used}, assuming no change within {parts.join(" or ")}."
+  parts = split_figures(sources, span).map(figure => name_split(series, figure, span))
+  "Weighted by {series.schedule.days()} from {used}, assuming no change within {parts.join(" or ")}."
 }
 
 fn explain_snapshot(series: Series, readings: [Figure]) -> Text {
-  claim every reading in readings { result.contains("{reading.span.last_day()}") }
+  claim every reading in readings { result.contains(date_of(series, reading)) }
 
   both = readings.map(
-    reading => "{reading.span.last_day()} ({amounts.grouped(reading.value, series.places)})"
+    reading => "{date_of(series, reading)} ({amounts.grouped(reading.value, series.places)})"
   )
-  "Interpolated by days between the readings on {both.join(" and ")}."
+  "Interpolated by {series.schedule.days()} between the readings on {both.join(" and ")}."
+}
+
+// A reading is taken on its period's last working day.
+fn date_of(series: Series, reading: Figure) -> Text {
+  "{series.schedule.period_of(reading.span).last_day()}"
 }
 
 fn explain_missing(series: Series, period: Span, days_covered: Int) -> Text {
+  span =
+    series.schedule.span_of(period) else return "No value, since the period has no working days."
   if series.kind is :snapshot {
     return "No value, since the period ends before the first reading or after the last."
   }
 
+  days = series.schedule.days()
   if days_covered == 0 {
-    return "No value, since the source has no figures for these days."
+    return "No value, since the source has no figures for these {days}."
   }
 
-  "No value, since the source covers only {days_covered} of the {period.days()} days."
+  "No value, since the source covers only {days_covered} of the {span.days()} {days}."
 }
 
-fn split_figures(sources: [Figure], period: Span) -> List<Figure> {
-  sources.filter(figure => not figure.span.is_within(period))
+fn split_figures(sources: [Figure], span: Span) -> List<Figure> {
+  sources.filter(figure => not figure.span.is_within(span))
 }
 
-fn name_split(series: Series, figure: Figure, period: Span) -> Text {
+fn name_split(series: Series, figure: Figure, span: Span) -> Text {
   claim names(result, series, figure)
 
   name = labels.describe(series.calendar, figure.period)
-  "{name} ({figure.span.days_shared_with(period)} of {figure.span.days()} days)"
+  "{name} ({figure.span.days_shared_with(span)} of {figure.span.days()} {series.schedule.days()})"
 }
 
 fn name_all(series: Series, figures: [Figure]) -> Text {
@@ -130,7 +146,7 @@ fn name_all(series: Series, figures: [Figure]) -> Text {
 
 // Says what a column is and how much of it is estimated. For a total, it accounts for the source.
 pub fn summarize(column: Column) -> Text {
-  Series { name, kind, file, calendar, places, timeline } = column.series
+  Series { name, kind, file, calendar, places, timeline, .. } = column.series
   estimates = column.cells.count(cell => cell is :estimate(_, _))
   values = column.cells.count(cell => cell is not :missing(_))
   summary = "{name}: {kind.name}s by {calendar.name()}, from {file}. Estimated: {estimates.with_commas()} of {values.with_noun("value", "values")}."

@@ -1,15 +1,20 @@
-import ./helpers { dates }
+import ./helpers { dates, monday_to_friday }
+import ./schedules { Schedule }
 import ./series { Kind }
 import ./sheets { Declaration, Sheet }
 
 const weeks = "week,A\n2024-W01,700\n2024-W02,1400\n2024-W03,70\n2024-W04,7"
 
-fn declared(kind: Kind, text: Str) -> Series {
-  sheets.find_series([Sheet.parse("a.csv", text)], [Declaration { name: "A", kind }], 0)[0]
+fn declared(kind: Kind, text: Str, schedule: Schedule = :every_day) -> Series {
+  sheets.find_series(
+    [Sheet.parse("a.csv", text)],
+    [Declaration { name: "A", kind, schedule }],
+    0,
+  )[0]
 }
 
-fn note(kind: Kind, first: Str, last: Str) -> Text? {
-  source = declared(kind, weeks)
+fn note(kind: Kind, first: Str, last: Str, schedule: Schedule = :every_day) -> Text? {
+  source = declared(kind, weeks, schedule)
   explain(source, dates(first, last), source.cell(dates(first, last)))
 }
 
@@ -42,6 +47,31 @@ test "an empty cell's note says why" {
     == "No value, since the source has no figures for these days."
   expect note(:snapshot, "2024-01-01", "2024-01-31")
     == "No value, since the period ends before the first reading or after the last."
+}
+
+test "a working-day column's notes count working days" {
+  open = monday_to_friday()
+  expect note(:total, "2024-01-05", "2024-01-16", open)
+    == "Exact: 1,400 for 2024-W02. Apportioned by working days: 140 of the 700 for 2024-W01 (1 of 5 working days) and 28 of the 70 for 2024-W03 (2 of 5 working days)."
+  expect note(:average, "2024-01-01", "2024-01-16", open)
+    == "Weighted by working days from 2024-W01 to 2024-W03, assuming no change within 2024-W03 (2 of 5 working days)."
+  expect note(:snapshot, "2024-01-01", "2024-01-10", open)
+    == "Interpolated by working days between the readings on 2024-01-05 (700) and 2024-01-12 (1,400)."
+  expect note(:total, "2024-01-01", "2024-01-31", open)
+    == "No value, since the source covers only 20 of the 23 working days."
+  expect note(:average, "2024-02-01", "2024-02-29", open)
+    == "No value, since the source has no figures for these working days."
+}
+
+test "a source period that only closed days cross into a row is wholly in or out" {
+  expect note(each(Kind.all), "2024-01-06", "2024-01-12", monday_to_friday()) is none
+  expect note(:total, "2024-01-06", "2024-01-09", monday_to_friday())
+    == "Apportioned by working days from 2024-W02 (1,400 over 5 working days)."
+}
+
+test "a row with no working day is empty, whatever the kind" {
+  expect note(each(Kind.all), "2024-01-06", "2024-01-07", monday_to_friday())
+    == "No value, since the period has no working days."
 }
 
 test "a total's summary accounts for all of its source" {

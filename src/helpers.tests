@@ -1,5 +1,6 @@
 // Short ways to write spans and timelines in tests.
 import time
+import ./schedules { Schedule, WorkingDays }
 import ./spans { Boundary, Span }
 import ./timelines { Figure, Timeline, Units }
 
@@ -13,4 +14,8 @@ pub fn date(text: Str) -> time.Date { time.Date.parse(text) else panic("that's a
 
 pub fn dates(first: Str, last: Str) -> Span {
   Span.of_dates(date(first), date(last)) else panic("the dates are in order")
+}
+
+pub fn monday_to_friday() -> Schedule {
+  :working(Frozen.of(WorkingDays(schedules.saturday_and_sunday, none)))
 }

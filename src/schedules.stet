@@ -42,13 +42,10 @@ pub spec fn position_of(schedule: Schedule, boundary: Int) -> Int {
   position_of(schedule, boundary - 1) + if runs_on(schedule, boundary - 1) { 1 } else { 0 }
 }
 
-pub spec fn has_working_day(schedule: Schedule, period: Span) -> Bool {
-  position_of(schedule, period.start) < position_of(schedule, period.end)
-}
-
-pub spec fn is_span_of(span: Span, schedule: Schedule, period: Span) -> Bool {
-  span.start == position_of(schedule, period.start)
-    and span.end == position_of(schedule, period.end)
+pub spec fn span_for(schedule: Schedule, period: Span) -> Span? {
+  start = position_of(schedule, period.start)
+  end = position_of(schedule, period.end)
+  if start < end { Span { start, end } } else { none }
 }
 
 pub fn WorkingDays.new(weekend: Weekend, take holidays: Holidays?) -> WorkingDays {
@@ -91,8 +88,7 @@ pub fn Schedule.position(self, boundary: Boundary) -> Boundary {
 
 // Returns the positions of a period's working days, or none if it has no working day.
 pub fn Schedule.span_of(self, period: Span) -> Span? {
-  claim (result is not none) == has_working_day(self, period)
-  claim if result is some(span) { is_span_of(span, self, period) }
+  claim result == span_for(self, period)
 
   start = @position(period.start)
   end = @position(period.end)
@@ -116,4 +112,17 @@ pub fn Schedule.first_at(self, position: Int) -> Int {
   }
 
   low
+}
+
+// Undoes `span_of`. The period runs from the span's first working day to its last.
+pub fn Schedule.period_of(self, span: Span) -> Span {
+  claim span_for(self, result) == span
+  claim runs_on(self, result.start) and runs_on(self, result.end - 1)
+
+  Span { start: @first_at(span.start + 1) - 1, end: @first_at(span.end) }
+}
+
+// Returns what a footnote calls the days that it counts.
+pub fn Schedule.days(self) -> Str {
+  if self is :every_day { "days" } else { "working days" }
 }

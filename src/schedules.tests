@@ -1,4 +1,4 @@
-import time
+import time { Date }
 import ./helpers { dates, span }
 
 fn working(weekend: Weekend, periods: [Span]) -> Schedule {
@@ -22,11 +22,13 @@ test "just the working days move the position, whatever the weekend and the holi
   schedule = working(Weekend { is_closed }, periods)
   expect schedule.position(start_of_time) == start_of_time
   for day in origin..origin + 60 {
-    is_off = is_closed[time.Date.from_day_number(day).weekday() - 1]
+    is_off = is_closed[Date.from_day_number(day).weekday() - 1]
       or periods.any(period => period.start <= day < period.end)
     position = schedule.position(day)
     expect schedule.position(day + 1) == position + if is_off { 0 } else { 1 }
-    if not is_off { expect schedule.first_at(position + 1) == day + 1 }
+    if not is_off {
+      expect schedule.period_of(span(position, position + 1)) == span(day, day + 1)
+    }
   }
 }
 

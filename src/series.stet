@@ -2,6 +2,7 @@
 import ./amounts { Places }
 import ./calendars { Calendar }
 import ./cells { Cell }
+import ./schedules { Schedule, span_for }
 import ./spans { Span }
 import ./timelines { Timeline }
 
@@ -14,22 +15,27 @@ pub data Series {
   calendar: Calendar,
   places: Places,
   timeline: Timeline,
+  schedule: Schedule = :every_day,
+  left_out: Int = 0,  // The file has this many more figures, whose periods have no working day.
 }
 
-// A series is only ever recast as the kind that it was declared to be.
+// A series is only ever recast as the kind that it was declared to be, and only over the
+// period's working days.
 pub spec fn is_cell_for(cell: Cell, series: Series, period: Span) -> Bool {
   figures = series.timeline.figures
+  span = span_for(series.schedule, period) else return cell == :missing(0)
   match series.kind {
-    :total => cells.is_total(cell, figures, period)
-    :average => cells.is_average(cell, figures, period)
-    :snapshot => cells.is_snapshot(cell, figures, period)
+    :total => cells.is_total(cell, figures, span)
+    :average => cells.is_average(cell, figures, span)
+    :snapshot => cells.is_snapshot(cell, figures, span)
   }
 }
 
 pub spec fn has_value_for(series: Series, period: Span) -> Bool {
+  span = span_for(series.schedule, period) else return false
   match series.kind {
-    :total | :average => cells.is_covered(series.timeline.figures, period)
-    :snapshot => cells.has_reading_on_each_side(series.timeline.figures, period.end)
+    :total | :average => cells.is_covered(series.timeline.figures, span)
+    :snapshot => cells.has_reading_on_each_side(series.timeline.figures, span.end)
   }
 }
 
@@ -43,9 +49,10 @@ pub fn Series.cell(self, period: Span) -> Cell {
       and (any figure in @timeline.figures { figure.value >= value })
   }
 
+  span = @schedule.span_of(period) else return :missing(0)
   match @kind {
-    :total => cells.total(@timeline, period)
-    :average => cells.average(@timeline, period)
-    :snapshot => cells.snapshot(@timeline, period)
+    :total => cells.total(@timeline, span)
+    :average => cells.average(@timeline, span)
+    :snapshot => cells.snapshot(@timeline, span)
   }
 }

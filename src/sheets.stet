@@ -4,6 +4,7 @@ import unicode
 import ./amounts { Amount, Places }
 import ./calendars { Calendar }
 import ./labels
+import ./schedules { Schedule, span_for }
 import ./series { Kind, Series }
 import ./spans { Span }
 import ./timelines { Figure, Timeline }
@@ -11,7 +12,7 @@ import ./timelines { Figure, Timeline }
 // A mistake in what the editor gave, with a message for her.
 pub data InputError { message: Text }
 
-pub data Declaration { name: Text, kind: Kind }
+pub data Declaration { name: Text, kind: Kind, schedule: Schedule = :every_day }
 
 pub type Sheet {
   file: Text,
@@ -86,27 +87,42 @@ spec fn amount_in(row: Row, column: Int) -> Amount? {
   }
 }
 
-spec fn is_figure_of(figure: Figure, row: Row, column: Int, places: Int) -> Bool {
+spec fn is_kept(row: Row, column: Int, schedule: Schedule) -> Bool {
+  has_figure(row, column) and span_for(schedule, row.period) is not none
+}
+
+spec fn is_figure_of(
+  figure: Figure,
+  row: Row,
+  column: Int,
+  places: Int,
+  schedule: Schedule,
+) -> Bool {
   has_figure(row, column)
     and amount_in(row, column) is some(amount)
     and figure.period == row.period
-    and figure.span == row.period
+    and figure.span == span_for(schedule, row.period)
     and amount.places <= places
     and figure.value == amounts.scaled(amount, places)
 }
 
-// Every number in the column is a figure for its row's period, with no digit lost. There are no
-// other figures, so an empty cell is never a zero. Footnotes go by the sheet's file and calendar.
+// Every number in the column is a figure for its row's period, with no digit lost, unless that has
+// no working day. There are no other figures, so an empty cell is never a zero. Footnotes go by the
+// sheet's file and calendar.
 spec fn is_read_from(series: Series, sheet: Sheet, column: Int) -> Bool {
   figures = series.timeline.figures
   series.file == sheet.file
     and series.calendar == sheet.calendar
     and (every figure in figures {
-      any row in sheet.rows { is_figure_of(figure, row, column, series.places) }
+      any row in sheet.rows {
+        is_figure_of(figure, row, column, series.places, series.schedule)
+      }
     })
     and every row in sheet.rows {
-      if has_figure(row, column) {
-        any figure in figures { is_figure_of(figure, row, column, series.places) }
+      if is_kept(row, column, series.schedule) {
+        any figure in figures {
+          is_figure_of(figure, row, column, series.places, series.schedule)
+        }
       }
     }
 }
@@ -143,13 +159,16 @@ spec fn has_marked_estimate(sheet: Sheet, column: Int) -> Bool {
 
 // A series' figures are all taken as exact, so its file can't mark any of them as an estimate.
 pub spec fn is_declared(series: Series, sheets: [Sheet], declared: Declaration) -> Bool {
-  series.name == declared.name and series.kind == declared.kind and any sheet in sheets {
-    any column, heading in sheet.columns {
-      heading == declared.name
-        and is_read_from(series, sheet, column)
-        and not has_marked_estimate(sheet, column)
+  series.name == declared.name
+    and series.kind == declared.kind
+    and series.schedule == declared.schedule
+    and any sheet in sheets {
+      any column, heading in sheet.columns {
+        heading == declared.name
+          and is_read_from(series, sheet, column)
+          and not has_marked_estimate(sheet, column)
+      }
     }
-  }
 }
 
 spec fn are_declared(
@@ -181,6 +200,12 @@ pub fn find_series(
     }
 
     (sheet, column) = locate(sheets, declared.name)
+
+    // A figure is checked as usual, even if it's about to be left out.
+    if declared.schedule is :working(_) {
+      _ = sheets[sheet].series(column, Declaration { ..declared, schedule: :every_day }, min_places)
+    }
+
     found.push(sheets[sheet].series(column, declared, min_places))
   }
 
@@ -309,24 +334,36 @@ spec fn are_amounts_of(found: [(Int, Span, Amount)], rows: [Row], column: Int) -
   }
 }
 
-// Every figure is counted in the finest place that the column uses, or in `min_places`.
+// Leaves out the figures that have no working day. The rest are counted in the finest place that
+// any of them uses, or in `min_places`.
 fn Sheet.series(self, column: Int, declared: Declaration, min_places: Places) -> Series {
   claim if succeeds {
-    result.name == declared.name and result.kind == declared.kind
+    result.name == declared.name
+      and result.kind == declared.kind
+      and result.schedule == declared.schedule
   }
 
   claim if succeeds {
     is_read_from(result, self, column) and result.places >= min_places
   }
 
-  Declaration { name, kind } = declared
-  var found = List<(Int, Span, Amount)>(), places = min_places
+  Declaration { name, kind, schedule } = declared
+  var found = List<(Int, Span, Amount)>(), places = min_places, left_out = 0
   for done, row in @rows {
     invariant places >= min_places and every entry in found { entry.2.places <= places }
-    invariant are_amounts_of(found, @rows[..done].filter(one => has_figure(one, column)), column)
+    invariant are_amounts_of(
+      found,
+      @rows[..done].filter(one => is_kept(one, column, schedule)),
+      column,
+    )
 
     cell = row.cells[column]
     if is_no_figure(cell) { continue }
+    if schedule.span_of(row.period) is none {
+      left_out += 1
+      continue
+    }
+
     amount = Amount.parse(cell) catch e {
       problem = match e {
         :not_a_number => "isn't a number like -1234.5. Leave the cell empty if there's no figure"
@@ -341,7 +378,8 @@ fn Sheet.series(self, column: Int, declared: Declaration, min_places: Places) ->
   }
 
   if found.is_empty() {
-    fail InputError { message: "{@file}: \"{name}\" has no figures" }
+    when = if left_out > 0 { " for a period with a working day" } else { "" }
+    fail InputError { message: "{@file}: \"{name}\" has no figures{when}" }
   }
 
   figures = found.map(((line, period, amount)) => {
@@ -350,13 +388,14 @@ fn Sheet.series(self, column: Int, declared: Declaration, min_places: Places) ->
       line,
       "with {places.with_noun("decimal place", "decimal places")}, \"{name}\" has more than {amounts.max_digits} digits",
     )
-    Figure { period, span: period, value }
+    span = schedule.span_of(period) else panic("the others were left out")
+    Figure { period, span, value }
   })
 
-  spec filled = @rows.filter(one => has_figure(one, column))
+  spec filled = @rows.filter(one => is_kept(one, column, schedule))
   prove are_amounts_of(found, filled, column)
   prove figures.size == filled.size
-  prove every at, figure in figures { is_figure_of(figure, filled[at], column, places) }
+  prove every at, figure in figures { is_figure_of(figure, filled[at], column, places, schedule) }
   timeline = Timeline(figures) catch overlap {
     earlier = labels.describe(@calendar, overlap.earlier)
     later = labels.describe(@calendar, overlap.later)
@@ -369,5 +408,5 @@ fn Sheet.series(self, column: Int, declared: Declaration, min_places: Places) ->
     fail InputError { message: "{@file}: \"{name}\" has {problem}" }
   }
 
-  Series { name, kind, file: @file, calendar: @calendar, places, timeline }
+  Series { name, kind, file: @file, calendar: @calendar, places, timeline, schedule, left_out }
 }

@@ -1,4 +1,4 @@
-import ./helpers { dates }
+import ./helpers { dates, monday_to_friday }
 
 fn first_series(text: Str, min_places: Places = 0) -> Series {
   Sheet.parse("a.csv", text).series(0, Declaration { name: "Sales", kind: :total }, min_places)
@@ -49,4 +49,33 @@ test "a day can't be counted twice" {
     == "a.csv: \"Sales\" has two figures for 2024-01"
   expect refusal("week ending,Sales\n2024-01-06,1\n2024-01-12,1")
     == "a.csv: \"Sales\" has figures for the week ending 2024-01-06 and the week ending 2024-01-12, which overlap"
+}
+
+fn by_working_days(kind: Kind, text: Str) -> Series {
+  declared = Declaration { name: "A", kind, schedule: monday_to_friday() }
+  find_series([Sheet.parse("a.csv", text)], [declared], 0)[0]
+}
+
+fn working_refusal(kind: Kind, text: Str) -> Text {
+  _ = by_working_days(kind, text) catch e { return e.message }
+  "accepted"
+}
+
+test "a figure with no working day is left out, and so are its decimal places" {
+  prices = by_working_days(:average, "day,A\n2024-06-07,5\n2024-06-08,9.25\n2024-06-09,NA")
+  expect prices.timeline == by_working_days(:average, "day,A\n2024-06-07,5").timeline
+  expect prices.left_out == 1 and prices.places == 0
+  expect working_refusal(each(Kind.all), "day,A\n2024-06-07,\n2024-06-08,0")
+    == "a.csv: \"A\" has no figures for a period with a working day"
+}
+
+test "a figure with no working day is still checked" {
+  friday = "day,A,A status\n2024-06-07,5,\n"
+  kind = each(Kind.all)
+  expect working_refusal(kind, "{friday}2024-06-08,x,").starts_with("a.csv, line 3: \"x\" isn't")
+  expect working_refusal(kind, "{friday}2024-06-08,0,\n2024-06-08,0,")
+    == "a.csv: \"A\" has two figures for 2024-06-08"
+  expect working_refusal(kind, "{friday}2024-06-08,7,estimate").contains("marked as an estimate")
+  expect working_refusal(kind, "period,A\n2024-06-07..2024-06-08,1\n2024-06-08..2024-06-10,1")
+    .ends_with("which overlap")
 }

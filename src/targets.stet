@@ -5,6 +5,7 @@ import time { Date, epoch_day }
 import ./boundaries { is_shared }
 import ./calendars { Calendar, is_period_of }
 import ./labels
+import ./schedules { position_of }
 import ./series { Series, has_value_for }
 import ./sheets { InputError }
 import ./spans { Boundary, Span, are_in_order, have_no_gap }
@@ -194,10 +195,13 @@ fn between_shared_boundaries(all_series: [Series]) -> List<Span> {
 
 fn extent(all_series: [Series]) -> Span {
   claim every one in all_series {
-    every figure in one.timeline.figures { figure.span.is_within(result) }
+    every figure in one.timeline.figures {
+      position_of(one.schedule, result.start) <= figure.span.start
+        and figure.span.end <= position_of(one.schedule, result.end)
+    }
   }
 
-  extents = all_series.filter_map(one => one.timeline.extent())
+  extents = all_series.filter_map(one => one.schedule.period_of(try one.timeline.extent()))
   Span {
     start: extents.map(span => span.start).min() else panic("every series has a figure"),
     end: extents.map(span => span.end).max() else panic("every series has a figure"),
