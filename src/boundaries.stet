@@ -1,25 +1,31 @@
 // Finds the dates at which every series can be cut without splitting any of its periods.
 import ./cells { Cell }
+import ./schedules { position_of, runs_on }
 import ./series { Series, is_cell_for }
-import ./spans { Boundary, Span }
+import ./spans { Boundary, Span, end_of_time, is_rising }
 
 // A total's or an average's boundaries are where its periods start or end. A snapshot's are its
-// readings, and the start of its first period.
+// readings, and the start of its first period. Dates with only closed days between them have one
+// position, so they're all boundaries if one is.
 pub spec fn is_boundary_of(series: Series, boundary: Int) -> Bool {
+  position = position_of(series.schedule, boundary)
   any at, figure in series.timeline.figures {
-    figure.span.end == boundary
-      or (figure.span.start == boundary and (series.kind is not :snapshot or at == 0))
+    figure.span.end == position
+      or (figure.span.start == position and (series.kind is not :snapshot or at == 0))
   }
 }
 
+// Of the boundaries that have only closed days between them, just the last is kept. An ordinary
+// series runs every day, so with one of those they're all kept.
 pub spec fn is_shared(all_series: [Series], boundary: Int) -> Bool {
-  all_series.size > 0 and every one in all_series { is_boundary_of(one, boundary) }
+  all_series.size > 0
+    and (every one in all_series { is_boundary_of(one, boundary) })
+    and (boundary == end_of_time or any one in all_series { runs_on(one.schedule, boundary) })
 }
 
-pub spec fn is_rising(boundaries: [Boundary]) -> Bool {
-  every j in 0..boundaries.size {
-    every i in 0..j { boundaries[i] < boundaries[j] }
-  }
+spec fn splits_nothing(series: Series, boundary: Int) -> Bool {
+  position = position_of(series.schedule, boundary)
+  every figure in series.timeline.figures { not (figure.span.start < position < figure.span.end) }
 }
 
 // A period that runs from one of a series' boundaries to another is never an estimate.
@@ -35,11 +41,9 @@ pub fn shared_by(all_series: [Series]) -> List<Boundary> {
   claim every boundary: Boundary { result.has(boundary) == is_shared(all_series, boundary) }
   claim is_rising(result)
 
-  // No shared boundary falls inside a source period.
+  // No source period has working days on both sides of a shared boundary.
   claim every boundary in result {
-    every one in all_series {
-      every figure in one.timeline.figures { not (figure.span.start < boundary < figure.span.end) }
-    }
+    every one in all_series { splits_nothing(one, boundary) }
   }
 
   first = all_series.first() else return []
@@ -55,20 +59,22 @@ pub fn shared_by(all_series: [Series]) -> List<Boundary> {
     edges.push(figure.span.end)
   }
 
-  edges.filter(edge => all_series.all(one => has_boundary(one, edge)))
+  first.schedule.boundaries_at(edges).filter(boundary => {
+    all_series.all(one => has_boundary(one, boundary))
+      and (boundary == end_of_time or all_series.any(one => one.schedule.is_open(boundary)))
+  })
 }
 
 fn has_boundary(series: Series, boundary: Boundary) -> Bool {
   claim result == is_boundary_of(series, boundary)
-  claim if result {
-    every figure in series.timeline.figures { not (figure.span.start < boundary < figure.span.end) }
-  }
+  claim if result { splits_nothing(series, boundary) }
 
-  next = series.timeline.figures.partition_point(figure => figure.span.end < boundary)
+  position = series.schedule.position(boundary)
+  next = series.timeline.figures.partition_point(figure => figure.span.end < position)
   figure = series.timeline.figures.get(next) else return false
 
   // A snapshot has no reading where a period starts. Its very first start still counts, since no
   // shared period can end there.
   starts_count = series.kind is not :snapshot or next == 0
-  figure.span.end == boundary or (figure.span.start == boundary and starts_count)
+  figure.span.end == position or (figure.span.start == position and starts_count)
 }

@@ -1,7 +1,7 @@
 // Says which days a series runs on, and numbers them as if the closed days weren't there. Sharing
 // by working days is then the same arithmetic as sharing by days.
 import ./calendars { weekday_on }
-import ./spans { Boundary, Span, end_of_time, start_of_time }
+import ./spans { Boundary, Span, end_of_time, is_rising, start_of_time }
 
 pub type Schedule = every_day | working(Frozen<WorkingDays>)
 
@@ -86,6 +86,13 @@ pub fn Schedule.position(self, boundary: Boundary) -> Boundary {
   boundary - weekends - days.days_off.partition_point(day => day < boundary)
 }
 
+pub fn Schedule.is_open(self, day: Boundary) -> Bool {
+  require day < end_of_time
+  claim result == runs_on(self, day)
+
+  @position(day) < @position(day + 1)
+}
+
 // Returns the positions of a period's working days, or none if it has no working day.
 pub fn Schedule.span_of(self, period: Span) -> Span? {
   claim result == span_for(self, period)
@@ -97,7 +104,7 @@ pub fn Schedule.span_of(self, period: Span) -> Span? {
 
 // Returns the first boundary that's at `position` or beyond. If there's none, the result is after
 // the end of time.
-pub fn Schedule.first_at(self, position: Int) -> Int {
+fn Schedule.first_at(self, position: Int) -> Int {
   require start_of_time <= position <= end_of_time + 1
   claim start_of_time <= result <= end_of_time + 1
   claim every boundary: Boundary {
@@ -112,6 +119,23 @@ pub fn Schedule.first_at(self, position: Int) -> Int {
   }
 
   low
+}
+
+// Returns every boundary that's at one of these positions.
+pub fn Schedule.boundaries_at(self, take positions: List<Boundary>) -> List<Boundary> {
+  proved require is_rising(positions)
+  claim is_rising(result)
+  claim every boundary: Boundary {
+    result.has(boundary) == (old positions).has(position_of(self, boundary))
+  }
+
+  if self is :every_day { return positions }
+  var found = List<Boundary>()
+  for position in positions {
+    for boundary in @first_at(position)..@first_at(position + 1) { found.push(boundary) }
+  }
+
+  found
 }
 
 // Undoes `span_of`. The period runs from the span's first working day to its last.

@@ -21,6 +21,12 @@ pub spec fn have_no_gap(periods: [Span]) -> Bool {
   every at in 1..periods.size { periods[at - 1].end == periods[at].start }
 }
 
+pub spec fn is_rising(boundaries: [Boundary]) -> Bool {
+  every j in 0..boundaries.size {
+    every i in 0..j { boundaries[i] < boundaries[j] }
+  }
+}
+
 // Includes both dates. Returns none if they're the wrong way round.
 pub fn Span.of_dates(first: Date, last: Date) -> Span? {
   claim (result is none) == (time.epoch_day(last) < time.epoch_day(first))
