@@ -157,7 +157,19 @@ spec fn has_marked_estimate(sheet: Sheet, column: Int) -> Bool {
   }
 }
 
-// A series' figures are all taken as exact, so its file can't mark any of them as an estimate.
+spec fn would_be_lost(row: Row, column: Int, declared: Declaration) -> Bool {
+  declared.kind is :total
+    and span_for(declared.schedule, row.period) is none
+    and amount_in(row, column) is some(amount)
+    and amount.units != 0
+}
+
+spec fn loses_a_total(sheet: Sheet, column: Int, declared: Declaration) -> Bool {
+  any row in sheet.rows { would_be_lost(row, column, declared) }
+}
+
+// A series' figures are all taken as exact, so its file can't mark any of them as an estimate. Any
+// total that's left out is zero.
 pub spec fn is_declared(series: Series, sheets: [Sheet], declared: Declaration) -> Bool {
   series.name == declared.name
     and series.kind == declared.kind
@@ -167,6 +179,7 @@ pub spec fn is_declared(series: Series, sheets: [Sheet], declared: Declaration) 
         heading == declared.name
           and is_read_from(series, sheet, column)
           and not has_marked_estimate(sheet, column)
+          and not loses_a_total(sheet, column, declared)
       }
     }
 }
@@ -192,6 +205,7 @@ pub fn find_series(
   claim if succeeds { are_declared(result, sheets, declarations, min_places) }
 
   for sheet in sheets { sheet.refuse_estimates(declarations) }
+  for sheet in sheets { sheet.refuse_lost_totals(declarations) }
 
   var found = List<Series>()
   for declared in declarations {
@@ -324,6 +338,42 @@ fn Row.marks_estimate(self, column: Int, status: Int) -> Bool {
   if not @cells[status].equals_no_case_ascii("estimate") { return false }
   _ = Amount.parse(@cells[column]) catch _ { return false }
   true
+}
+
+// Fails at the first line that has a total other than zero, but no working day to put it on.
+fn Sheet.refuse_lost_totals(self, declarations: [Declaration]) {
+  claim fails == any column, heading in @columns {
+    any declared in declarations {
+      declared.name == heading and loses_a_total(self, column, declared)
+    }
+  }
+
+  var pairs = List<(Int, Int)>()
+  for column, heading in @columns {
+    for at, declared in declarations {
+      if declared.schedule is :working(_) and declared.name == heading { pairs.push((column, at)) }
+    }
+  }
+
+  for row in @rows {
+    for (column, at) in pairs {
+      if row.would_lose(column, declarations[at]) {
+        fail error_at(
+          @file,
+          row.line,
+          "\"{@columns[column]}\" has a total of {row.cells[column]}, but the period has no working day",
+        )
+      }
+    }
+  }
+}
+
+fn Row.would_lose(self, column: Int, declared: Declaration) -> Bool {
+  claim result == would_be_lost(self, column, declared)
+
+  if declared.kind is not :total or declared.schedule.span_of(@period) is not none { return false }
+  amount = Amount.parse(@cells[column]) catch _ { return false }
+  amount.units != 0
 }
 
 fn is_no_figure(cell: Str) -> Bool { cell.lower_ascii() is "" | "na" | "n/a" }
