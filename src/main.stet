@@ -7,7 +7,8 @@ import ./amounts { Places }
 import ./calendars { Calendar }
 import ./charts { Chart, has_no_estimate }
 import ./csv_output
-import ./series { Series }
+import ./schedules { Schedule, WorkingDays }
+import ./series { Kind, Series }
 import ./sheets { Declaration, InputError, Sheet, is_declared }
 import ./spans { Span, have_no_gap }
 import ./targets { Target, Window, is_asked_for, is_filled }
@@ -20,6 +21,7 @@ import ./text_output
 data Options {
   files: List<cli.File>,
   columns: List<ColumnOption>,
+  working_days: List<Text>,      // a declared column that runs only on working days
   to: Target = :shared_periods,  // the rows, such as month or year-starting-july
   from: Date?,                   // leave out periods that start before this day, as in 2024-01-01
   until: Date?,                  // leave out periods that end after this day
@@ -38,6 +40,7 @@ type ColumnOption =
 
 Options is cli.Cli {
   files as "FILE",
+  working_days as "--working-days COLUMN",
   to as "--to PERIODS",
   from as "--from DATE",
   until as "--until DATE",
@@ -48,20 +51,44 @@ ColumnOption is cli.Cli {
   total as "--total COLUMN", average as "--average COLUMN", snapshot as "--snapshot COLUMN"
 }
 
-fn ColumnOption.declaration(self) -> Declaration {
-  match self {
-    :total(name) => Declaration { name, kind: :total }
-    :average(name) => Declaration { name, kind: :average }
-    :snapshot(name) => Declaration { name, kind: :snapshot }
+fn ColumnOption.declaration(self, working_columns: [Text], working: Schedule) -> Declaration {
+  (name, kind) = match self {
+    :total(name) => (name, Kind.total)
+    :average(name) => (name, Kind.average)
+    :snapshot(name) => (name, Kind.snapshot)
+  }
+
+  Declaration { name, kind, schedule: if working_columns.has(name) { working } else { :every_day } }
+}
+
+fn check_working_columns(names: [Text], declarations: [Declaration]) {
+  for at, name in names {
+    if not declarations.any(declared => declared.name == name) {
+      fail InputError {
+        message: "--working-days names \"{name}\", which isn't declared with --total, --average or --snapshot",
+      }
+    }
+
+    if names[..at].has(name) {
+      fail InputError { message: "--working-days names \"{name}\" twice" }
+    }
   }
 }
 
 // The series is the column with the option's heading, and is of the option's kind.
 spec fn is_named_by(series: Series, option: ColumnOption, files: [Sheet]) -> Bool {
+  schedule = series.schedule
   match option {
-    :total(name) => is_declared(series, files, Declaration { name, kind: :total })
-    :average(name) => is_declared(series, files, Declaration { name, kind: :average })
-    :snapshot(name) => is_declared(series, files, Declaration { name, kind: :snapshot })
+    :total(name) => is_declared(series, files, Declaration { name, kind: :total, schedule })
+    :average(name) => is_declared(series, files, Declaration { name, kind: :average, schedule })
+    :snapshot(name) => is_declared(series, files, Declaration { name, kind: :snapshot, schedule })
+  }
+}
+
+spec fn has_right_schedule(series: Series, options: Options) -> Bool {
+  match series.schedule {
+    :every_day => not options.working_days.has(series.name)
+    :working(_) => options.working_days.has(series.name)
   }
 }
 
@@ -81,6 +108,7 @@ fn make_chart(options: Options, files: [Sheet]) -> Chart {
   claim if succeeds {
     result.columns.size == options.columns.size and every at, column in result.columns {
       is_named_by(column.series, options.columns[at], files)
+        and has_right_schedule(column.series, options)
         and column.series.places >= options.decimals
     }
   }
@@ -97,8 +125,10 @@ fn make_chart(options: Options, files: [Sheet]) -> Chart {
   // With no --to, nothing is estimated.
   claim if succeeds and options.to is :shared_periods { has_no_estimate(result) }
 
-  declarations = options.columns.map(column => column.declaration())
+  working = Schedule.working(Frozen.of(WorkingDays(schedules.saturday_and_sunday, none)))
+  declarations = options.columns.map(column => column.declaration(options.working_days, working))
   all_series = sheets.find_series(files, declarations, options.decimals)
+  check_working_columns(options.working_days, declarations)
   periods = options.to.periods(Window { from: options.from, until: options.until }, all_series)
   chart = Chart(options.to.calendar(), periods, all_series)
   proof charts.shared_rows_have_no_estimate(chart)
