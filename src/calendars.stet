@@ -19,7 +19,7 @@ pub type Calendar =
   | fiscal_years(Edge, Month)
   | ranges  // Each period gives its own two dates.
 
-const weekday_names: [Str; 7] = [
+pub const weekday_names: [Str; 7] = [
   "Monday", "Tuesday", "Wednesday", "Thursday", "Friday", "Saturday", "Sunday",
 ]
 

@@ -7,7 +7,7 @@ import ./amounts { Places }
 import ./calendars { Calendar }
 import ./charts { Chart, has_no_estimate }
 import ./csv_output
-import ./schedules { Schedule, WorkingDays }
+import ./schedules { Holidays, Schedule, Weekend, WorkingDays, saturday_and_sunday }
 import ./series { Kind, Series }
 import ./sheets { Declaration, InputError, Sheet, is_declared }
 import ./spans { Span, have_no_gap }
@@ -22,6 +22,8 @@ data Options {
   files: List<cli.File>,
   columns: List<ColumnOption>,
   working_days: List<Text>,      // a declared column that runs only on working days
+  weekend: Weekend?,             // the closed weekdays, or none (default: saturday,sunday)
+  holidays: cli.File?,           // a CSV whose first column has the other closed days
   to: Target = :shared_periods,  // the rows, such as month or year-starting-july
   from: Date?,                   // leave out periods that start before this day, as in 2024-01-01
   until: Date?,                  // leave out periods that end after this day
@@ -29,7 +31,9 @@ data Options {
   format: Format = :text,        // csv suits a charting program
 }
   where files.size > 0, "name at least one FILE",
-    columns.size > 0, "declare a column with --total, --average or --snapshot"
+    columns.size > 0, "declare a column with --total, --average or --snapshot",
+    working_days.size > 0 or (weekend is none and holidays is none),
+    "--weekend and --holidays need --working-days"
 
 type Format = text | csv
 
@@ -41,6 +45,8 @@ type ColumnOption =
 Options is cli.Cli {
   files as "FILE",
   working_days as "--working-days COLUMN",
+  weekend as "--weekend DAYS",
+  holidays as "--holidays FILE",
   to as "--to PERIODS",
   from as "--from DATE",
   until as "--until DATE",
@@ -85,10 +91,12 @@ spec fn is_named_by(series: Series, option: ColumnOption, files: [Sheet]) -> Boo
   }
 }
 
-spec fn has_right_schedule(series: Series, options: Options) -> Bool {
+spec fn has_right_schedule(series: Series, options: Options, holidays: Holidays?) -> Bool {
   match series.schedule {
     :every_day => not options.working_days.has(series.name)
-    :working(_) => options.working_days.has(series.name)
+    :working(days) => options.working_days.has(series.name)
+      and days.weekend == (options.weekend else saturday_and_sunday)
+      and days.holidays == holidays
   }
 }
 
@@ -103,12 +111,12 @@ spec fn has_right_rows(chart: Chart, options: Options) -> Bool {
     }
 }
 
-fn make_chart(options: Options, files: [Sheet]) -> Chart {
+fn make_chart(options: Options, files: [Sheet], holidays: Holidays?) -> Chart {
   // There's a column for each declaration, in the same order.
   claim if succeeds {
     result.columns.size == options.columns.size and every at, column in result.columns {
       is_named_by(column.series, options.columns[at], files)
-        and has_right_schedule(column.series, options)
+        and has_right_schedule(column.series, options, holidays)
         and column.series.places >= options.decimals
     }
   }
@@ -125,7 +133,8 @@ fn make_chart(options: Options, files: [Sheet]) -> Chart {
   // With no --to, nothing is estimated.
   claim if succeeds and options.to is :shared_periods { has_no_estimate(result) }
 
-  working = Schedule.working(Frozen.of(WorkingDays(schedules.saturday_and_sunday, none)))
+  weekend = options.weekend else saturday_and_sunday
+  working = Schedule.working(Frozen.of(WorkingDays(weekend, holidays)))
   declarations = options.columns.map(column => column.declaration(options.working_days, working))
   all_series = sheets.find_series(files, declarations, options.decimals)
   check_working_columns(options.working_days, declarations)
@@ -137,7 +146,9 @@ fn make_chart(options: Options, files: [Sheet]) -> Chart {
 
 fn run(options: Options) -> Text {
   files = options.files.map(file => Sheet.parse(file.text(), io.read_text(file.path())))
-  chart = make_chart(options, files)
+  holidays =
+    options.holidays.map(file => sheets.parse_holidays(file.text(), io.read_text(file.path())))
+  chart = make_chart(options, files, holidays)
   match options.format {
     :text => text_output.write(chart)
     :csv => csv_output.write(chart)

@@ -507,6 +507,88 @@ test "--working-days has to name a declared column, once" with scenarios {
   })
 }
 
+test "a holiday needs no figure, but a working day does" with scenarios {
+  with_tool(() => {
+    write_file(
+      "fx.csv",
+      """
+        date,Rate
+        2024-03-25,1.260
+        2024-03-26,1.262
+        2024-03-27,1.264
+        2024-03-28,1.272
+        2024-03-30,1.272
+        2024-04-02,1.250
+        2024-04-04,1.252
+        2024-04-05,1.254
+        2024-04-08,1.240
+        2024-04-09,1.241
+        2024-04-10,1.242
+        2024-04-11,1.243
+        2024-04-12,1.254
+        """,
+    )
+    write_file("easter.csv", "date,name\n2024-03-29,Good Friday\n2024-04-01,Easter Monday\n")
+    result = run_command(
+      "fx.csv --average Rate --working-days Rate --holidays easter.csv --to week --format csv"
+    )
+    expect result.exit_code == 0
+    expect result.stdout == """
+      week,first day,last day,Rate,Rate status,Rate note
+      2024-W13,2024-03-25,2024-03-31,1.265,exact,
+      2024-W14,2024-04-01,2024-04-07,,missing,"No value, since the source covers only 3 of the 4 working days."
+      2024-W15,2024-04-08,2024-04-14,1.244,exact,
+
+      """
+  })
+}
+
+test "the weekend can be other days, and holidays can overlap" with scenarios {
+  with_tool(() => {
+    write_file("permits.csv", "week starting,Permits\n2024-06-02,100\n2024-06-09,60\n")
+    write_file("shut.csv", "period\n2024-06-04..2024-06-05\n2024-06-05..2024-06-05\n")
+    result = run_command(
+      "permits.csv --total Permits --working-days Permits --weekend Friday,saturday --holidays shut.csv --to day --until 2024-06-09 --format csv"
+    )
+    expect result.exit_code == 0
+    expect result.stdout == """
+      day,first day,last day,Permits,Permits status,Permits exact part,Permits apportioned part,Permits note
+      2024-06-02,2024-06-02,2024-06-02,33,estimate,0,33,Apportioned by working days from the week starting 2024-06-02 (100 over 3 working days).
+      2024-06-03,2024-06-03,2024-06-03,34,estimate,0,34,Apportioned by working days from the week starting 2024-06-02 (100 over 3 working days).
+      2024-06-04,2024-06-04,2024-06-04,,missing,,,"No value, since the period has no working days."
+      2024-06-05,2024-06-05,2024-06-05,,missing,,,"No value, since the period has no working days."
+      2024-06-06,2024-06-06,2024-06-06,33,estimate,0,33,Apportioned by working days from the week starting 2024-06-02 (100 over 3 working days).
+      2024-06-07,2024-06-07,2024-06-07,,missing,,,"No value, since the period has no working days."
+      2024-06-08,2024-06-08,2024-06-08,,missing,,,"No value, since the period has no working days."
+      2024-06-09,2024-06-09,2024-06-09,12,estimate,0,12,Apportioned by working days from the week starting 2024-06-09 (60 over 5 working days).
+
+      """
+  })
+}
+
+test "a wrong weekend exits with 2, and so does either option without --working-days"
+    with scenarios {
+  with_tool(() => {
+    write_file("shut.csv", "date\n2024-01-01\n")
+    command = "monthly.csv --average Rent"
+    expect run_command("{command} --working-days Rent --weekend sat").exit_code == 2
+    result = run_command("{command} {each("--weekend saturday,sunday", "--holidays shut.csv")}")
+    expect result.exit_code == 2 and result.stderr.contains("need --working-days")
+  })
+}
+
+test "a mistake in the holidays exits with 1, and an unreadable file with 2" with scenarios {
+  with_tool(() => {
+    command = "monthly.csv --average Rent --working-days Rent --holidays shut.csv"
+    expect run_command(command) == refused(2, `"shut.csv": no such file or folder`)
+    write_file("shut.csv", "date\n2024-01-01\n2024-02-30\n")
+    expect run_command(command)
+      == refused(1, `shut.csv, line 3: "2024-02-30" isn't clearly a day: write it like 2024-03-01`)
+    write_file("shut.csv", "2024-01-01\n")
+    expect run_command(command).stderr.starts_with("recast: shut.csv, line 1: the first heading")
+  })
+}
+
 test "a wrong command line or an unreadable file exits with 2" with scenarios {
   with_tool(() => {
     expect run_command("x.csv --total A --to year") == refused(2, `"x.csv": no such file or folder`)

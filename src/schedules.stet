@@ -1,6 +1,6 @@
 // Says which days a series runs on, and numbers them as if the closed days weren't there. Sharing
 // by working days is then the same arithmetic as sharing by days.
-import ./calendars { weekday_on }
+import ./calendars { weekday_names, weekday_on }
 import ./spans { Boundary, Span, end_of_time, is_rising, start_of_time }
 
 pub type Schedule = every_day | working(Frozen<WorkingDays>)
@@ -10,6 +10,34 @@ pub data Weekend { is_closed: [Bool; 7] }
 
 pub const saturday_and_sunday = Weekend {
   is_closed: [false, false, false, false, false, true, true],
+}
+
+pub Weekend is Shown, FromText {
+  misfit = "must be none, or up to six weekdays by their full names, as in friday,saturday"
+
+  fn text(self) -> Text {
+    names = @names()
+    if names.is_empty() { "none" } else { names.join(",") }
+  }
+
+  fn read(text: Str) -> Weekend? {
+    var is_closed = [false; 7]
+    if text.equals_no_case_ascii("none") { return Weekend { is_closed } }
+    for word in text.split(',') {
+      is_closed[try weekday_names.find_where(name => name.equals_no_case_ascii(word.trim()))] = true
+    }
+
+    if is_closed.has(false) { Weekend { is_closed } } else { none }
+  }
+}
+
+pub fn Weekend.names(self) -> List<Text> {
+  var names = List<Text>()
+  for at, name in weekday_names {
+    if @is_closed[at] { names.push(name) }
+  }
+
+  names
 }
 
 // The periods may be in any order, and may overlap.

@@ -37,3 +37,12 @@ test "no boundary reaches a position after the last working day" {
   expect schedule.first_at(start_of_time) == start_of_time
   expect schedule.first_at(schedule.position(end_of_time) + 1) == end_of_time + 1
 }
+
+test "a weekend is up to six weekdays by their full names, or none" {
+  expect Weekend.read("SUNDAY, Saturday,sunday") == saturday_and_sunday
+  expect Weekend.read("saturday,friday")?.text() == "Friday,Saturday"
+  expect Weekend.read(each("none", "None"))?.text() == "none"
+  expect Weekend.read(weekday_names[1..].join(",")) is not none
+  expect Weekend.read(weekday_names.join(",")) is none
+  expect Weekend.read(each("", "sat", "saturdays", "friday,", "none,friday")) is none
+}

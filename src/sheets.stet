@@ -4,7 +4,7 @@ import unicode
 import ./amounts { Amount, Places }
 import ./calendars { Calendar }
 import ./labels
-import ./schedules { Schedule, span_for }
+import ./schedules { Holidays, Schedule, span_for }
 import ./series { Kind, Series }
 import ./spans { Span }
 import ./timelines { Figure, Timeline }
@@ -32,13 +32,7 @@ fn error_at(file: Str, line: Int, message: Str) -> InputError {
 
 pub fn Sheet.parse(file: Str, text: Str) -> Sheet {
   var reader = csv.reader(text, ',')
-  headings = next_row(file, edit reader) else fail InputError { message: "{file} is empty" }
-  calendar = Calendar.from_name(headings[0]) else fail error_at(
-    file,
-    reader.line,
-    "the first heading is \"{headings[0]}\", but it has to name the periods, as in: {calendars.choices}",
-  )
-
+  (calendar, headings) = read_headings(file, edit reader)
   unescaped = reader.row[1..].map(heading => csv.unescape_formula(heading))
   var rows = List<Row>()
   while next_row(file, edit reader) is some(cells) {
@@ -49,15 +43,42 @@ pub fn Sheet.parse(file: Str, text: Str) -> Sheet {
       fail error_at(file, line, "expected {headings.size} cells, but found {cells.size}")
     }
 
-    period = labels.read(calendar, cells[0]) else fail error_at(
-      file,
-      line,
-      "\"{cells[0]}\" isn't clearly a {calendar.name()}: {labels.hint(calendar)}",
-    )
+    period = read_period(file, line, calendar, cells[0])
     rows.push(Row { line, period, cells: cells[1..] })
   }
 
   Sheet { file, calendar, columns: headings[1..], unescaped, rows }
+}
+
+// Only the first column is read, so a row can have any number of other cells.
+pub fn parse_holidays(file: Str, text: Str) -> Holidays {
+  var reader = csv.reader(text, ',')
+  (calendar, _) = read_headings(file, edit reader)
+  var periods = List<Span>()
+  while next_row(file, edit reader) is some(cells) {
+    periods.push(read_period(file, reader.line, calendar, cells[0]))
+  }
+
+  Holidays { file, periods }
+}
+
+fn read_headings(file: Str, edit reader: csv.Reader) -> (Calendar, List<Text>) {
+  headings = next_row(file, edit reader) else fail InputError { message: "{file} is empty" }
+  calendar = Calendar.from_name(headings[0]) else fail error_at(
+    file,
+    reader.line,
+    "the first heading is \"{headings[0]}\", but it has to name the periods, as in: {calendars.choices}",
+  )
+
+  (calendar, headings)
+}
+
+fn read_period(file: Str, line: Int, calendar: Calendar, label: Str) -> Span {
+  labels.read(calendar, label) else fail error_at(
+    file,
+    line,
+    "\"{label}\" isn't clearly a {calendar.name()}: {labels.hint(calendar)}",
+  )
 }
 
 // Returns the trimmed cells of the next row that has anything in it.
