@@ -149,7 +149,7 @@ pub fn summarize(column: Column) -> Text {
   Series { name, kind, file, calendar, places, timeline, .. } = column.series
   estimates = column.cells.count(cell => cell is :estimate(_, _))
   values = column.cells.count(cell => cell is not :missing(_))
-  summary = "{name}: {kind.name}s by {calendar.name()}, from {file}. Estimated: {estimates.with_commas()} of {values.with_noun("value", "values")}."
+  summary = "{name}: {kind.name}s by {calendar.name()}, from {file}.{describe_schedule(column.series)} Estimated: {estimates.with_commas()} of {values.with_noun("value", "values")}."
   if kind is not :total { return summary }
 
   shown = column.cells.filter_map(cell => cell.value()).sum()
@@ -158,6 +158,19 @@ pub fn summarize(column: Column) -> Text {
   if shown == source { return "{summary} {sum}, as the source does." }
   rest = amounts.grouped(source - shown, places)
   "{summary} {sum}. Another {rest} falls on days with no value here, making the source's {amounts.grouped(source, places)}."
+}
+
+fn describe_schedule(series: Series) -> Text {
+  :working(days) = series.schedule else return ""
+  names = days.weekend.names()
+  weekend = if names.is_empty() { "none" } else { names.join(", ") }
+  var text = " By working days. Weekend: {weekend}."
+  if days.holidays is some(holidays) { text.add(" Holidays: {holidays.file}.") }
+  if series.left_out > 0 {
+    text.add(" Left out: {series.left_out.with_noun("figure", "figures")} with no working day.")
+  }
+
+  text
 }
 
 const max_dates_listed = 6

@@ -566,6 +566,25 @@ test "the weekend can be other days, and holidays can overlap" with scenarios {
   })
 }
 
+test "a summary names the closed days, and counts the figures that were left out" with scenarios {
+  with_tool(() => {
+    write_file("fx.csv", "date,Rate\n2024-03-28,4\n2024-03-29,4\n2024-03-30,4\n")
+    write_file("easter.csv", "date\n2024-03-29\n")
+    command = "fx.csv --average Rate --working-days Rate"
+    expect run_command("{command} --holidays easter.csv").stdout.ends_with("""
+      Rate: averages by day, from fx.csv. By working days. Weekend: Saturday, Sunday.
+      Holidays: easter.csv. Left out: 2 figures with no working day. Estimated: 0 of 1
+      value.
+
+      """)
+    expect run_command("{command} --weekend none").stdout.ends_with("""
+      Rate: averages by day, from fx.csv. By working days. Weekend: none. Estimated: 0
+      of 3 values.
+
+      """)
+  })
+}
+
 test "a wrong weekend exits with 2, and so does either option without --working-days"
     with scenarios {
   with_tool(() => {
