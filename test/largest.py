@@ -20,6 +20,14 @@ assert len(months) == 9999 * 12
 assert all(row[4] == "exact" for row in months)
 assert sum(int(row[3]) for row in months) == sum(day % 1000 for day in days)
 
+# The same days by working days, with every other year closed, over and over.
+with open("shut.csv", "w") as file:
+    file.write("year\n" + "".join(f"{year:04}\n" for year in range(2, 9999, 2)) * 100)
+years = rows("days.csv", "--average", "A", "--working-days", "A", "--holidays", "shut.csv", "--to", "year")
+assert [row[4] for row in years] == ["exact", "missing"] * 4999 + ["exact"]
+weekdays = [day % 1000 for day in days[-365:] if date.fromordinal(day).weekday() < 5]
+assert int(years[-1][3]) == round(sum(weekdays) / len(weekdays))
+
 # Thirty digits, spread over ten thousand years.
 largest = 10**30 - 1
 with open("one.csv", "w") as file:
@@ -29,6 +37,8 @@ assert len(months) == 10000 * 12
 assert all(row[4] == "estimate" for row in months)
 assert sum(int(row[3]) for row in months) == largest
 assert rows("one.csv", "--average", "A")[0][3:5] == [str(largest), "exact"]
+months = rows("one.csv", "--total", "A", "--working-days", "A", "--holidays", "shut.csv", "--to", "month")
+assert sum(int(row[3]) for row in months if row[3]) == largest
 
 # The only estimate is on the last of all those days.
 with open("marked.csv", "w") as file:

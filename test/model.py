@@ -45,7 +45,11 @@ PERIODS = {
 
 
 # Its figures are (label, days, units), where a unit is the last of `places` decimal places.
-Series = namedtuple("Series", "kind calendar places figures on_day")
+# They have only their working days, and `periods` has all of their days. `closed` is none for an
+# ordinary column. `refusal` is the start of the message, if the column can't be used.
+Series = namedtuple("Series", "kind calendar places figures on_day ends periods closed left_out refusal")
+Closed = namedtuple("Closed", "weekend holidays options open_days")
+WEEKDAYS = ["Monday", "Tuesday", "Wednesday", "Thursday", "Friday", "Saturday", "Sunday"]
 
 # How often each kind of input and outcome came up, so that none is left out unnoticed.
 seen = Counter()
@@ -70,7 +74,34 @@ def written(units, places, comma=""):
     return f"{'-' if units < 0 else ''}{whole:{comma}}" + (f".{fraction:0{places}}" if places else "")
 
 
-def make_series(rng, kind, decimals):
+def working(closed, days):
+    return [day for day in days if day in closed.open_days] if closed else days
+
+
+def make_closed(rng):
+    """Chooses a weekend, and may write a file of holidays."""
+    weekend, holidays, options = WEEKDAYS[5:], set(), []
+    if rng.random() < 0.6:
+        weekend = rng.sample(WEEKDAYS, rng.choice([0, 1, 2, 2, 3, 6]))
+        options += ["--weekend", rng.choice([str, str.lower, str.upper])(",".join(weekend) or "none")]
+    if rng.random() < 0.7:
+        calendar = rng.choice(["day", "day", "week", "month", "period"])
+        if calendar == "period":
+            starts = rng.choices(range(700, 3700), k=60)
+            chosen = [(range_label(days), days) for at in starts for days in [ALL_DAYS[at : at + rng.randint(1, 20)]]]
+        else:
+            periods = list(PERIODS[calendar].items())
+            chosen = rng.choices(periods, k=len(periods) // rng.choice([3, 30]))
+        with open("holidays.csv", "w") as file:
+            file.write(f"{calendar},name\n" + "".join(f"{label},shut\n" for label, _ in chosen))
+        holidays = {day for _, days in chosen for day in days}
+        options += ["--holidays", "holidays.csv"]
+    seen.update({"no weekend": not weekend, "holidays": bool(holidays)})
+    open_days = [day for day in ALL_DAYS if WEEKDAYS[day.weekday()] not in weekend and day not in holidays]
+    return Closed(weekend, holidays, options, set(open_days))
+
+
+def make_series(rng, kind, decimals, closed):
     """Writes a file, whose column is headed by its kind."""
     calendar = rng.choice([*CALENDARS, "period"])
     if calendar == "period":
@@ -82,10 +113,14 @@ def make_series(rng, kind, decimals):
     gaps = rng.choice([0, 0, 0.05])
     size = rng.choice([5, 10**6, 10**20])
     choices_of_places = rng.choice([[0], [2], [0, 1, 2, 3]])
-    amounts, rows = [], []
+    amounts, rows, lost = [], [], set()
+    may_lose = closed and rng.random() < 0.3
     for at, (label, days) in enumerate(chosen):
         if at == 0 or rng.random() >= gaps:
             units, places = rng.randint(-size // 4, size), rng.choice(choices_of_places)
+            if kind == "total" and not working(closed, days):
+                units = units if may_lose else 0
+                lost |= {label} if units else set()
             amounts.append((label, days, units, places))
             rows.append([label, written(units, places, rng.choice(["", ","]))])
         elif rng.random() < 0.5:
@@ -93,31 +128,48 @@ def make_series(rng, kind, decimals):
 
     # The other column isn't declared, so neither its figures nor its places may show.
     other = rng.choice([1, 2])
+    rows = rng.sample(rows, len(rows))
     with open(f"{kind}.csv", "w", newline="") as file:
         out = csv.writer(file)
         out.writerow([calendar, kind][:other] + ["other"] + [calendar, kind][other:])
-        out.writerows(row[:other] + ["0.1234567"] + row[other:] for row in rng.sample(rows, len(rows)))
+        out.writerows(row[:other] + ["0.1234567"] + row[other:] for row in rows)
 
-    used = {places for _, _, _, places in amounts}
+    kept = [amount for amount in amounts if working(closed, amount[1])]
+    lines = [line for line, row in enumerate(rows, 2) if row[0] in lost]
+    if lines or not kept:
+        refusal = f', line {lines[0]}: "total" has a total of' if lines else f': "{kind}" has no figures'
+        return Series(kind, calendar, 0, [], {}, [], [], closed, 0, f"recast: {kind}.csv{refusal}")
+
+    used = {places for _, _, _, places in kept}
     finest = max(decimals, *used)
     seen.update({"period file": calendar == "period", "mixed places": len(used) > 1})
     seen.update({"places added": decimals > max(used), "places kept": 0 < decimals < max(used)})
-    figures = [(label, days, units * 10 ** (finest - places)) for label, days, units, places in amounts]
-    return Series(kind, calendar, finest, figures, {day: f for f in figures for day in f[1]})
+    figures = [(label, working(closed, days), units * 10 ** (finest - places)) for label, days, units, places in kept]
+    on_day = {day: f for f in figures for day in f[1]}
+    ends, periods = [own[-1] for _, own, _ in figures], [days for _, days, _, _ in kept]
+    return Series(kind, calendar, finest, figures, on_day, ends, periods, closed, len(amounts) - len(kept), None)
+
+
+def days_after(series, first, last):
+    """Counts the series' days after `first`, up to and including `last`."""
+    return len(working(series.closed, ALL_DAYS[bisect_right(ALL_DAYS, first) : bisect_right(ALL_DAYS, last)]))
 
 
 def expected(series, days):
     """Returns a cell's status, its unrounded value, its rounding allowance, and what its note names."""
-    kind, _, _, figures, on_day = series
+    kind, figures, on_day = series.kind, series.figures, series.on_day
+    days = working(series.closed, days)
+    if not days:
+        return "missing", None, 0, []
     if kind == "snapshot":
-        before = [(own[-1], units) for _, own, units in figures if own[-1] <= days[-1]]
-        after = [(own[-1], units) for _, own, units in figures if own[-1] >= days[-1]]
+        before = [(own[-1], units) for _, own, units in figures[: bisect_right(series.ends, days[-1])][-1:]]
+        after = [(own[-1], units) for _, own, units in figures[bisect_left(series.ends, days[-1]) :][:1]]
         if not before or not after:
             return "missing", None, 0, []
         (early, first), (late, second) = before[-1], after[0]
         if early == late:
             return "exact", first, 0, []
-        value = first + (second - first) * Fraction((days[-1] - early).days, (late - early).days)
+        value = first + (second - first) * Fraction(days_after(series, early, days[-1]), days_after(series, early, late))
         return "estimate", value, Fraction(1, 2), [str(early), str(late)]
 
     if any(day not in on_day for day in days):
@@ -156,7 +208,13 @@ def name_of(series, figures):
 
 def expected_note(series, days, status):
     """Returns a cell's whole footnote, with every amount and count of days worked out afresh."""
+    if not days:
+        return "No value, since the period has no working days."
+    note = note_by_days(series, days, status)
+    return note.replace("days", "working days") if series.closed else note
 
+
+def note_by_days(series, days, status):
     def amount(units):
         return written(units, series.places, ",")
 
@@ -207,7 +265,8 @@ def units_of(text, series):
 def check_column(series, rows):
     kind, figures = series.kind, series.figures
     for row in rows:
-        days = days_of(row)
+        days = working(series.closed, days_of(row))
+        seen.update({"row with no working day": not days})
         status, value, allowance, names = expected(series, days)
         assert row[f"{kind} status"] == status, row
         assert (row[f"{kind} note"] == "") == (status == "exact"), row
@@ -236,14 +295,17 @@ def check_sums(series, rows):
         if days[0] != next_day:  # Listed ranges may leave days out.
             first = None
         next_day = days[-1] + DAY
-        if row["first day"] in starts and first is None:
-            first, running = starts[row["first day"]], 0
+        days = working(series.closed, days)
+        if not days:  # Its cell is empty, but nothing may be lost to it.
+            continue
+        if str(days[0]) in starts and first is None:
+            first, running = starts[str(days[0])], 0
         if row["total"] == "":
             first = None
         if first is not None:
             running += units_of(row["total"], series)
-            if row["last day"] in ends:
-                assert running == sum(f[2] for f in figures[first : ends[row["last day"]] + 1]), row
+            if str(days[-1]) in ends:
+                assert running == sum(f[2] for f in figures[first : ends[str(days[-1])] + 1]), row
                 first = None
 
 
@@ -252,6 +314,13 @@ def expected_summary(series, rows):
     values = [units_of(row[kind], series) for row in rows if row[kind]]
     estimates = sum(row[f"{kind} status"] == "estimate" for row in rows)
     summary = f"{kind}: {kind}s by {series.calendar}, from {kind}.csv."
+    if series.closed:
+        weekend = [name for name in WEEKDAYS if name in series.closed.weekend]
+        summary += f" By working days. Weekend: {', '.join(weekend) or 'none'}."
+        summary += " Holidays: holidays.csv." * bool(series.closed.holidays)
+    if series.left_out:
+        seen["figures left out"] += 1
+        summary += f" Left out: {series.left_out:,} figure{'s' * (series.left_out != 1)} with no working day."
     summary += f" Estimated: {estimates:,} of {len(values):,} value{'s' * (len(values) != 1)}."
     if kind != "total":
         return summary
@@ -315,11 +384,22 @@ def check_text(text, heading, columns, rows):
 def shared_cuts(columns):
     """Returns the days after which every series can be cut."""
     cuts = None
-    for kind, _, _, figures, _ in columns:
-        opening = figures[:1] if kind == "snapshot" else figures
-        own_cuts = {own[-1] for _, own, _ in figures} | {own[0] - DAY for _, own, _ in opening}
+    for series in columns:
+        opening = series.periods[:1] if series.kind == "snapshot" else series.periods
+        own_cuts = {own[-1] for own in series.periods} | {own[0] - DAY for own in opening}
+        for cut in list(own_cuts):
+            earlier = later = cut
+            while not working(series.closed, [earlier]):
+                earlier -= DAY
+                own_cuts.add(earlier)
+            while not working(series.closed, [later + DAY]):
+                later += DAY
+                own_cuts.add(later)
         cuts = own_cuts if cuts is None else cuts & own_cuts
-    return sorted(cuts)
+    cuts = sorted(cuts)
+    if not all(series.closed for series in columns):
+        return cuts
+    return [cut for cut, later in zip_longest(cuts, cuts[1:]) if not later or days_after(columns[0], cut, later)]
 
 
 def shared_periods(columns):
@@ -346,10 +426,11 @@ def choose_limit(rng, periods, edge):
     return rng.choice(near)[edge] + DAY * rng.randint(-1, 1)
 
 
-def check_case(rng):
+def check_case(rng, closed=None):
     kinds = rng.sample(["total", "average", "snapshot"], rng.randint(1, 3))
     decimals = rng.choice([0, 0, 1, 5])
-    columns = [make_series(rng, kind, decimals) for kind in kinds]
+    by_working_days = rng.sample(kinds, rng.randint(1, len(kinds))) if closed else []
+    columns = [make_series(rng, kind, decimals, closed if kind in by_working_days else None) for kind in kinds]
     heading, target, periods = choose_periods(rng, columns)
     is_listed = ".." in target
     first, last = choose_limit(rng, periods, 0), choose_limit(rng, periods, -1)
@@ -360,7 +441,16 @@ def check_case(rng):
         command += [option, str(value)] if value else []
     command += [f"{kind}.csv" for kind in sorted(kinds)]
     for kind in kinds:
-        command += [f"--{kind}", kind]
+        command += [f"--{kind}", kind] + ["--working-days", kind] * (kind in by_working_days)
+    command += closed.options if closed else []
+
+    refusals = [series.refusal for series in columns if series.refusal]
+    if refusals:
+        result = subprocess.run(command, capture_output=True, text=True)
+        refusal = next((one for one in refusals if "has a total of" in one), refusals[0])
+        assert (result.returncode, result.stdout) == (1, "") and result.stderr.startswith(refusal), result.stderr
+        seen["refused for closed days"] += 1
+        return
 
     periods = [days for days in periods if (first or date.min) <= days[0] and days[-1] <= (last or date.max)]
     filled = [
@@ -380,6 +470,8 @@ def check_case(rng):
     rows = list(csv.DictReader(io.StringIO(result.stdout)))
     assert [days_of(row) for row in rows] == (periods if is_listed else periods[filled[0] : filled[-1] + 1])
     if target == "shared":
+        seen.update({"shared by working days": 1 < len(by_working_days) == len(kinds)})
+        seen.update({"shared with an ordinary column": 0 < len(by_working_days) < len(kinds)})
         assert all(row[f"{kind} status"] != "estimate" for row in rows for kind in kinds)
     for row in rows:
         days = days_of(row)
@@ -479,6 +571,7 @@ def check_round_trip(rng):
 for seed in range(400):
     try:
         check_case(random.Random(seed))
+        check_case(random.Random(f"working {seed}"), make_closed(random.Random(seed)))
         check_statuses(random.Random(seed))
         check_round_trip(random.Random(seed))
     except AssertionError:
