@@ -1,7 +1,10 @@
 // The finished table, before it's written in any format.
+part proofs/charts
+
 import ./boundaries { is_shared }
 import ./calendars { Calendar }
 import ./cells { Cell, splits_any, value_if_within }
+import ./schedules { position_of, span_for }
 import ./series { Series, is_cell_for }
 import ./spans { Boundary, Span, are_in_order, have_no_gap }
 
@@ -46,24 +49,29 @@ pub fn Chart.new(
   Chart { calendar, periods, columns, shared_boundaries }
 }
 
-// Take any filled rows of a total, with no gap between them, whose two ends split no source period.
-// They add up to exactly the source totals between those ends.
+spec fn is_filled_or_closed(cell: Cell, series: Series, period: Span) -> Bool {
+  cell is not :missing(_) or span_for(series.schedule, period) is none
+}
+
+// Take any rows of a total, with no gap between them, whose two ends split no source period. If the
+// only empty ones have no working day, they add up to exactly the source totals between those ends.
 pub proof fn column_adds_up(chart: Chart, column: Column, first: Int, last: Int, whole: Span) {
   spec figures = column.series.timeline.figures
 
   require chart.columns.has(column), column.series.kind is :total
   require 0 <= first <= last < chart.periods.size, have_no_gap(chart.periods[first..last + 1])
-  require whole.start == chart.periods[first].start, whole.end == chart.periods[last].end
+  require whole.start == position_of(column.series.schedule, chart.periods[first].start)
+  require whole.end == position_of(column.series.schedule, chart.periods[last].end)
   require not splits_any(figures, whole)
+  require every at in first..last + 1 {
+    is_filled_or_closed(column.cells[at], column.series, chart.periods[at])
+  }
 
-  spec filled = column.cells[first..last + 1]
-
-  require filled.all(cell => cell is not :missing(_))
-
-  claim filled.sum(cell => cell.value() else 0)
+  claim column.cells[first..last + 1].sum(cell => cell.value() else 0)
     == figures.sum(figure => value_if_within(figure, whole))
 
-  cells.cells_add_up(column.series.timeline, chart.periods[first..last + 1], filled, whole)
+  rows_add_up(column, chart.periods, first, last)
+  cells.whole_figures_build_up(figures, whole)
 }
 
 // Nothing is counted twice or made up: whatever the rows, a total with no losses in it never comes
@@ -76,7 +84,7 @@ pub proof fn column_never_exceeds_source(chart: Chart, column: Column) {
 
   claim column.cells.sum(cell => cell.value() else 0) <= figures.sum(figure => figure.value)
 
-  cells.cells_never_exceed(figures, chart.periods, column.cells, spans.end_of_time)
+  rows_never_exceed(column, chart.periods, chart.periods.size, spans.end_of_time)
 }
 
 pub spec fn has_no_estimate(chart: Chart) -> Bool {

@@ -35,7 +35,9 @@ spec fn names_sources(note: [u8], series: Series, span: Span, sources: [Figure])
     :total => names_each_split(note, series, span, sources)
       and names_run(note, series, sources.filter(figure => is_whole(figure, span)))
     :average => names_each_split(note, series, span, sources) and names_run(note, series, sources)
-    :snapshot => every reading in sources { note.contains(date_of(series, reading)) }
+    :snapshot => every reading in sources {
+      note.contains("{series.schedule.period_of(reading.span).last_day()}")
+    }
   }
 }
 
@@ -99,7 +101,9 @@ fn explain_average(series: Series, span: Span, sources: [Figure]) -> Text {
 }
 
 fn explain_snapshot(series: Series, readings: [Figure]) -> Text {
-  claim every reading in readings { result.contains(date_of(series, reading)) }
+  claim every reading in readings {
+    result.contains("{series.schedule.period_of(reading.span).last_day()}")
+  }
 
   both = readings.map(
     reading => "{date_of(series, reading)} ({amounts.grouped(reading.value, series.places)})"

@@ -1,5 +1,7 @@
 // Says which days a series runs on, and numbers them as if the closed days weren't there. Sharing
 // by working days is then the same arithmetic as sharing by days.
+part proofs/schedules
+
 import ./calendars { weekday_names, weekday_on }
 import ./spans { Boundary, Span, end_of_time, is_rising, start_of_time }
 
@@ -48,13 +50,21 @@ pub type WorkingDays {
   pub readonly holidays: Holidays?,
   days_off: List<Boundary>,  // The holidays that aren't on a weekend, in order.
 }
+  claim is_rising(@days_off)
+  claim every day: Boundary {
+    @days_off.has(day) == (is_holiday(@holidays, day) and not is_weekend(@weekend, day))
+  }
 
 // The terms that the claims use. They go a day at a time, and call none of the code below.
 
 spec fn is_weekend(weekend: Weekend, day: Int) -> Bool { weekend.is_closed[weekday_on(day) - 1] }
 
+spec fn is_in_any(periods: [Span], day: Int) -> Bool {
+  any period in periods { period.start <= day < period.end }
+}
+
 spec fn is_holiday(holidays: Holidays?, day: Int) -> Bool {
-  holidays is some(listed) and any period in listed.periods { period.start <= day < period.end }
+  holidays is some(listed) and is_in_any(listed.periods, day)
 }
 
 pub spec fn runs_on(schedule: Schedule, day: Int) -> Bool {
@@ -66,6 +76,9 @@ pub spec fn runs_on(schedule: Schedule, day: Int) -> Bool {
 
 // Where a boundary would be if the closed days before it were taken out.
 pub spec fn position_of(schedule: Schedule, boundary: Int) -> Int {
+  claim min(start_of_time, boundary) <= result <= boundary
+  decreases boundary - start_of_time
+
   if boundary <= start_of_time { return boundary }
   position_of(schedule, boundary - 1) + if runs_on(schedule, boundary - 1) { 1 } else { 0 }
 }
@@ -87,9 +100,30 @@ fn Weekend.has(self, day: Int) -> Bool { @is_closed[(day + 3).floor_mod(7)] }
 
 // Each day is looked at once, however many of the periods have it.
 fn Weekend.open_days_in(self, periods: [Span]) -> List<Boundary> {
+  claim is_rising(result)
+  claim every day: Boundary {
+    result.has(day) == (is_in_any(periods, day) and not is_weekend(self, day))
+  }
+
   var days = List<Boundary>(), reached: Boundary = start_of_time
-  for period in periods.sorted_by(period => period.start) {
-    for day in max(period.start, reached)..period.end {
+  sorted = periods.sorted_by(period => period.start)
+  for done, period in sorted {
+    invariant is_rising(days) and every day in days { day < reached }
+    invariant every earlier in sorted[..done] { earlier.end <= reached }
+    invariant reached == start_of_time or any earlier in sorted[..done] { earlier.end == reached }
+    invariant every day: Boundary {
+      days.has(day) == (is_in_any(sorted[..done], day) and not is_weekend(self, day))
+    }
+
+    from = max(period.start, reached)
+    spec before = days
+    for day in from..period.end {
+      invariant is_rising(days) and every other in days { other < day }
+      invariant every other: Boundary {
+        days.has(other)
+          == (before.has(other) or (from <= other < day and not is_weekend(self, other)))
+      }
+
       if not @has(day) { days.push(day) }
     }
 
@@ -101,6 +135,8 @@ fn Weekend.open_days_in(self, periods: [Span]) -> List<Boundary> {
 
 // Counts from the Monday before day 0, so it's negative for earlier boundaries.
 fn Weekend.days_before(self, boundary: Boundary) -> Int {
+  claim result == weekends_before(self, boundary)
+
   weeks = (boundary + 3).floor_div(7)
   rest = (boundary + 3).floor_mod(7)
   weeks * @is_closed.count(closed => closed) + @is_closed[..rest].count(closed => closed)
@@ -109,9 +145,13 @@ fn Weekend.days_before(self, boundary: Boundary) -> Int {
 pub fn Schedule.position(self, boundary: Boundary) -> Boundary {
   claim result == position_of(self, boundary)
 
+  proof stays(boundary)
+  proof closed_days_add_up(self, boundary)
   :working(days) = self else return boundary
   weekends = days.weekend.days_before(boundary) - days.weekend.days_before(start_of_time)
-  boundary - weekends - days.days_off.partition_point(day => day < boundary)
+  days_off = days.days_off.partition_point(day => day < boundary)
+  proof count_of_first(days.days_off, boundary, days_off)
+  boundary - weekends - days_off
 }
 
 pub fn Schedule.is_open(self, day: Boundary) -> Bool {
@@ -139,9 +179,15 @@ fn Schedule.first_at(self, position: Int) -> Int {
     (boundary >= result) == (position_of(self, boundary) >= position)
   }
 
+  proof every_day_moves_nothing()
+  proof positions_never_fall(self)
   if self is :every_day { return position }
   var low = start_of_time, high = end_of_time + 1
   while low < high {
+    invariant start_of_time <= low <= high <= end_of_time + 1
+    invariant low == start_of_time or position_of(self, low - 1) < position
+    invariant high > end_of_time or position_of(self, high) >= position
+
     middle = low + (high - low) / 2
     if @position(middle) < position { low = middle + 1 } else { high = middle }
   }
@@ -157,10 +203,26 @@ pub fn Schedule.boundaries_at(self, take positions: List<Boundary>) -> List<Boun
     result.has(boundary) == (old positions).has(position_of(self, boundary))
   }
 
+  proof every_day_moves_nothing()
   if self is :every_day { return positions }
   var found = List<Boundary>()
-  for position in positions {
-    for boundary in @first_at(position)..@first_at(position + 1) { found.push(boundary) }
+  for done, position in positions {
+    invariant is_rising(found)
+    invariant every boundary: Boundary {
+      found.has(boundary) == positions[..done].has(position_of(self, boundary))
+    }
+
+    from = @first_at(position)
+    to = @first_at(position + 1)
+    spec before = found
+    for boundary in from..to {
+      invariant is_rising(found) and every other in found { other < boundary }
+      invariant every other: Boundary {
+        found.has(other) == (before.has(other) or from <= other < boundary)
+      }
+
+      found.push(boundary)
+    }
   }
 
   found

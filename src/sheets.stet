@@ -369,14 +369,13 @@ fn Sheet.refuse_lost_totals(self, declarations: [Declaration]) {
     }
   }
 
-  var pairs = List<(Int, Int)>()
-  for column, heading in @columns {
-    for at, declared in declarations {
-      if declared.schedule is :working(_) and declared.name == heading { pairs.push((column, at)) }
+  pairs = @working_columns(declarations)
+  proof schedules.every_day_moves_nothing()
+  for done, row in @rows {
+    invariant every earlier in @rows[..done] {
+      every (column, at) in pairs { not would_be_lost(earlier, column, declarations[at]) }
     }
-  }
 
-  for row in @rows {
     for (column, at) in pairs {
       if row.would_lose(column, declarations[at]) {
         fail error_at(
@@ -387,6 +386,28 @@ fn Sheet.refuse_lost_totals(self, declarations: [Declaration]) {
       }
     }
   }
+}
+
+// Pairs the position of each working-day column with that of its declaration.
+fn Sheet.working_columns(self, declarations: [Declaration]) -> List<(Int, Int)> {
+  claim every (column, at) in result {
+    declarations.get(at) is some(declared) and @columns.get(column) == declared.name
+  }
+
+  claim every column, heading in @columns {
+    every at, declared in declarations {
+      if declared.schedule is :working(_) and declared.name == heading { result.has((column, at)) }
+    }
+  }
+
+  var pairs = List<(Int, Int)>()
+  for column, heading in @columns {
+    for at, declared in declarations {
+      if declared.schedule is :working(_) and declared.name == heading { pairs.push((column, at)) }
+    }
+  }
+
+  pairs
 }
 
 fn Row.would_lose(self, column: Int, declared: Declaration) -> Bool {

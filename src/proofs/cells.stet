@@ -13,47 +13,31 @@ pub proof fn totals_add_up(timeline: Timeline, periods: [Span], values: [i128], 
   run_adds_up(timeline, periods, values, whole)
 }
 
-// The same, for cells that are known to be totals.
-pub proof fn cells_add_up(timeline: Timeline, periods: [Span], cells: [Cell], whole: Span) {
-  require is_run(periods, whole), not splits_any(timeline.figures, whole)
-  require cells.size == periods.size
-  require every at, cell in cells {
-    is_total(cell, timeline.figures, periods[at]) and cell is not :missing(_)
-  }
-
-  claim cells.sum(cell => cell.value() else 0)
-    == timeline.figures.sum(figure => value_if_within(figure, whole))
-
-  run_adds_up(timeline, periods, cells.map(cell => cell.value() else 0), whole)
+// How much of the source has built up by a boundary.
+pub spec fn built_up(figures: [Figure], boundary: Int) -> Int {
+  figures.sum(figure => running_share(figure, boundary))
 }
 
-// If no figure is a loss, then no periods, wherever they fall, add up to more than the source has
-// built up by the end of the last.
-pub proof fn cells_never_exceed(figures: [Figure], periods: [Span], cells: [Cell], end: Int) {
-  require figures.all(figure => figure.value >= 0)
-  require spans.are_in_order(periods), periods.all(period => period.end <= end)
-  require cells.size == periods.size
-  require every at, cell in cells { is_total(cell, figures, periods[at]) }
-  claim cells.sum(cell => cell.value() else 0) <= figures.sum(figure => running_share(figure, end))
-  claim figures.sum(figure => running_share(figure, end)) <= figures.sum(figure => figure.value)
-
-  if periods.last() is some(period) {
-    cells_never_exceed(figures, periods[..periods.size - 1], cells[..cells.size - 1], period.start)
-    shares_build_up(figures, period, end)
+pub proof fn total_is_what_builds_up(cell: Cell, figures: [Figure], span: Span) {
+  require is_total(cell, figures, span)
+  claim if cell.value() is some(value) {
+    value == built_up(figures, span.end) - built_up(figures, span.start)
   }
 }
 
-proof fn shares_build_up(figures: [Figure], period: Span, end: Int) {
-  require figures.all(figure => figure.value >= 0), period.end <= end
-  claim figures.sum(figure => running_share(figure, period.start))
-      + figures.sum(figure => share(figure, period))
-    <= figures.sum(figure => running_share(figure, end))
-  claim figures.sum(figure => share(figure, period)) >= 0
+pub proof fn whole_figures_build_up(figures: [Figure], span: Span) {
+  require not splits_any(figures, span)
+  claim built_up(figures, span.end) - built_up(figures, span.start)
+    == figures.sum(figure => value_if_within(figure, span))
+}
+
+pub proof fn gains_only_build_up(figures: [Figure], early: Int, late: Int) {
+  require figures.all(figure => figure.value >= 0), early <= late
+  claim 0 <= built_up(figures, early) <= built_up(figures, late)
+  claim built_up(figures, late) <= figures.sum(figure => figure.value)
 
   prove every figure in figures {
-    running_share(figure, period.start)
-      <= running_share(figure, period.end)
-      <= running_share(figure, end)
+    0 <= running_share(figure, early) <= running_share(figure, late) <= figure.value
   }
 }
 

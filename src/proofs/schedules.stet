@@ -1,0 +1,88 @@
+// The lemmas that the claims in schedules.stet need, and that other modules use.
+part of schedules
+
+// An ordinary series' positions are its dates.
+pub proof fn every_day_moves_nothing() {
+  claim every boundary: Boundary { position_of(:every_day, boundary) == boundary } by {
+    stays(boundary)
+  }
+}
+
+proof fn stays(boundary: Int) {
+  claim position_of(:every_day, boundary) == boundary
+  decreases boundary - start_of_time
+
+  if boundary > start_of_time { stays(boundary - 1) }
+}
+
+pub proof fn positions_never_fall(schedule: Schedule) {
+  claim every early: Boundary {
+    every late: Boundary {
+      if early <= late { position_of(schedule, early) <= position_of(schedule, late) }
+    }
+  } by {
+    never_falls(schedule, early, late)
+  }
+}
+
+pub proof fn never_falls(schedule: Schedule, early: Int, late: Int) {
+  claim if early <= late { position_of(schedule, early) <= position_of(schedule, late) }
+  decreases late - early
+
+  if early < late { never_falls(schedule, early, late - 1) }
+}
+
+pub proof fn moves_on_a_working_day(schedule: Schedule, day: Boundary) {
+  claim position_of(schedule, day + 1)
+    == position_of(schedule, day) + if runs_on(schedule, day) { 1 } else { 0 }
+}
+
+spec fn weekends_before(weekend: Weekend, boundary: Int) -> Int {
+  opaque
+
+  weeks = (boundary + 3).floor_div(7)
+  rest = (boundary + 3).floor_mod(7)
+  weeks * weekend.is_closed.count(closed => closed)
+    + weekend.is_closed[..rest].count(closed => closed)
+}
+
+proof fn weekends_step(weekend: Weekend, day: Int) {
+  claim weekends_before(weekend, day + 1)
+    == weekends_before(weekend, day) + if is_weekend(weekend, day) { 1 } else { 0 }
+}
+
+proof fn days_off_step(days_off: [Boundary], day: Int) {
+  require is_rising(days_off)
+  claim days_off.count(off => off < day + 1)
+    == days_off.count(off => off < day) + if days_off.any(off => off == day) { 1 } else { 0 }
+
+  if days_off.size > 0 { days_off_step(days_off[..days_off.size - 1], day) }
+}
+
+proof fn count_of_first(days_off: [Boundary], boundary: Int, count: Int) {
+  require 0 <= count <= days_off.size
+  require every at, off in days_off { (off < boundary) == (at < count) }
+  claim days_off.count(off => off < boundary) == count
+
+  if days_off.size > 0 {
+    count_of_first(days_off[..days_off.size - 1], boundary, min(count, days_off.size - 1))
+  }
+}
+
+// Taking out the weekends and the other days off is the same as counting a day at a time.
+proof fn closed_days_add_up(schedule: Schedule, boundary: Boundary) {
+  claim if schedule is :working(days) {
+    position_of(schedule, boundary)
+      == boundary
+        - (weekends_before(days.weekend, boundary) - weekends_before(days.weekend, start_of_time))
+        - days.days_off.count(off => off < boundary)
+  }
+
+  decreases boundary - start_of_time
+
+  if schedule is :working(days) and boundary > start_of_time {
+    closed_days_add_up(schedule, boundary - 1)
+    weekends_step(days.weekend, boundary - 1)
+    days_off_step(days.days_off, boundary - 1)
+  }
+}
