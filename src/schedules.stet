@@ -74,6 +74,10 @@ pub spec fn runs_on(schedule: Schedule, day: Int) -> Bool {
   }
 }
 
+pub spec fn is_closed_throughout(schedule: Schedule, start: Int, end: Int) -> Bool {
+  every day in start..end { not runs_on(schedule, day) }
+}
+
 // Where a boundary would be if the closed days before it were taken out.
 pub spec fn position_of(schedule: Schedule, boundary: Int) -> Int {
   claim min(start_of_time, boundary) <= result <= boundary

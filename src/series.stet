@@ -2,7 +2,7 @@
 import ./amounts { Places }
 import ./calendars { Calendar }
 import ./cells { Cell }
-import ./schedules { Schedule, span_for }
+import ./schedules { Schedule, is_closed_throughout, span_for }
 import ./spans { Span }
 import ./timelines { Timeline }
 
@@ -55,4 +55,23 @@ pub fn Series.cell(self, period: Span) -> Cell {
     :average => cells.average(@timeline, span)
     :snapshot => cells.snapshot(@timeline, span)
   }
+}
+
+// A row of closed days gets no value, of any kind.
+pub proof fn closed_days_get_nothing(series: Series, period: Span) {
+  require is_closed_throughout(series.schedule, period.start, period.end)
+  claim series.cell(period) is :missing(_)
+
+  schedules.closed_days_take_no_room(series.schedule, period.start, period.end)
+}
+
+// Adding closed days to the ends of a row changes neither its value, its status nor its sources.
+pub proof fn closed_days_change_nothing(series: Series, period: Span, wider: Span) {
+  require wider.start <= period.start, period.end <= wider.end
+  require is_closed_throughout(series.schedule, wider.start, period.start)
+  require is_closed_throughout(series.schedule, period.end, wider.end)
+  claim series.cell(wider) == series.cell(period)
+
+  schedules.closed_days_take_no_room(series.schedule, wider.start, period.start)
+  schedules.closed_days_take_no_room(series.schedule, period.end, wider.end)
 }

@@ -15,7 +15,7 @@ proof fn stays(boundary: Int) {
   if boundary > start_of_time { stays(boundary - 1) }
 }
 
-pub proof fn positions_never_fall(schedule: Schedule) {
+proof fn positions_never_fall(schedule: Schedule) {
   claim every early: Boundary {
     every late: Boundary {
       if early <= late { position_of(schedule, early) <= position_of(schedule, late) }
@@ -32,9 +32,17 @@ pub proof fn never_falls(schedule: Schedule, early: Int, late: Int) {
   if early < late { never_falls(schedule, early, late - 1) }
 }
 
-pub proof fn moves_on_a_working_day(schedule: Schedule, day: Boundary) {
-  claim position_of(schedule, day + 1)
-    == position_of(schedule, day) + if runs_on(schedule, day) { 1 } else { 0 }
+// Two dates have one position just when only closed days separate them.
+pub proof fn closed_days_take_no_room(schedule: Schedule, early: Boundary, late: Boundary) {
+  require early <= late
+  claim (position_of(schedule, early) == position_of(schedule, late))
+    == is_closed_throughout(schedule, early, late)
+  decreases late - early
+
+  if early < late {
+    closed_days_take_no_room(schedule, early, late - 1)
+    never_falls(schedule, early, late - 1)
+  }
 }
 
 spec fn weekends_before(weekend: Weekend, boundary: Int) -> Int {
