@@ -90,28 +90,81 @@ side.
 It exits with 1 if the figures or declarations can't make a table, 2 for a wrong option or an
 unreadable file, and 3 if it couldn't write the output.
 
+## Working days
+
+`--working-days COLUMN` says that a declared column runs only on working days. Repeat it for each
+such column. The others are ordinary, and their cells don't change. Two more options go with it:
+
+- `--weekend friday,saturday` lists the closed weekdays by their full names, or is `none`. The
+  default is Saturday and Sunday.
+- `--holidays FILE` is a CSV whose first column is read as in your other files. Every day of each
+  period is closed. Other columns are ignored, and repeats are harmless.
+
+**The holidays must cover all of your years.** Every day that isn't closed by those two is a working
+day, so in a year that the file leaves out, Christmas Day gets its share of a total.
+
+    out/recast examples/hearings.csv --total Hearings --to month \
+      --working-days Hearings --holidays examples/holidays.csv
+
+```
+month    Hearings
+2024-05      ~464  [1]
+2024-06       460
+
+~ marks an estimate.
+
+Hearings: totals by week, from examples/hearings.csv. By working days. Weekend:
+Saturday, Sunday. Holidays: examples/holidays.csv. Estimated: 1 of 2 values. The
+column adds up to 924. Another 36 falls on days with no value here, making the
+source's 960.
+  [1] 2024-05: Exact: 410 for 2024-W19 to 2024-W22. Apportioned by working days:
+      54 of the 90 for 2024-W18 (3 of 5 working days).
+```
+
+June starts on a Saturday, so all of 2024-W22's hearings are May's, and June is exact. By ordinary
+days, it would get 29 of them and be ~489. In such a column:
+
+- A total is shared out by working days, and an average is weighted by them. A closed day needs no
+  figure, but a working day does.
+- A row splits a source period only if that period has working days both inside and outside it.
+- A snapshot's reading is the level on its period's last working day. A cell is the level on its own
+  last working day, interpolated by working days if need be.
+- A row with no working day is empty.
+- A figure whose period has no working day, such as Friday's price repeated on Saturday, is checked
+  as usual and then left out. The column's summary counts those. The run is refused if one is a
+  total other than zero, or if no figure is left.
+- There's also a boundary at any date that only closed days separate from one of the column's own.
+  If every column is by working days, then of the shared boundaries with only closed days between
+  them, just the last is kept. So a Friday's row runs to Sunday.
+
 ## How sure it is
 
-**Proved,** from the parsed options and files to the finished table, whenever a table is made:
+**Proved,** from the parsed options and files to the finished table, whenever a table is made. For a
+working-day column, read "working day" for "day" wherever a cell or a figure is concerned.
 
 - Each column is the one that you declared, and is recast as the kind that you declared. Its figures
-  are that column's numbers with no digit lost, whatever their decimal places, and no others.
+  are that column's numbers with no digit lost, whatever their decimal places, and no others. Only
+  those with no working day are left out, and any total among those is zero.
 - None of those numbers is marked as an estimate in a status column of its own file.
+- Just the columns that you named go by working days, which are the days that are in neither your
+  weekend nor your holidays. The other columns count every day.
+- A row of closed days is empty, and adding closed days to a row's ends doesn't change its cell.
 - Each row is a period that you asked for, within `--from` and `--until`, and none that has a value
   is left out. Rows are in order and never overlap, and only your own ranges can leave a gap. A
   calendar's rows are whole days, weeks, months, quarters or years.
 - Each cell is for its own row's period.
 - A column of totals adds up exactly to its source, over any unbroken run of filled rows whose two
-  ends split no source period. If no figure is negative, it never adds up to more than its source.
+  ends split no source period. A row with no working day doesn't break the run. If no figure is
+  negative, it never adds up to more than its source.
 - Each apportioned part is within one unit, in the last place, of its true share by days. An
   estimate's exact part is its whole source periods, and the rest comes only from split ones.
 - An average is the day-weighted mean, rounded to the nearest unit, and stays within its figures.
 - A snapshot is the reading on the cell's last day if there is one. Otherwise it's an estimate on
   the straight line between the nearest two readings, rounded, or is empty if one side has none.
-- A total or an average has a value just when each of its days has a figure, and no day has two.
+- A total or an average has a value just when it has days and each has a figure. No day has two.
   That value is an estimate just when it splits a source period.
-- Every shared boundary is found, and none is inside a source period. When the rows run between
-  them, nothing is estimated.
+- Every shared boundary is found, and none splits a source period. When the rows run between them,
+  nothing is estimated.
 
 **Proved of the pieces of the output,** though putting them on the page is only tested:
 
@@ -125,19 +178,20 @@ unreadable file, and 3 if it couldn't write the output.
 
 **Only tested:**
 
-- Reading text: the options, a file's rows, a calendar's name, a period's label and a number, which
-  cells mean "no figure", and the apostrophes that a CSV adds to headings. The proofs take what
-  those give as right.
+- Reading text: the options, a file's rows, the holidays, a calendar's name, a period's label and a
+  number, which cells mean "no figure", and the apostrophes that a CSV adds to headings. The proofs
+  take what those give as right.
 - That valid files and declarations are accepted, and the messages for those that aren't, such as
   which estimate's line is named.
+- That a figure that's left out is checked first, is counted, and doesn't set the decimal places.
 - Writing a label or a number, the amounts and days in a footnote or a column's summary, the
   footnotes' numbers, and the layout of both formats.
 
 test/model.py compares the built program with a day-by-day model, on 400 random sets of files and
-options. It checks every value to its last digit, and every word of the footnotes and summaries. On
-400 more, with status columns, it checks that a run is either refused for its first estimate or
-gives just what it would with no statuses. It also gives recast its own estimates back, under 400
-random headings, and each has to be refused.
+options, and on 400 with working days. It checks every value to its last digit, and every word of
+the footnotes and summaries. On 400 more, with status columns, it checks that a run is either
+refused for its first estimate or gives just what it would with no statuses. It also gives recast
+its own estimates back, under 400 random headings, and each has to be refused.
 
 **Checked as it runs:** arithmetic stops the program if it overflows, though 30 digits over ten
 thousand years fit. So does an index that's out of range, and the proofs are about runs that don't
