@@ -71,7 +71,6 @@ pub proof fn column_adds_up(chart: Chart, column: Column, first: Int, last: Int,
     == figures.sum(figure => value_if_within(figure, whole))
 
   rows_add_up(column, chart.periods, first, last)
-  cells.whole_figures_build_up(figures, whole)
 }
 
 // Nothing is counted twice or made up: whatever the rows, a total with no losses in it never comes

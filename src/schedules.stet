@@ -112,8 +112,6 @@ fn Weekend.open_days_in(self, periods: [Span]) -> List<Boundary> {
   var days = List<Boundary>(), reached: Boundary = start_of_time
   sorted = periods.sorted_by(period => period.start)
   for done, period in sorted {
-    invariant is_rising(days) and every day in days { day < reached }
-    invariant every earlier in sorted[..done] { earlier.end <= reached }
     invariant reached == start_of_time or any earlier in sorted[..done] { earlier.end == reached }
     invariant every day: Boundary {
       days.has(day) == (is_in_any(sorted[..done], day) and not is_weekend(self, day))
@@ -149,7 +147,6 @@ fn Weekend.days_before(self, boundary: Boundary) -> Int {
 pub fn Schedule.position(self, boundary: Boundary) -> Boundary {
   claim result == position_of(self, boundary)
 
-  proof stays(boundary)
   proof closed_days_add_up(self, boundary)
   :working(days) = self else return boundary
   weekends = days.weekend.days_before(boundary) - days.weekend.days_before(start_of_time)
@@ -183,13 +180,10 @@ fn Schedule.first_at(self, position: Int) -> Int {
     (boundary >= result) == (position_of(self, boundary) >= position)
   }
 
-  proof every_day_moves_nothing()
   proof positions_never_fall(self)
   if self is :every_day { return position }
   var low = start_of_time, high = end_of_time + 1
   while low < high {
-    invariant start_of_time <= low <= high <= end_of_time + 1
-    invariant low == start_of_time or position_of(self, low - 1) < position
     invariant high > end_of_time or position_of(self, high) >= position
 
     middle = low + (high - low) / 2
@@ -207,11 +201,9 @@ pub fn Schedule.boundaries_at(self, take positions: List<Boundary>) -> List<Boun
     result.has(boundary) == (old positions).has(position_of(self, boundary))
   }
 
-  proof every_day_moves_nothing()
   if self is :every_day { return positions }
   var found = List<Boundary>()
   for done, position in positions {
-    invariant is_rising(found)
     invariant every boundary: Boundary {
       found.has(boundary) == positions[..done].has(position_of(self, boundary))
     }
@@ -220,7 +212,6 @@ pub fn Schedule.boundaries_at(self, take positions: List<Boundary>) -> List<Boun
     to = @first_at(position + 1)
     spec before = found
     for boundary in from..to {
-      invariant is_rising(found) and every other in found { other < boundary }
       invariant every other: Boundary {
         found.has(other) == (before.has(other) or from <= other < boundary)
       }

@@ -62,6 +62,7 @@ pub proof fn closed_days_get_nothing(series: Series, period: Span) {
   require is_closed_throughout(series.schedule, period.start, period.end)
   claim series.cell(period) is :missing(_)
 
+  // Closed days take no room, so the row has no span.
   schedules.closed_days_take_no_room(series.schedule, period.start, period.end)
 }
 
@@ -72,6 +73,7 @@ pub proof fn closed_days_change_nothing(series: Series, period: Span, wider: Spa
   require is_closed_throughout(series.schedule, period.end, wider.end)
   claim series.cell(wider) == series.cell(period)
 
+  // Neither end moves, so both rows have the same span.
   schedules.closed_days_take_no_room(series.schedule, wider.start, period.start)
   schedules.closed_days_take_no_room(series.schedule, period.end, wider.end)
 }

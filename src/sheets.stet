@@ -370,7 +370,6 @@ fn Sheet.refuse_lost_totals(self, declarations: [Declaration]) {
   }
 
   pairs = @working_columns(declarations)
-  proof schedules.every_day_moves_nothing()
   for done, row in @rows {
     invariant every earlier in @rows[..done] {
       every (column, at) in pairs { not would_be_lost(earlier, column, declarations[at]) }

@@ -18,19 +18,6 @@ pub spec fn built_up(figures: [Figure], boundary: Int) -> Int {
   figures.sum(figure => running_share(figure, boundary))
 }
 
-pub proof fn total_is_what_builds_up(cell: Cell, figures: [Figure], span: Span) {
-  require is_total(cell, figures, span)
-  claim if cell.value() is some(value) {
-    value == built_up(figures, span.end) - built_up(figures, span.start)
-  }
-}
-
-pub proof fn whole_figures_build_up(figures: [Figure], span: Span) {
-  require not splits_any(figures, span)
-  claim built_up(figures, span.end) - built_up(figures, span.start)
-    == figures.sum(figure => value_if_within(figure, span))
-}
-
 pub proof fn gains_only_build_up(figures: [Figure], early: Int, late: Int) {
   require figures.all(figure => figure.value >= 0), early <= late
   claim 0 <= built_up(figures, early) <= built_up(figures, late)

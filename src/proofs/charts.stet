@@ -11,11 +11,6 @@ proof fn cell_is_what_builds_up(series: Series, period: Span, cell: Cell) {
   claim if is_filled_or_closed(cell, series, period) {
     (cell.value() else 0) == built_up_by(series, period.end) - built_up_by(series, period.start)
   }
-
-  schedules.never_falls(series.schedule, period.start, period.end)
-  if span_for(series.schedule, period) is some(span) {
-    cells.total_is_what_builds_up(cell, series.timeline.figures, span)
-  }
 }
 
 proof fn rows_add_up(column: Column, periods: [Span], first: Int, last: Int) {
@@ -50,7 +45,6 @@ proof fn rows_never_exceed(column: Column, periods: [Span], rows: Int, end: Int)
 
   decreases rows
 
-  never_shrinks(series, end, end)
   if rows > 0 {
     period = periods[rows - 1]
     rows_never_exceed(column, periods, rows - 1, period.start)
@@ -68,7 +62,6 @@ proof fn never_shrinks(series: Series, early: Int, late: Int) {
   claim 0 <= built_up_by(series, early) <= built_up_by(series, late)
   claim built_up_by(series, late) <= figures.sum(figure => figure.value)
 
-  schedules.never_falls(series.schedule, early, late)
   cells.gains_only_build_up(
     figures,
     position_of(series.schedule, early),

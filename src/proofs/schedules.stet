@@ -3,16 +3,7 @@ part of schedules
 
 // An ordinary series' positions are its dates.
 pub proof fn every_day_moves_nothing() {
-  claim every boundary: Boundary { position_of(:every_day, boundary) == boundary } by {
-    stays(boundary)
-  }
-}
-
-proof fn stays(boundary: Int) {
-  claim position_of(:every_day, boundary) == boundary
-  decreases boundary - start_of_time
-
-  if boundary > start_of_time { stays(boundary - 1) }
+  claim every boundary: Boundary { position_of(:every_day, boundary) == boundary }
 }
 
 proof fn positions_never_fall(schedule: Schedule) {
@@ -20,16 +11,7 @@ proof fn positions_never_fall(schedule: Schedule) {
     every late: Boundary {
       if early <= late { position_of(schedule, early) <= position_of(schedule, late) }
     }
-  } by {
-    never_falls(schedule, early, late)
   }
-}
-
-pub proof fn never_falls(schedule: Schedule, early: Int, late: Int) {
-  claim if early <= late { position_of(schedule, early) <= position_of(schedule, late) }
-  decreases late - early
-
-  if early < late { never_falls(schedule, early, late - 1) }
 }
 
 // Two dates have one position just when only closed days separate them.
@@ -39,10 +21,7 @@ pub proof fn closed_days_take_no_room(schedule: Schedule, early: Boundary, late:
     == is_closed_throughout(schedule, early, late)
   decreases late - early
 
-  if early < late {
-    closed_days_take_no_room(schedule, early, late - 1)
-    never_falls(schedule, early, late - 1)
-  }
+  if early < late { closed_days_take_no_room(schedule, early, late - 1) }
 }
 
 spec fn weekends_before(weekend: Weekend, boundary: Int) -> Int {
@@ -57,14 +36,6 @@ spec fn weekends_before(weekend: Weekend, boundary: Int) -> Int {
 proof fn weekends_step(weekend: Weekend, day: Int) {
   claim weekends_before(weekend, day + 1)
     == weekends_before(weekend, day) + if is_weekend(weekend, day) { 1 } else { 0 }
-}
-
-proof fn days_off_step(days_off: [Boundary], day: Int) {
-  require is_rising(days_off)
-  claim days_off.count(off => off < day + 1)
-    == days_off.count(off => off < day) + if days_off.any(off => off == day) { 1 } else { 0 }
-
-  if days_off.size > 0 { days_off_step(days_off[..days_off.size - 1], day) }
 }
 
 proof fn count_of_first(days_off: [Boundary], boundary: Int, count: Int) {
@@ -91,6 +62,5 @@ proof fn closed_days_add_up(schedule: Schedule, boundary: Boundary) {
   if schedule is :working(days) and boundary > start_of_time {
     closed_days_add_up(schedule, boundary - 1)
     weekends_step(days.weekend, boundary - 1)
-    days_off_step(days.days_off, boundary - 1)
   }
 }
