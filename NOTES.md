@@ -2,10 +2,9 @@
 
 ## Open questions about the spec
 
-- Should a figure that's left out still set its column's decimal places? For now it doesn't, since
-  a Saturday's `1.25` among whole numbers would then change how the working days are rounded.
-- Should a row of the holidays file with too few or too many cells be refused, as in other files?
-  For now it isn't, since the other columns are "optional and ignored".
+- Should a running total go on below a row that its total has no value for? The ticket makes it the
+  sum of the values down to each row, but that would count the days with no figure as zero, against
+  rule 6. So for now it's empty from that row down, and `--from` can start it after the gap.
 
 ## Rules that must always hold
 
@@ -23,6 +22,9 @@
     for a working-day column too, counting working days.
 11. `--working-days`, `--weekend` and `--holidays` never change an ordinary column's cell for a given
     period.
+12. Where two neighboring rows both have a running total, it changes by exactly the lower row's own
+    value, to the last digit shown, or not at all if that row has no working day.
+13. `--running` never changes another column's cells, and a run without it is unaffected.
 
 ## Other rules that a user would notice
 
@@ -39,7 +41,8 @@
   `year starting July`, since publishers disagree on which year it means.
 - `--to week-starting` or `week-ending` with no weekday means Monday to Sunday.
 - A snapshot's boundaries are its readings, and the start of its first period.
-- A figure that's left out of a working-day column gives it no boundary.
+- A figure that's left out of a working-day column gives it no boundary, and sets no decimal places.
+- `--until` a Friday leaves out a row that runs to Sunday.
 - Shared boundaries are found over all of the data, whatever `--from` and `--until` say.
 - A heading has to match exactly one column in all the files, can be declared only once, and every
   file needs a declared column. Columns come out in the order in which they were declared.
@@ -47,7 +50,8 @@
   names the first file that has one, its first such line, and the leftmost such column on that line.
 - A total other than zero with no working day is reported next, and is chosen in the same way.
 - `--weekend` may repeat a day or have spaces around its names, and `none` may have any capitals.
-- A holidays file may have just its heading, but an empty one is refused.
+- A holidays file may have just its heading, but an empty one is refused. Its rows may have any
+  number of cells.
 - A currency sign, a lone dash and a row of figures with too few or too many cells are refused.
 - In CSV output, a heading that a spreadsheet would run as a formula gets a leading apostrophe. The
   column sums and the list of shared boundaries are only in the text output.
@@ -55,3 +59,9 @@
   `+5%`, counts as `+5% status`. A blank heading's status column is ` status`, with its space.
 - CSV output is refused if two of its headings would be the same, as with a column named `day` and
   `--to day`, or columns named `Sales` and `Sales status`.
+- By rule 4, a running total is an estimate just when the start of its first row, or the end of its
+  own, splits a source period. So it's exact again once a split period has been counted in full.
+- A total with no value in the table has an empty running total, whose summary names no row.
+- A gap in the `--to` ranges refuses `--running` even if it's all closed days, or if `--from` or
+  `--until` would leave it out.
+- A running total's footnotes are numbered in turn, so those of later columns get higher numbers.
