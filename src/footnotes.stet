@@ -2,8 +2,9 @@
 import time
 import ./amounts
 import ./cells { Cell }
-import ./charts { Column }
+import ./charts { Chart, Column }
 import ./labels
+import ./running_totals { RunningTotal }
 import ./schedules { span_for }
 import ./series { Series }
 import ./spans { Boundary, Span }
@@ -74,8 +75,7 @@ fn explain_total(series: Series, span: Span, sources: [Figure]) -> Text {
 
   // This leaves out the cell's own days, so that all the cells inside one figure share a note.
   if sources is [only] {
-    amount = amounts.grouped(only.value, series.places)
-    return "Apportioned by {days} from {name_all(series, sources)} ({amount} over {only.span.days()} {days})."
+    return "Apportioned by {days} from {name_with_amount(series, only)}."
   }
 
   parts = split_figures(sources, span).map(figure => {
@@ -131,6 +131,32 @@ fn explain_missing(series: Series, period: Span, days_covered: Int) -> Text {
   "No value, since the source covers only {days_covered} of the {span.days()} {days}."
 }
 
+pub fn explain_running(chart: Chart, column: Column, running: RunningTotal, row: Int) -> Text? {
+  series = column.series
+  if row < running.start {
+    return explain(series, chart.periods[row], column.cells[row])
+  }
+
+  match running.cells[row] {
+    :exact(_) => none
+    :missing(_) => {
+      gap = labels.write(chart.calendar, chart.periods[running.end])
+      "No value, since {series.name} has none for {gap}."
+    }
+    :estimate(_, ends) => {
+      span = running_totals.span_of_rows(series, chart.periods, running.start, row)
+      explain_sum(series, span, ends)
+    }
+  }
+}
+
+// `ends` has the first and last source. All the rows that end inside one figure share a note.
+fn explain_sum(series: Series, span: Span, ends: [Figure]) -> Text {
+  if ends.size == 1 { return explain_total(series, span, ends) }
+  parts = split_figures(ends, span).map(figure => name_with_amount(series, figure))
+  "Summed from {name_all(series, ends)}, counting only part of {parts.join(" and ")}, apportioned by {series.schedule.days()}."
+}
+
 fn split_figures(sources: [Figure], span: Span) -> List<Figure> {
   sources.filter(figure => not figure.span.is_within(span))
 }
@@ -142,6 +168,14 @@ fn name_split(series: Series, figure: Figure, span: Span) -> Text {
   "{name} ({figure.span.days_shared_with(span)} of {figure.span.days()} {series.schedule.days()})"
 }
 
+fn name_with_amount(series: Series, figure: Figure) -> Text {
+  claim names(result, series, figure)
+
+  name = labels.describe(series.calendar, figure.period)
+  amount = amounts.grouped(figure.value, series.places)
+  "{name} ({amount} over {figure.span.days()} {series.schedule.days()})"
+}
+
 fn name_all(series: Series, figures: [Figure]) -> Text {
   claim names_run(result, series, figures)
 
@@ -151,9 +185,7 @@ fn name_all(series: Series, figures: [Figure]) -> Text {
 // Says what a column is and how much of it is estimated. For a total, it accounts for the source.
 pub fn summarize(column: Column) -> Text {
   Series { name, kind, file, calendar, places, timeline, .. } = column.series
-  estimates = column.cells.count(cell => cell is :estimate(_, _))
-  values = column.cells.count(cell => cell is not :missing(_))
-  summary = "{name}: {kind.name}s by {calendar.name()}, from {file}.{describe_schedule(column.series)} Estimated: {estimates.with_commas()} of {values.with_noun("value", "values")}."
+  summary = "{name}: {kind.name}s by {calendar.name()}, from {file}.{describe_schedule(column.series)} {count_estimates(column.cells)}"
   if kind is not :total { return summary }
 
   shown = column.cells.filter_map(cell => cell.value()).sum()
@@ -162,6 +194,22 @@ pub fn summarize(column: Column) -> Text {
   if shown == source { return "{summary} {sum}, as the source does." }
   rest = amounts.grouped(source - shown, places)
   "{summary} {sum}. Another {rest} falls on days with no value here, making the source's {amounts.grouped(source, places)}."
+}
+
+pub fn summarize_running(chart: Chart, series: Series, running: RunningTotal) -> Text {
+  start = if chart.periods.get(running.start) is some(period) {
+    " from {labels.write(chart.calendar, period)}"
+  } else {
+    ", which has no value here"
+  }
+
+  "{running_totals.heading(series)}: running total of {series.name}{start}. {count_estimates(running.cells)}"
+}
+
+fn count_estimates(shown: [Cell]) -> Text {
+  estimates = shown.count(cell => cell is :estimate(_, _))
+  values = shown.count(cell => cell is not :missing(_))
+  "Estimated: {estimates.with_commas()} of {values.with_noun("value", "values")}."
 }
 
 fn describe_schedule(series: Series) -> Text {

@@ -92,6 +92,65 @@ test "a summary writes both of its counts with commas" {
     == "A: averages by week, from a.csv. Estimated: 1,200 of 1,200 values."
 }
 
+// Returns the summary of a running total of `weeks`, and then each row's note.
+fn running_notes(periods: [Span], schedule: Schedule = :every_day) -> List<Text> {
+  chart = Chart(:ranges, periods, [declared(:total, weeks, schedule)])
+  column = chart.columns[0]
+  running = RunningTotal(column.series, periods, column.cells)
+  [summarize_running(chart, column.series, running)]
+    + List.filled_by(periods.size, row => explain_running(chart, column, running, row) else "")
+}
+
+test "a running total's note names all of its sources, and those that it splits" {
+  expect running_notes([
+    dates("2024-01-01", "2024-01-03"),
+    dates("2024-01-04", "2024-01-16"),
+    dates("2024-01-17", "2024-01-21"),
+  ])
+    == [
+      "A so far: running total of A from 2024-01-01..2024-01-03. Estimated: 2 of 3 values.",
+      "Apportioned by days from 2024-W01 (700 over 7 days).",
+      "Summed from 2024-W01 to 2024-W03, counting only part of 2024-W03 (70 over 7 days), apportioned by days.",
+      "",
+    ]
+}
+
+test "a running total's note names a period that its start splits, on every row" {
+  periods = [
+    dates("2024-01-03", "2024-01-09"),
+    dates("2024-01-10", "2024-01-14"),
+    dates("2024-01-15", "2024-01-21"),
+  ]
+  expect running_notes(periods, monday_to_friday())[1..] == [
+    "Summed from 2024-W01 to 2024-W02, counting only part of 2024-W01 (700 over 5 working days) and 2024-W02 (1,400 over 5 working days), apportioned by working days.",
+    "Summed from 2024-W01 to 2024-W02, counting only part of 2024-W01 (700 over 5 working days), apportioned by working days.",
+    "Summed from 2024-W01 to 2024-W03, counting only part of 2024-W01 (700 over 5 working days), apportioned by working days.",
+  ]
+}
+
+test "an empty running total has its total's note above its start, and names the gap below" {
+  expect running_notes([
+    dates("2023-12-31", "2024-01-07"),
+    dates("2024-01-08", "2024-01-28"),
+    dates("2024-01-29", "2024-01-31"),
+    dates("2024-02-01", "2024-02-29"),
+  ])
+    == [
+      "A so far: running total of A from 2024-01-08..2024-01-28. Estimated: 0 of 1 value.",
+      "No value, since the source covers only 7 of the 8 days.",
+      "",
+      "No value, since A has none for 2024-01-29..2024-01-31.",
+      "No value, since A has none for 2024-01-29..2024-01-31.",
+    ]
+}
+
+test "a running total that never starts names no row" {
+  expect running_notes([dates("2024-02-01", "2024-02-29")]) == [
+    "A so far: running total of A, which has no value here. Estimated: 0 of 0 values.",
+    "No value, since the source has no figures for these days.",
+  ]
+}
+
 test "a long list of shared boundaries is shortened" {
   expect list_shared([]) == "The series share no boundary."
   expect list_shared([2_932_897]) == "The series share 1 boundary, at the start of 10000-01-01."

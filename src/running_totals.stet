@@ -27,6 +27,8 @@ pub fn RunningTotal.new(series: Series, periods: [Span], totals: [Cell]) -> Runn
   RunningTotal { start, end, cells: so_far }
 }
 
+pub fn heading(series: Series) -> Text { "{series.name} so far" }
+
 // Returns the days of the rows from `start` to `last`, as the series' schedule numbers them.
 pub fn span_of_rows(series: Series, periods: [Span], start: Int, last: Int) -> Span {
   period = Span { start: periods[start].start, end: periods[last].end }
