@@ -14,29 +14,53 @@ const page_width = 80
 // It applies to the rows from `first` to `last` of one column.
 data Footnote { first: Int, last: Int, text: Text }
 
-pub fn write(chart: Chart) -> Text {
-  row_labels = chart.periods.map(period => labels.write(chart.calendar, period))
-  var headings: List<Text> = [chart.calendar.name()], alignments: List<Align> = [:left]
-  var rows: List<List<Text>> = row_labels.map(label => [label])
-  var notes = "", number = 0
-  for column in chart.columns {
-    var marks: List<Text> = List.filled(rows.size, "")
-    notes.add("\n" + paragraph("", footnotes.summarize(column)))
-    for note in footnotes_of(column, chart.periods) {
-      number += 1
-      for at in note.first..=note.last { marks[at] = "[{number}]" }
-      through = if note.last > note.first { " to {row_labels[note.last]}" } else { "" }
-      notes.add(paragraph("  [{number}] ", "{row_labels[note.first]}{through}: {note.text}"))
-    }
+// The table and the notes below it, which grow a column at a time.
+type Page {
+  row_labels: List<Text>,
+  headings: List<Text>,
+  alignments: List<Align> = [:left],
+  rows: List<List<Text>>,
+  notes: Text = "",
+  last_number: Int = 0,
+}
 
-    headings.append([column.series.name, ""])
-    alignments.append([:right, :left])
-    for at, cell in column.cells {
-      rows[at].append([cell_text(cell, column.series.places), marks[at]])
-    }
+fn Page.new(chart: Chart) -> Page {
+  row_labels = chart.periods.map(period => labels.write(chart.calendar, period))
+  rows: List<List<Text>> = row_labels.map(label => [label])
+  Page { row_labels, headings: [chart.calendar.name()], rows }
+}
+
+fn Page.add_column(
+  edit self,
+  heading: Str,
+  shown: [Cell],
+  places: Places,
+  summary: Str,
+  notes: [Footnote],
+) {
+  var marks: List<Text> = List.filled(@rows.size, "")
+  @notes.add("\n" + paragraph("", summary))
+  for note in notes {
+    @last_number += 1
+    for at in note.first..=note.last { marks[at] = "[{@last_number}]" }
+    through = if note.last > note.first { " to {@row_labels[note.last]}" } else { "" }
+    @notes.add(paragraph("  [{@last_number}] ", "{@row_labels[note.first]}{through}: {note.text}"))
   }
 
-  rows.insert(0, headings)
+  @headings.append([heading, ""])
+  @alignments.append([:right, :left])
+  for at, cell in shown { @rows[at].append([cell_text(cell, places), marks[at]]) }
+}
+
+pub fn write(chart: Chart) -> Text {
+  var page = Page(chart)
+  for column in chart.columns {
+    series = column.series
+    notes = footnotes_of(column, chart.periods)
+    page.add_column(series.name, column.cells, series.places, footnotes.summarize(column), notes)
+  }
+
+  page.rows.insert(0, page.headings)
   has_estimates = chart.columns.any(column => column.cells.any(cell => cell is :estimate(_, _)))
   key = if has_estimates { "~ marks an estimate." } else { "No value is an estimate." }
   in_common = if chart.columns.size > 1 {
@@ -45,7 +69,7 @@ pub fn write(chart: Chart) -> Text {
     ""
   }
 
-  "{unicode.format_table(rows, alignments)}\n{key}\n{in_common}{notes}"
+  "{unicode.format_table(page.rows, page.alignments)}\n{key}\n{in_common}{page.notes}"
 }
 
 fn cell_text(cell: Cell, places: Places) -> Text {
@@ -62,45 +86,45 @@ fn cell_text(cell: Cell, places: Places) -> Text {
   }
 }
 
-spec fn is_note_for(text: Text, column: Column, periods: [Span], row: Int) -> Bool {
-  opaque
-
-  column.cells.get(row) is some(cell)
-    and periods.get(row) is some(period)
-    and footnotes.explain(column.series, period, cell) == text
-}
-
-spec fn are_notes_for(notes: [Footnote], column: Column, periods: [Span], rows: Int) -> Bool {
+// Each cell that isn't exact is under just one footnote, and that's its own explanation.
+spec fn are_notes_for(notes: [Footnote], shown: [Cell], explain: fn(Int) -> Text?) -> Bool {
   (every note in notes {
-    0 <= note.first <= note.last < rows
-      and every row in note.first..note.last + 1 { is_note_for(note.text, column, periods, row) }
+    0 <= note.first <= note.last < shown.size
+      and every row in note.first..note.last + 1 { explain(row) == note.text }
   })
     and (every j in 0..notes.size {
       every i in 0..j { notes[i].last < notes[j].first }
     })
-    and every row, cell in column.cells {
-      if row < rows and cell is not :exact(_) {
+    and every row, cell in shown {
+      if cell is not :exact(_) {
         any note in notes { note.first <= row <= note.last }
       }
     }
 }
 
-// Neighboring cells with the same explanation share a footnote.
 fn footnotes_of(column: Column, periods: [Span]) -> List<Footnote> {
-  // Each cell that isn't exact is under just one footnote, and that's its own explanation.
-  claim are_notes_for(result, column, periods, column.cells.size)
+  claim are_notes_for(
+    result,
+    column.cells,
+    row => footnotes.explain(column.series, periods[row], column.cells[row]),
+  )
 
   var notes = List<Footnote>()
   for at, cell in column.cells {
     text = footnotes.explain(column.series, periods[at], cell) else continue
-    if notes.last() is some(above) and above.last == at - 1 and above.text == text {
-      notes[notes.size - 1].last = at
-    } else {
-      notes.push(Footnote { first: at, last: at, text })
-    }
+    add_note(edit notes, at, text)
   }
 
   notes
+}
+
+// Neighboring cells with the same explanation share a footnote.
+fn add_note(edit notes: List<Footnote>, row: Int, take text: Text) {
+  if notes.last() is some(above) and above.last == row - 1 and above.text == text {
+    notes[notes.size - 1].last = row
+  } else {
+    notes.push(Footnote { first: row, last: row, text })
+  }
 }
 
 // Wraps the text, with its later lines indented as far as `lead`.
