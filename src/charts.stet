@@ -4,6 +4,7 @@ part proofs/charts
 import ./boundaries { is_shared }
 import ./calendars { Calendar }
 import ./cells { Cell, splits_any, value_if_within }
+import ./running_totals { RunningTotal }
 import ./schedules { position_of, span_for }
 import ./series { Series, is_cell_for }
 import ./spans { Boundary, Span, are_in_order, have_no_gap }
@@ -20,17 +21,19 @@ pub type Chart {
   // Each cell is its own column's series, recast onto its own row's period.
   claim every column in @columns { is_column_for(column, @periods) }
 
-pub data Column { series: Series, cells: List<Cell> }
+pub data Column { series: Series, cells: List<Cell>, running: RunningTotal? = none }
 
 pub spec fn is_column_for(column: Column, periods: [Span]) -> Bool {
   column.cells.size == periods.size
     and every at in 0..periods.size { is_cell_for(column.cells[at], column.series, periods[at]) }
 }
 
+// The series that are named in `running_names` get running totals.
 pub fn Chart.new(
   calendar: Calendar,
   take periods: List<Span>,
   take all_series: List<Series>,
+  running_names: [Text] = [],
 ) -> Chart {
   proved require are_in_order(periods)
   claim result.calendar == calendar and result.periods == old periods
@@ -43,7 +46,13 @@ pub fn Chart.new(
   var columns = List<Column>()
   for series in take all_series {
     cells = periods.map(period => series.cell(period))
-    columns.push(Column { series, cells })
+    running = if running_names.has(series.name) {
+      RunningTotal(series, periods, cells)
+    } else {
+      none
+    }
+
+    columns.push(Column { series, cells, running })
   }
 
   Chart { calendar, periods, columns, shared_boundaries }

@@ -1,11 +1,12 @@
 // Writes a chart's table for a charting program or a spreadsheet. Each cell's status and footnote
 // are in the columns beside it, so that they can't be separated from the number.
 import csv
-import ./amounts
+import ./amounts { Places }
 import ./cells { Cell, value_if_within }
-import ./charts { Chart }
+import ./charts { Chart, Column }
 import ./footnotes
 import ./labels
+import ./running_totals { RunningTotal }
 import ./schedules { span_for }
 import ./series { Series }
 import ./sheets { InputError }
@@ -14,17 +15,33 @@ import ./spans { Span }
 pub fn write(chart: Chart) -> Text {
   var out = csv.Writer.for_people(',', line_ending: :lf)
   out.write_row(heading_row(chart))
+  var text = out.take_text()
+
+  // That writer quotes the whole of a row that has a negative number, but a table with a running
+  // total has only the quotes that it needs. Its rows are safe from formulas as long as no note
+  // repeats a heading or any other text of the editor's.
+  if chart.columns.any(column => column.running is not none) {
+    out = csv.Writer.for_programs(',', line_ending: :lf)
+  }
+
+  out.append_to(edit text, rows => write_rows(edit rows, chart))
+  text
+}
+
+fn write_rows(edit out: csv.Writer, chart: Chart) {
   for at, period in chart.periods {
     var row: List<Text> = [
       labels.write(chart.calendar, period),
       "{period.first_day()}",
       "{period.last_day()}",
     ]
-    for column in chart.columns { row.append(fields(column.series, period, column.cells[at])) }
+    for column in chart.columns {
+      row.append(fields(column.series, period, column.cells[at]))
+      if column.running is some(running) { row.append(running_fields(chart, column, running, at)) }
+    }
+
     out.write_row(row)
   }
-
-  out.take_text()
 }
 
 fn heading_row(chart: Chart) -> List<Text> {
@@ -36,7 +53,7 @@ fn heading_row(chart: Chart) -> List<Text> {
   }
 
   row: List<Text> = [chart.calendar.name(), "first day", "last day"]
-    + chart.columns.flat_map(column => headings(column.series))
+    + chart.columns.flat_map(column => headings(column.series) + running_headings(column))
   for at, heading in row {
     if row[..at].has(heading) {
       fail InputError {
@@ -85,12 +102,7 @@ fn fields(series: Series, period: Span, cell: Cell) -> List<Text> {
   }
 
   places = series.places
-  var row: List<Text> = match cell {
-    :exact(value) => [amounts.plain(value, places), "exact"]
-    :estimate(value, _) => [amounts.plain(value, places), "estimate"]
-    :missing(_) => ["", "missing"]
-  }
-
+  var row = value_and_status(cell, places)
   if series.kind is :total {
     row.append(match cell {
       :exact(value) => [amounts.plain(value, places), amounts.plain(0, places)]
@@ -104,4 +116,23 @@ fn fields(series: Series, period: Span, cell: Cell) -> List<Text> {
   }
 
   row + [footnotes.explain(series, period, cell) else ""]
+}
+
+fn running_headings(column: Column) -> List<Text> {
+  if column.running is none { return [] }
+  name = running_totals.heading(column.series)
+  [name, "{name} status", "{name} note"]
+}
+
+fn running_fields(chart: Chart, column: Column, running: RunningTotal, row: Int) -> List<Text> {
+  note = footnotes.explain_running(chart, column, running, row) else ""
+  value_and_status(running.cells[row], column.series.places) + [note]
+}
+
+fn value_and_status(cell: Cell, places: Places) -> List<Text> {
+  match cell {
+    :exact(value) => [amounts.plain(value, places), "exact"]
+    :estimate(value, _) => [amounts.plain(value, places), "estimate"]
+    :missing(_) => ["", "missing"]
+  }
 }

@@ -141,7 +141,7 @@ pub fn explain_running(chart: Chart, column: Column, running: RunningTotal, row:
     :exact(_) => none
     :missing(_) => {
       gap = labels.write(chart.calendar, chart.periods[running.end])
-      "No value, since {series.name} has none for {gap}."
+      "No value, since the total has none for {gap}."
     }
     :estimate(_, ends) => {
       span = running_totals.span_of_rows(series, chart.periods, running.start, row)

@@ -94,9 +94,9 @@ test "a summary writes both of its counts with commas" {
 
 // Returns the summary of a running total of `weeks`, and then each row's note.
 fn running_notes(periods: [Span], schedule: Schedule = :every_day) -> List<Text> {
-  chart = Chart(:ranges, periods, [declared(:total, weeks, schedule)])
+  chart = Chart(:ranges, periods, [declared(:total, weeks, schedule)], ["A"])
   column = chart.columns[0]
-  running = RunningTotal(column.series, periods, column.cells)
+  running = column.running else panic("it was asked for")
   [summarize_running(chart, column.series, running)]
     + List.filled_by(periods.size, row => explain_running(chart, column, running, row) else "")
 }
@@ -139,8 +139,8 @@ test "an empty running total has its total's note above its start, and names the
       "A so far: running total of A from 2024-01-08..2024-01-28. Estimated: 0 of 1 value.",
       "No value, since the source covers only 7 of the 8 days.",
       "",
-      "No value, since A has none for 2024-01-29..2024-01-31.",
-      "No value, since A has none for 2024-01-29..2024-01-31.",
+      "No value, since the total has none for 2024-01-29..2024-01-31.",
+      "No value, since the total has none for 2024-01-29..2024-01-31.",
     ]
 }
 

@@ -7,6 +7,7 @@ import ./amounts { Places }
 import ./calendars { Calendar }
 import ./charts { Chart, has_no_estimate }
 import ./csv_output
+import ./labels
 import ./schedules { Holidays, Schedule, Weekend, WorkingDays, saturday_and_sunday }
 import ./series { Kind, Series }
 import ./sheets { Declaration, InputError, Sheet, is_declared }
@@ -21,6 +22,7 @@ import ./text_output
 data Options {
   files: List<cli.File>,
   columns: List<ColumnOption>,
+  running: List<Text>,           // a declared total to show a running total beside
   working_days: List<Text>,      // a declared column that runs only on working days
   weekend: Weekend?,             // the closed weekdays, or none (default: saturday,sunday)
   holidays: cli.File?,           // a CSV whose first column has the other closed days
@@ -44,6 +46,7 @@ type ColumnOption =
 
 Options is cli.Cli {
   files as "FILE",
+  running as "--running COLUMN",
   working_days as "--working-days COLUMN",
   weekend as "--weekend DAYS",
   holidays as "--holidays FILE",
@@ -77,6 +80,24 @@ fn check_working_columns(names: [Text], declarations: [Declaration]) {
 
     if names[..at].has(name) {
       fail InputError { message: "--working-days names \"{name}\" twice" }
+    }
+  }
+}
+
+fn check_running_columns(names: [Text], declarations: [Declaration], target: Target) {
+  for at, name in names {
+    if not declarations.any(declared => declared.name == name and declared.kind is :total) {
+      fail InputError { message: "--running names \"{name}\", which isn't declared with --total" }
+    }
+
+    if names[..at].has(name) {
+      fail InputError { message: "--running names \"{name}\" twice" }
+    }
+  }
+
+  if not names.is_empty() and target.first_gap() is some(gap) {
+    fail InputError {
+      message: "--running needs rows with no day between them, but --to leaves out {labels.write(:ranges, gap)}",
     }
   }
 }
@@ -138,8 +159,9 @@ fn make_chart(options: Options, files: [Sheet], holidays: Holidays?) -> Chart {
   declarations = options.columns.map(column => column.declaration(options.working_days, working))
   all_series = sheets.find_series(files, declarations, options.decimals)
   check_working_columns(options.working_days, declarations)
+  check_running_columns(options.running, declarations, options.to)
   periods = options.to.periods(Window { from: options.from, until: options.until }, all_series)
-  chart = Chart(options.to.calendar(), periods, all_series)
+  chart = Chart(options.to.calendar(), periods, all_series, options.running)
   proof charts.shared_rows_have_no_estimate(chart)
   chart
 }

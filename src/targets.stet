@@ -56,6 +56,19 @@ pub fn Target.calendar(self) -> Calendar {
   }
 }
 
+// Returns the first days that the editor's own ranges leave between them.
+pub fn Target.first_gap(self) -> Span? {
+  :listed(ranges) = self else return none
+  periods = ranges.periods
+  for at in 1..periods.size {
+    if periods[at - 1].end < periods[at].start {
+      return Span { start: periods[at - 1].end, end: periods[at].start }
+    }
+  }
+
+  none
+}
+
 // The dates that the editor wants. It only leaves periods out, and never cuts one short.
 pub data Window { from: Date?, until: Date? }
 

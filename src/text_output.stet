@@ -7,6 +7,7 @@ import ./cells { Cell }
 import ./charts { Chart, Column }
 import ./footnotes
 import ./labels
+import ./running_totals { RunningTotal }
 import ./spans { Span }
 
 const page_width = 80
@@ -58,6 +59,15 @@ pub fn write(chart: Chart) -> Text {
     series = column.series
     notes = footnotes_of(column, chart.periods)
     page.add_column(series.name, column.cells, series.places, footnotes.summarize(column), notes)
+    if column.running is some(running) {
+      page.add_column(
+        running_totals.heading(series),
+        running.cells,
+        series.places,
+        footnotes.summarize_running(chart, series, running),
+        running_footnotes_of(chart, column, running),
+      )
+    }
   }
 
   page.rows.insert(0, page.headings)
@@ -112,6 +122,16 @@ fn footnotes_of(column: Column, periods: [Span]) -> List<Footnote> {
   var notes = List<Footnote>()
   for at, cell in column.cells {
     text = footnotes.explain(column.series, periods[at], cell) else continue
+    add_note(edit notes, at, text)
+  }
+
+  notes
+}
+
+fn running_footnotes_of(chart: Chart, column: Column, running: RunningTotal) -> List<Footnote> {
+  var notes = List<Footnote>()
+  for at in 0..running.cells.size {
+    text = footnotes.explain_running(chart, column, running, at) else continue
     add_note(edit notes, at, text)
   }
 
