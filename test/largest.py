@@ -1,5 +1,6 @@
 #!/usr/bin/env python3
 """Runs the longest series and the largest number that the program can take."""
+import csv
 import os
 import subprocess
 from datetime import date
@@ -7,7 +8,7 @@ from datetime import date
 
 def rows(*arguments):
     output = subprocess.check_output([os.environ["PROGRAM"], *arguments, "--format", "csv"], text=True)
-    return [line.split(",") for line in output.splitlines()[1:]]
+    return list(csv.reader(output.splitlines()[1:]))
 
 
 # A figure for every day of the years 1 to 9999.
@@ -39,6 +40,15 @@ assert sum(int(row[3]) for row in months) == largest
 assert rows("one.csv", "--average", "A")[0][3:5] == [str(largest), "exact"]
 months = rows("one.csv", "--total", "A", "--working-days", "A", "--holidays", "shut.csv", "--to", "month")
 assert sum(int(row[3]) for row in months if row[3]) == largest
+
+# A running total over all those days, with an estimate on every row that draws on all the days above.
+with open("split.csv", "w") as file:
+    file.write(f"period,A\n0000-12-31..0001-01-01,{largest - 1}\n")
+    file.writelines(f"{day}..{day},{largest}\n" for day in map(date.fromordinal, days[1:]))
+months = rows("split.csv", "--total", "A", "--running", "A", "--to", "month")
+assert len(months) == 9999 * 12
+assert all(row[9] == "estimate" for row in months)
+assert int(months[-1][8]) == largest // 2 + largest * (len(days) - 1)
 
 # The only estimate is on the last of all those days.
 with open("marked.csv", "w") as file:

@@ -352,17 +352,88 @@ def expected_boundaries(columns):
     return f"The series share {count}, at the start of {', '.join(listed)}."
 
 
-def check_text(text, heading, columns, rows):
+def note_so_far(series, counted):
+    """`counted` says how many of each figure's days are in the running total, in date order."""
+    split = [figure for figure, count in counted if count < len(figure[1])]
+    parts = " and ".join(
+        f"{name_of(series, [f])} ({written(f[2], series.places, ',')} over {len(f[1])} days)" for f in split
+    )
+    seen.update({"running total split at both ends": len(split) == 2})
+    if not split:
+        return ""
+    if len(counted) == 1:
+        note = f"Apportioned by days from {parts}."
+    else:
+        run = name_of(series, [counted[0][0], counted[-1][0]])
+        note = f"Summed from {run}, counting only part of {parts}, apportioned by days."
+    return note.replace("days", "working days") if series.closed else note
+
+
+def check_running(series, heading, rows):
+    """Goes down the rows a day at a time, and returns the summary that the running total needs."""
+    start, gap, total, counted, above = None, None, 0, [], None
+    for row in rows:
+        cell = [row[f"total so far{field}"] for field in ["", " status", " note"]]
+        days = working(series.closed, days_of(row))
+        if row["total"] and not start:
+            start = row[heading]
+        if start and not gap and any(day not in series.on_day for day in days):
+            gap = row[heading]
+        if not start:
+            seen["row above a running total"] += 1
+            assert cell == ["", "missing", row["total note"]], row
+        elif not days:
+            seen.update({"running total repeated": not gap, "empty running total repeated": bool(gap)})
+            assert cell == above, row
+        elif gap:
+            seen.update({"value below a running total's gap": bool(row["total"])})
+            assert cell == ["", "missing", f"No value, since the total has none for {gap}."], row
+        else:
+            for day in days:
+                if not counted or counted[-1][0] is not series.on_day[day]:
+                    counted.append([series.on_day[day], 0])
+                counted[-1][1] += 1
+            total += units_of(row["total"], series)
+            note = note_so_far(series, counted)
+            assert cell == [written(total, series.places), "estimate" if note else "exact", note], row
+            assert note or total == sum(figure[2] for figure, _ in counted), row
+            seen.update({"exact running total beside an estimate": not note and row["total status"] == "estimate"})
+            seen.update({"estimated running total beside an exact one": bool(note) and row["total status"] == "exact"})
+        above = cell
+
+    seen.update({"running total that never starts": not start})
+    values = sum(bool(row["total so far"]) for row in rows)
+    estimates = sum(row["total so far status"] == "estimate" for row in rows)
+    summary = "total so far: running total of total" + (f" from {start}." if start else ", which has no value here.")
+    return f"{summary} Estimated: {estimates:,} of {values:,} value{'s' * (values != 1)}."
+
+
+def check_with_running(command, heading, columns, plain_rows):
+    """--running adds three fields after the total's note, and changes no other."""
+    output = subprocess.check_output(command + ["--format", "csv"], text=True)
+    rows = list(csv.DictReader(io.StringIO(output)))
+    fields = list(plain_rows[0])
+    at = fields.index("total note") + 1
+    assert list(rows[0]) == fields[:at] + ["total so far", "total so far status", "total so far note"] + fields[at:]
+    assert [{field: row[field] for field in fields} for row in rows] == plain_rows
+    summary = check_running(next(series for series in columns if series.kind == "total"), heading, rows)
+    check_text(subprocess.check_output(command, text=True), heading, columns, rows, summary)
+
+
+def check_text(text, heading, columns, rows, running_summary=None):
     """The text has the CSV's values, a ~ on each estimate, and beside each cell its own note's number."""
     has_estimates = any(row[f"{series.kind} status"] == "estimate" for row in rows for series in columns)
     key = ["~ marks an estimate." if has_estimates else "No value is an estimate."]
     blocks = [key + [expected_boundaries(columns)] * (len(columns) > 1)]
     lines = [[heading]] + [[row[heading]] for row in rows]
-    number = 0
+    number, shown_columns = 0, []
     for series in columns:
-        kind = series.kind
+        shown_columns.append((series, series.kind, expected_summary(series, rows)))
+        if running_summary and series.kind == "total":
+            shown_columns.append((series, "total so far", running_summary))
+    for series, kind, summary in shown_columns:
         lines[0].append(kind)
-        blocks.append([expected_summary(series, rows)])
+        blocks.append([summary])
 
         # Neighboring cells with the same note share it.
         for note, run in groupby(zip(rows, lines[1:]), lambda pair: pair[0][f"{kind} note"]):
@@ -452,6 +523,13 @@ def check_case(rng, closed=None):
         seen["refused for closed days"] += 1
         return
 
+    running_command = command + ["--running", "total"]
+    can_run = "total" in kinds and all(above[-1] + DAY == below[0] for above, below in zip(periods, periods[1:]))
+    if not can_run:
+        result = subprocess.run(running_command, capture_output=True, text=True)
+        assert (result.returncode, result.stdout) == (1, "") and "--running" in result.stderr, result.stderr
+        seen.update({"--running refused for a gap": "total" in kinds})
+
     periods = [days for days in periods if (first or date.min) <= days[0] and days[-1] <= (last or date.max)]
     filled = [
         at
@@ -481,6 +559,9 @@ def check_case(rng, closed=None):
         if series.kind == "total":
             check_sums(series, rows)
     check_text(subprocess.check_output(command, text=True), heading, columns, rows)
+    if can_run:
+        seen.update({"running total on listed rows": is_listed})
+        check_with_running(running_command, heading, columns, rows)
 
 
 FIGURE_HEADINGS = ["A", "B", "A exact part", "A apportioned part", "B exact part", "A note", "AA"]
@@ -559,12 +640,15 @@ def check_round_trip(rng):
     name = "".join(rng.choices(pieces, k=rng.randint(0, 4))).strip()
     kind = rng.choice(["total", "average", "snapshot"])
     years = [["year", name], ["2023", "100"], ["2024", "1200"]]
-    code, output, _ = run_on({"years.csv": years}, [f"--{kind}={name}", "--to", "quarter", "--format", "csv"])
+    running = [f"--running={name}"] if kind == "total" and rng.random() < 0.5 else []
+    options = [f"--{kind}={name}", *running, "--to", "quarter", "--format", "csv"]
+    code, output, _ = run_on({"years.csv": years}, options)
     assert code == 0, name
     rows = list(csv.reader(io.StringIO(output)))
-    for column in [3, 5, 6] if kind == "total" else [3]:
+    for column in [3, 5, 6] + [8] * len(running) if kind == "total" else [3]:
         code, output, message = run_on({"quarters.csv": rows}, [f"--{kind}={rows[0][column].strip()}"])
         assert (code, output) == (1, "") and "is marked as an estimate" in message, rows[0]
+    seen.update({"running total read back": bool(running)})
     seen.update({"blank heading": name == "", "status escaped alone": rows[0][4] != f"{rows[0][3]} status"})
 
 
