@@ -15,17 +15,18 @@ import ./spans { Span }
 pub fn write(chart: Chart) -> Text {
   var out = csv.Writer.for_people(',', line_ending: :lf)
   out.write_row(heading_row(chart))
-  var text = out.take_text()
 
   // That writer quotes the whole of a row that has a negative number, but a table with a running
   // total has only the quotes that it needs. Its rows are safe from formulas as long as no note
   // repeats a heading or any other text of the editor's.
   if chart.columns.any(column => column.running is not none) {
-    out = csv.Writer.for_programs(',', line_ending: :lf)
+    var plain = csv.Writer.for_programs(',', line_ending: :lf)
+    write_rows(edit plain, chart)
+    return out.take_text() + plain.take_text()
   }
 
-  out.append_to(edit text, rows => write_rows(edit rows, chart))
-  text
+  write_rows(edit out, chart)
+  out.take_text()
 }
 
 fn write_rows(edit out: csv.Writer, chart: Chart) {

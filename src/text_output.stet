@@ -17,18 +17,16 @@ data Footnote { first: Int, last: Int, text: Text }
 
 // The table and the notes below it, which grow a column at a time.
 type Page {
-  row_labels: List<Text>,
   headings: List<Text>,
   alignments: List<Align> = [:left],
-  rows: List<List<Text>>,
+  rows: List<List<Text>>,  // Each begins with its label.
   notes: Text = "",
   last_number: Int = 0,
 }
 
 fn Page.new(chart: Chart) -> Page {
-  row_labels = chart.periods.map(period => labels.write(chart.calendar, period))
-  rows: List<List<Text>> = row_labels.map(label => [label])
-  Page { row_labels, headings: [chart.calendar.name()], rows }
+  rows: List<List<Text>> = chart.periods.map(period => [labels.write(chart.calendar, period)])
+  Page { headings: [chart.calendar.name()], rows }
 }
 
 fn Page.add_column(
@@ -44,8 +42,8 @@ fn Page.add_column(
   for note in notes {
     @last_number += 1
     for at in note.first..=note.last { marks[at] = "[{@last_number}]" }
-    through = if note.last > note.first { " to {@row_labels[note.last]}" } else { "" }
-    @notes.add(paragraph("  [{@last_number}] ", "{@row_labels[note.first]}{through}: {note.text}"))
+    through = if note.last > note.first { " to {@rows[note.last][0]}" } else { "" }
+    @notes.add(paragraph("  [{@last_number}] ", "{@rows[note.first][0]}{through}: {note.text}"))
   }
 
   @headings.append([heading, ""])
