@@ -4,7 +4,7 @@ part proofs/charts
 import ./boundaries { is_shared }
 import ./calendars { Calendar }
 import ./cells { Cell, splits_any, value_if_within }
-import ./running_totals { RunningTotal }
+import ./running_totals { RunningTotal, is_running_total_of, span_from }
 import ./schedules { position_of, span_for }
 import ./series { Series, is_cell_for }
 import ./spans { Boundary, Span, are_in_order, have_no_gap }
@@ -21,6 +21,15 @@ pub type Chart {
   // Each cell is its own column's series, recast onto its own row's period.
   claim every column in @columns { is_column_for(column, @periods) }
 
+  // Only a total has a running total, and only if no day lies between two rows.
+  claim every column in @columns {
+    if column.running is some(running) {
+      column.series.kind is :total
+        and have_no_gap(@periods)
+        and is_running_total_of(running, column.series, @periods, column.cells)
+    }
+  }
+
 pub data Column { series: Series, cells: List<Cell>, running: RunningTotal? = none }
 
 pub spec fn is_column_for(column: Column, periods: [Span]) -> Bool {
@@ -36,6 +45,14 @@ pub fn Chart.new(
   running_names: [Text] = [],
 ) -> Chart {
   proved require are_in_order(periods)
+  proved require every series in all_series {
+    if running_names.has(series.name) { series.kind is :total and have_no_gap(periods) }
+  }
+
+  claim every column in result.columns {
+    (column.running is not none) == running_names.has(column.series.name)
+  }
+
   claim result.calendar == calendar and result.periods == old periods
   claim result.columns.map(column => column.series) == old all_series
   claim every boundary: Boundary {
@@ -58,7 +75,7 @@ pub fn Chart.new(
   Chart { calendar, periods, columns, shared_boundaries }
 }
 
-spec fn is_filled_or_closed(cell: Cell, series: Series, period: Span) -> Bool {
+pub spec fn is_filled_or_closed(cell: Cell, series: Series, period: Span) -> Bool {
   cell is not :missing(_) or span_for(series.schedule, period) is none
 }
 
@@ -95,8 +112,92 @@ pub proof fn column_never_exceeds_source(chart: Chart, column: Column) {
   rows_never_exceed(column, chart.periods, chart.periods.size, spans.end_of_time)
 }
 
+// From one row to the next, a running total changes by exactly the lower row's own value, or not at
+// all if that row has no working day.
+pub proof fn running_total_keeps_step(
+  chart: Chart,
+  column: Column,
+  running: RunningTotal,
+  row: Int,
+) {
+  require chart.columns.has(column), column.running == running, 1 <= row < chart.periods.size
+
+  claim if running.cells[row - 1].value() is some(above)
+      and running.cells[row].value() is some(value) {
+    if span_for(column.series.schedule, chart.periods[row]) is none {
+      value == above
+    } else {
+      column.cells[row].value() is some(own) and value == above + own
+    }
+  }
+}
+
+// Once it has started, a row with no working day has the value, status and sources of the one
+// above.
+pub proof fn closed_row_repeats(chart: Chart, column: Column, running: RunningTotal, row: Int) {
+  require chart.columns.has(column), column.running == running
+  require 0 <= running.start < row < chart.periods.size
+  require span_for(column.series.schedule, chart.periods[row]) is none
+
+  claim running.cells[row] == running.cells[row - 1]
+    or (running.cells[row] is :missing(_) and running.cells[row - 1] is :missing(_))
+}
+
+// A running total that's shown as exact owes nothing to apportioning or rounding. It's the sum of
+// the source's own figures since its start.
+pub proof fn exact_running_total_is_true(
+  chart: Chart,
+  column: Column,
+  running: RunningTotal,
+  row: Int,
+) {
+  require chart.columns.has(column), column.running == running, 0 <= row < chart.periods.size
+
+  claim if running.cells[row] is :exact(value) {
+    span_from(column.series, chart.periods[running.start], chart.periods[row]) is some(whole)
+      and value == column.series.timeline.figures.sum(figure => value_if_within(figure, whole))
+  }
+
+  if running.cells[row] is :exact(_)
+      and span_from(column.series, chart.periods[running.start], chart.periods[row])
+        is some(whole) {
+    column_adds_up(chart, column, running.start, row, whole)
+  }
+}
+
+// A running total never counts a day with no figure as zero, whether it's in a row or between two.
+pub proof fn running_total_skips_no_day(
+  chart: Chart,
+  column: Column,
+  running: RunningTotal,
+  row: Int,
+  day: Int,
+) {
+  spec schedule = column.series.schedule
+
+  require chart.columns.has(column), column.running == running, 0 <= row < chart.periods.size
+  require running.cells[row] is not :missing(_)
+  require position_of(schedule, chart.periods[running.start].start) <= day
+  require day < position_of(schedule, chart.periods[row].end)
+
+  claim any figure in column.series.timeline.figures { figure.span.start <= day < figure.span.end }
+
+  decreases row
+
+  if day < position_of(schedule, chart.periods[row].start) {
+    running_total_skips_no_day(chart, column, running, row - 1, day)
+  } else if span_for(schedule, chart.periods[row]) is some(span) {
+    cells.no_day_is_left_out(column.series.timeline, span, day)
+  }
+}
+
 pub spec fn has_no_estimate(chart: Chart) -> Bool {
-  every column in chart.columns { column.cells.all(cell => cell is not :estimate(_, _)) }
+  every column in chart.columns {
+    column.cells.all(cell => cell is not :estimate(_, _))
+      and if column.running is some(running) {
+        running.cells.all(cell => cell is not :estimate(_, _))
+      }
+  }
 }
 
 pub proof fn shared_rows_have_no_estimate(chart: Chart) {

@@ -6,7 +6,7 @@ import ./cells { Cell, value_if_within }
 import ./charts { Chart, Column }
 import ./footnotes
 import ./labels
-import ./running_totals { RunningTotal }
+import ./running_totals { RunningTotal, is_running_total_of }
 import ./schedules { span_for }
 import ./series { Series }
 import ./sheets { InputError }
@@ -120,12 +120,25 @@ fn fields(series: Series, period: Span, cell: Cell) -> List<Text> {
 }
 
 fn running_headings(column: Column) -> List<Text> {
+  claim result.size == if column.running is none { 0 } else { 3 }
+
   if column.running is none { return [] }
   name = running_totals.heading(column.series)
   [name, "{name} status", "{name} note"]
 }
 
 fn running_fields(chart: Chart, column: Column, running: RunningTotal, row: Int) -> List<Text> {
+  proved require is_running_total_of(running, column.series, chart.periods, column.cells)
+  proved require 0 <= row < running.cells.size
+
+  // The fields line up with the headings, and an empty cell never shows a number.
+  spec cell = running.cells[row]
+  claim result.size == 3
+  claim (result[1] == "estimate") == (cell is :estimate(_, _))
+  claim (result[1] == "exact") == (cell is :exact(_))
+  claim result[0]
+    == if cell.value() is some(value) { amounts.plain(value, column.series.places) } else { "" }
+
   note = footnotes.explain_running(chart, column, running, row) else ""
   value_and_status(running.cells[row], column.series.places) + [note]
 }

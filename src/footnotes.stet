@@ -4,7 +4,7 @@ import ./amounts
 import ./cells { Cell }
 import ./charts { Chart, Column }
 import ./labels
-import ./running_totals { RunningTotal }
+import ./running_totals { RunningTotal, is_running_total_of }
 import ./schedules { span_for }
 import ./series { Series }
 import ./spans { Boundary, Span }
@@ -132,6 +132,20 @@ fn explain_missing(series: Series, period: Span, days_covered: Int) -> Text {
 }
 
 pub fn explain_running(chart: Chart, column: Column, running: RunningTotal, row: Int) -> Text? {
+  proved require is_running_total_of(running, column.series, chart.periods, column.cells)
+  proved require 0 <= row < running.cells.size
+
+  // Every estimate and every empty cell has a note. Above the start, it's the total's.
+  claim (result is none) == (running.cells[row] is :exact(_))
+  claim if row < running.start {
+    result == explain(column.series, chart.periods[row], column.cells[row])
+  }
+
+  // An estimate's note names its first and last source, which are the only ones that it can split.
+  claim if running.cells[row] is :estimate(_, ends) {
+    result is some(note) and names_run(note, column.series, ends)
+  }
+
   series = column.series
   if row < running.start {
     return explain(series, chart.periods[row], column.cells[row])
@@ -152,6 +166,8 @@ pub fn explain_running(chart: Chart, column: Column, running: RunningTotal, row:
 
 // `ends` has the first and last source. All the rows that end inside one figure share a note.
 fn explain_sum(series: Series, span: Span, ends: [Figure]) -> Text {
+  claim names_run(result, series, ends)
+
   if ends.size == 1 { return explain_total(series, span, ends) }
   parts = split_figures(ends, span).map(figure => name_with_amount(series, figure))
   "Summed from {name_all(series, ends)}, counting only part of {parts.join(" and ")}, apportioned by {series.schedule.days()}."

@@ -12,7 +12,7 @@ import ./schedules { Holidays, Schedule, Weekend, WorkingDays, saturday_and_sund
 import ./series { Kind, Series }
 import ./sheets { Declaration, InputError, Sheet, is_declared }
 import ./spans { Span, have_no_gap }
-import ./targets { Target, Window, is_asked_for, is_filled }
+import ./targets { Target, Window, is_asked_for, is_filled, is_unbroken }
 import ./text_output
 
 // Puts weekly, monthly and fiscal-year figures onto shared periods for a chart.
@@ -85,6 +85,12 @@ fn check_working_columns(names: [Text], declarations: [Declaration]) {
 }
 
 fn check_running_columns(names: [Text], declarations: [Declaration], target: Target) {
+  claim succeeds
+    == ((names.is_empty() or is_unbroken(target)) and every at, name in names {
+      declarations.any(declared => declared.name == name and declared.kind is :total)
+        and not names[..at].has(name)
+    })
+
   for at, name in names {
     if not declarations.any(declared => declared.name == name and declared.kind is :total) {
       fail InputError { message: "--running names \"{name}\", which isn't declared with --total" }
@@ -139,6 +145,7 @@ fn make_chart(options: Options, files: [Sheet], holidays: Holidays?) -> Chart {
       is_named_by(column.series, options.columns[at], files)
         and has_right_schedule(column.series, options, holidays)
         and column.series.places >= options.decimals
+        and (column.running is not none) == options.running.has(column.series.name)
     }
   }
 

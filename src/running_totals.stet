@@ -1,19 +1,103 @@
 // Adds a column of totals up from the top of the table.
-import ./cells { Cell }
+import ./cells { Cell, splits_any }
+import ./charts { is_filled_or_closed }
+import ./schedules { position_of }
 import ./series { Series }
 import ./spans { Span }
-import ./timelines { Timeline }
+import ./timelines { Figure, Timeline, touches }
 
 // It has a cell for each of the table's rows, and those in `start..end` have values. An estimate
 // keeps just the first and last of its sources, since keeping them all would take quadratic space.
 pub data RunningTotal { start: Int, end: Int, cells: List<Cell> }
 
+// The terms that the claims use. They call none of the code below.
+
+// Returns the days from the start of one row to the end of another, as the schedule numbers them.
+pub spec fn span_from(series: Series, first: Span, last: Span) -> Span? {
+  start = position_of(series.schedule, first.start)
+  end = position_of(series.schedule, last.end)
+  if start < end { Span { start, end } } else { none }
+}
+
+// They're the first and the last of the sources, and no other source is split.
+spec fn are_ends_of(ends: [Figure], sources: [Figure], span: Span) -> Bool {
+  sources.size > 0
+    and ends == if sources.size == 1 { sources } else { [sources[0], sources[sources.size - 1]] }
+    and every figure in sources { ends.has(figure) or not splits_any([figure], span) }
+}
+
+// It's an estimate just when one of the span's two ends splits a source period.
+spec fn is_marked_truly(cell: Cell, figures: [Figure], span: Span) -> Bool {
+  match cell {
+    :missing(_) => false
+    :exact(_) => not splits_any(figures, span)
+    :estimate(_, ends) => splits_any(figures, span)
+      and are_ends_of(ends, figures.filter(figure => touches(figure, span)), span)
+  }
+}
+
+// The rows run from the first value up to the first row after it that lacks a figure.
+spec fn has_right_rows(
+  running: RunningTotal,
+  series: Series,
+  periods: [Span],
+  totals: [Cell],
+) -> Bool {
+  start = running.start
+  end = running.end
+  0 <= start <= end <= totals.size
+    and totals.size == periods.size
+    and (every row in 0..start { totals[row] is :missing(_) })
+    and (start == totals.size or totals[start] is not :missing(_))
+    and (every row in start..end { is_filled_or_closed(totals[row], series, periods[row]) })
+    and (end == totals.size or not is_filled_or_closed(totals[end], series, periods[end]))
+}
+
+spec fn is_sum_of(cell: Cell, series: Series, first: Span, last: Span, totals: [Cell]) -> Bool {
+  cell.value() is some(value)
+    and value == totals.sum(total => total.value() else 0)
+    and span_from(series, first, last) is some(span)
+    and is_marked_truly(cell, series.timeline.figures, span)
+}
+
+pub spec fn is_running_total_of(
+  running: RunningTotal,
+  series: Series,
+  periods: [Span],
+  totals: [Cell],
+) -> Bool {
+  start = running.start
+  has_right_rows(running, series, periods, totals)
+    and running.cells.size == totals.size
+    and every row, cell in running.cells {
+      if start <= row < running.end {
+        is_sum_of(cell, series, periods[start], periods[row], totals[start..row + 1])
+      } else {
+        cell is :missing(_)
+      }
+    }
+}
+
 // It starts at the first of `totals` that has a value. It ends at a row that lacks a day's figure,
 // since going on would count that day as zero.
 pub fn RunningTotal.new(series: Series, periods: [Span], totals: [Cell]) -> RunningTotal {
+  proved require totals.size == periods.size
+  claim is_running_total_of(result, series, periods, totals)
+
   start = totals.find_where(cell => cell is not :missing(_)) else totals.size
   var so_far = List.filled(totals.size, Cell.missing(0)), sum: i128 = 0, end = start
   while end < totals.size {
+    invariant start <= end <= totals.size and so_far.size == totals.size
+    invariant sum == totals[start..end].sum(total => total.value() else 0)
+    invariant every row in start..end { is_filled_or_closed(totals[row], series, periods[row]) }
+    invariant every row, cell in so_far {
+      if start <= row < end {
+        is_sum_of(cell, series, periods[start], periods[row], totals[start..row + 1])
+      } else {
+        cell is :missing(_)
+      }
+    }
+
     if totals[end].value() is some(value) {
       sum += value
     } else if series.schedule.span_of(periods[end]) is not none {
@@ -31,6 +115,8 @@ pub fn heading(series: Series) -> Text { "{series.name} so far" }
 
 // Returns the days of the rows from `start` to `last`, as the series' schedule numbers them.
 pub fn span_of_rows(series: Series, periods: [Span], start: Int, last: Int) -> Span {
+  claim result == span_from(series, periods[start], periods[last])
+
   period = Span { start: periods[start].start, end: periods[last].end }
   series.schedule.span_of(period) else panic("the starting row has a working day")
 }
@@ -38,6 +124,8 @@ pub fn span_of_rows(series: Series, periods: [Span], start: Int, last: Int) -> S
 // The parts of a source period add up exactly, so a split between two of the rows doesn't matter.
 // Only one at either end of `span` makes the sum an estimate.
 fn cell_from(timeline: Timeline, span: Span, sum: i128) -> Cell {
+  claim result.value() == sum and is_marked_truly(result, timeline.figures, span)
+
   sources = timeline.during(span)
   first = sources[0]
   last = sources[sources.size - 1]

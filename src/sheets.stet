@@ -224,6 +224,11 @@ pub fn find_series(
   min_places: Places,
 ) -> List<Series> {
   claim if succeeds { are_declared(result, sheets, declarations, min_places) }
+  claim if succeeds {
+    every j in 0..result.size {
+      every i in 0..j { result[i].name != result[j].name }
+    }
+  }
 
   for sheet in sheets { sheet.refuse_estimates(declarations) }
   for sheet in sheets { sheet.refuse_lost_totals(declarations) }

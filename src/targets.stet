@@ -56,8 +56,14 @@ pub fn Target.calendar(self) -> Calendar {
   }
 }
 
+pub spec fn is_unbroken(target: Target) -> Bool {
+  if target is :listed(ranges) { have_no_gap(ranges.periods) }
+}
+
 // Returns the first days that the editor's own ranges leave between them.
 pub fn Target.first_gap(self) -> Span? {
+  claim (result is none) == is_unbroken(self)
+
   :listed(ranges) = self else return none
   periods = ranges.periods
   for at in 1..periods.size {
@@ -119,9 +125,9 @@ fn Window.holds(self, period: Span) -> Bool {
 // Returns the window's periods, from the first that any series has a value for to the last. Periods
 // that the editor listed herself are kept even if they're empty.
 pub fn Target.periods(self, window: Window, all_series: [Series]) -> List<Span> {
-  // The rows are in order, and no day is in two. Only listed ranges can leave a gap.
+  // The rows are in order, and no day is in two. Only a gap in listed ranges can leave one here.
   claim if succeeds {
-    are_in_order(result) and (self is :listed(_) or have_no_gap(result))
+    are_in_order(result) and if is_unbroken(self) { have_no_gap(result) }
   }
 
   claim if succeeds {
@@ -165,7 +171,7 @@ pub fn Target.periods(self, window: Window, all_series: [Series]) -> List<Span> 
 
 fn Target.offered_periods(self, all_series: [Series]) -> List<Span> {
   claim if succeeds {
-    are_in_order(result) and (self is :listed(_) or have_no_gap(result))
+    are_in_order(result) and if is_unbroken(self) { have_no_gap(result) }
   }
 
   claim if succeeds {

@@ -7,7 +7,7 @@ import ./cells { Cell }
 import ./charts { Chart, Column }
 import ./footnotes
 import ./labels
-import ./running_totals { RunningTotal }
+import ./running_totals { RunningTotal, is_running_total_of }
 import ./spans { Span }
 
 const page_width = 80
@@ -127,6 +127,13 @@ fn footnotes_of(column: Column, periods: [Span]) -> List<Footnote> {
 }
 
 fn running_footnotes_of(chart: Chart, column: Column, running: RunningTotal) -> List<Footnote> {
+  proved require is_running_total_of(running, column.series, chart.periods, column.cells)
+  claim are_notes_for(
+    result,
+    running.cells,
+    row => footnotes.explain_running(chart, column, running, row),
+  )
+
   var notes = List<Footnote>()
   for at in 0..running.cells.size {
     text = footnotes.explain_running(chart, column, running, at) else continue
