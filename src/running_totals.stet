@@ -87,7 +87,6 @@ pub fn RunningTotal.new(series: Series, periods: [Span], totals: [Cell]) -> Runn
   start = totals.find_where(cell => cell is not :missing(_)) else totals.size
   var so_far = List.filled(totals.size, Cell.missing(0)), sum: i128 = 0, end = start
   while end < totals.size {
-    invariant start <= end <= totals.size and so_far.size == totals.size
     invariant sum == totals[start..end].sum(total => total.value() else 0)
     invariant every row in start..end { is_filled_or_closed(totals[row], series, periods[row]) }
     invariant every row, cell in so_far {

@@ -184,8 +184,6 @@ fn Schedule.first_at(self, position: Int) -> Int {
   if self is :every_day { return position }
   var low = start_of_time, high = end_of_time + 1
   while low < high {
-    invariant high > end_of_time or position_of(self, high) >= position
-
     middle = low + (high - low) / 2
     if @position(middle) < position { low = middle + 1 } else { high = middle }
   }
@@ -203,11 +201,7 @@ pub fn Schedule.boundaries_at(self, take positions: List<Boundary>) -> List<Boun
 
   if self is :every_day { return positions }
   var found = List<Boundary>()
-  for done, position in positions {
-    invariant every boundary: Boundary {
-      found.has(boundary) == positions[..done].has(position_of(self, boundary))
-    }
-
+  for position in positions {
     from = @first_at(position)
     to = @first_at(position + 1)
     spec before = found

@@ -73,7 +73,9 @@ pub proof fn closed_days_change_nothing(series: Series, period: Span, wider: Spa
   require is_closed_throughout(series.schedule, period.end, wider.end)
   claim series.cell(wider) == series.cell(period)
 
-  // Neither end moves, so both rows have the same span.
+  // The start doesn't move.
   schedules.closed_days_take_no_room(series.schedule, wider.start, period.start)
+
+  // Nor does the end, so both rows have the same span.
   schedules.closed_days_take_no_room(series.schedule, period.end, wider.end)
 }

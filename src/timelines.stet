@@ -58,6 +58,8 @@ pub fn Timeline.during(self, span: Span) -> [Figure] {
 
   from = @figures.partition_point(figure => figure.span.end <= span.start)
   to = @figures.partition_point(figure => figure.span.start < span.end)
+
+  // The figures before `from` and after `to` miss the span, and all of those between touch it.
   proof filter_none(@figures[..from], figure => touches(figure, span))
   proof filter_all(@figures[from..to], figure => touches(figure, span))
   proof filter_none(@figures[to..], figure => touches(figure, span))
