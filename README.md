@@ -137,6 +137,47 @@ days, it would get 29 of them and be ~489. In such a column:
   If every column is by working days, then of the shared boundaries with only closed days between
   them, just the last is kept. So a Friday's row runs to Sunday.
 
+## Running totals
+
+`--running COLUMN` adds a column headed `COLUMN so far` right after a declared total. Repeat it for
+each total that needs one.
+
+    out/recast examples/budget.csv --total Budget --running Budget --to quarter --from 2023-07-01
+
+```
+quarter    Budget       Budget so far
+2023-Q3  ~301,639  [1]       ~301,639  [2]
+2023-Q4  ~301,640  [1]       ~603,279  [2]
+2024-Q1  ~298,360  [1]       ~901,639  [2]
+2024-Q2  ~298,361  [1]      1,200,000
+
+~ marks an estimate.
+
+Budget: totals by year starting July, from examples/budget.csv. Estimated: 4 of
+4 values. The column adds up to 1,200,000. Another 1,150,000 falls on days with
+no value here, making the source's 2,350,000.
+  [1] 2023-Q3 to 2024-Q2: Apportioned by days from 2023/24 (1,200,000 over 366
+      days).
+
+Budget so far: running total of Budget from 2023-Q3. Estimated: 3 of 4 values.
+  [2] 2023-Q3 to 2024-Q1: Apportioned by days from 2023/24 (1,200,000 over 366
+      days).
+```
+
+- Each cell is the sum of the total's values down to its row. It starts at the total's first value
+  in the table, so `--from` moves its start, and it doesn't restart each year. Rows above that are
+  empty, with the total's own note.
+- It's an estimate only if its start, or the end of its row, splits a source period. That's why
+  2024-Q2 is exact above: the four estimates make up the whole year.
+- Once it has started, a row with no working day repeats the cell above.
+- **It's empty from the first later row that lacks a figure,** since going on would count those days
+  as zero. Use `--from` to start it after the gap.
+- In CSV it has a value, a status and a note, after the total's note.
+- It isn't another series, so the rows and the shared boundaries stay as they are.
+
+The run exits with 1 if `--running` names anything but a declared total, names one twice, or is used
+with `--to` ranges that leave any day between them.
+
 ## How sure it is
 
 **Proved,** from the parsed options and files to the finished table, whenever a table is made. For a
@@ -165,6 +206,15 @@ working-day column, read "working day" for "day" wherever a cell or a figure is 
   That value is an estimate just when it splits a source period.
 - Every shared boundary is found, and none splits a source period. When the rows run between them,
   nothing is estimated.
+- Just the totals that you named have running totals, and only where no day lies between two rows.
+  The rules above hold for the other columns with or without them.
+- A running total is the sum of its total's values, from the first one down to its own row. It's
+  empty above that, and from the first later row that lacks a figure. It never counts a day that
+  has no figure.
+- From one row to the next, it changes by exactly the lower row's own value. A row with no working
+  day repeats the value and status above.
+- It's an estimate just when its start or its row's end splits a source period. When it's exact,
+  it's the sum of the source's own figures.
 
 **Proved of the pieces of the output,** though putting them on the page is only tested:
 
@@ -174,7 +224,9 @@ working-day column, read "working day" for "day" wherever a cell or a figure is 
   That last is checked on every run, which is refused if they would.
 - Each cell that isn't exact is under just one footnote, which is its own.
 - An estimate's footnote names each source period that it splits, and the two ends of a run that
-  holds the others. A snapshot's gives the dates of both readings.
+  holds the others. A snapshot's gives the dates of both readings. A running total's names its first
+  and last source period, which are the only ones that it can split.
+- Above its start, a running total has its total's note.
 
 **Only tested:**
 
@@ -186,14 +238,17 @@ working-day column, read "working day" for "day" wherever a cell or a figure is 
 - That a figure that's left out is checked first, is counted, and doesn't set the decimal places.
 - Writing a label or a number, the amounts and days in a footnote or a column's summary, the
   footnotes' numbers, and the layout of both formats.
+- That a running total's summary names its starting row, that its note names a gap's row, and that
+  `--running` leaves the rest of the table as it was.
 
 test/model.py compares the built program with a day-by-day model, on 400 random sets of files and
 options, and on 400 with working days. It checks every value to its last digit, and every word of
-the footnotes and summaries. On 400 more, with status columns, it checks that a run is either
-refused for its first estimate or gives just what it would with no statuses. It also gives recast
-its own estimates back, under 400 random headings, and each has to be refused.
+the footnotes and summaries, and then tries the same run with `--running`. On 400 more, with status
+columns, it checks that a run is either refused for its first estimate or gives just what it would
+with no statuses. It also gives recast its own estimates back, under 400 random headings, and each
+has to be refused.
 
 **Checked as it runs:** arithmetic stops the program if it overflows, though 30 digits over ten
 thousand years fit. So does an index that's out of range, and the proofs are about runs that don't
 stop in those ways. A series with a figure for each of 3.65 million days takes a few seconds and
-about 1 GB.
+about 1 GB, or up to 4 GB with a running total on a row for each day.
