@@ -180,8 +180,10 @@ with `--to` ranges that leave any day between them.
 
 ## How sure it is
 
-**Proved,** from the parsed options and files to the finished table, whenever a table is made. For a
-working-day column, read "working day" for "day" wherever a cell or a figure is concerned.
+**Proved,** for every table that's made, once the text of your options and files has been read. For
+a working-day column, read "working day" for "day" wherever a cell or a figure is concerned.
+
+Columns and rows:
 
 - Each column is the one that you declared, and is recast as the kind that you declared. Its figures
   are that column's numbers with no digit lost, whatever their decimal places, and no others. Only
@@ -189,29 +191,35 @@ working-day column, read "working day" for "day" wherever a cell or a figure is 
 - None of those numbers is marked as an estimate in a status column of its own file.
 - Just the columns that you named go by working days, which are the days that are in neither your
   weekend nor your holidays. The other columns count every day.
-- A row of closed days is empty, and adding closed days to a row's ends doesn't change its cell.
 - Each row is a period that you asked for, within `--from` and `--until`, and none that has a value
   is left out. Rows are in order and never overlap, and only your own ranges can leave a gap. A
   calendar's rows are whole days, weeks, months, quarters or years.
-- Each cell is for its own row's period.
-- A column of totals adds up exactly to its source, over any unbroken run of filled rows whose two
-  ends split no source period. A row with no working day doesn't break the run. If no figure is
-  negative, it never adds up to more than its source.
-- Each apportioned part is within one unit, in the last place, of its true share by days. An
-  estimate's exact part is its whole source periods, and the rest comes only from split ones.
-- An average is the day-weighted mean, rounded to the nearest unit, and stays within its figures.
-- A snapshot is the reading on the cell's last day if there is one. Otherwise it's an estimate on
-  the straight line between the nearest two readings, rounded, or is empty if one side has none.
-- A total or an average has a value just when it has days and each has a figure. No day has two.
-  That value is an estimate just when it splits a source period.
 - Every shared boundary is found, and none splits a source period. When the rows run between them,
   nothing is estimated.
-- Just the totals that you named have running totals, and only where no day lies between two rows.
-  The rules above hold for the other columns with or without them.
-- A running total is the sum of its total's values, from the first one down to its own row. It's
-  empty above that, and from the first later row that lacks a figure. It never counts a day that
-  has no figure.
-- From one row to the next, it changes by exactly the lower row's own value. A row with no working
+
+The cells of the columns that you declared, with or without `--running`:
+
+- Each cell is for its own row's period.
+- A row of closed days is empty, and adding closed days to a row's ends doesn't change its cell.
+- In any other row, a total or an average has a value just when every day has a figure. That value
+  is an estimate just when the row splits a source period. No day has two figures.
+- Take any rows of a total that follow on with no gap and lack no figure. If their start and their
+  end split no source period, they add up exactly to the source over those dates.
+- If no figure is negative, a column of totals never adds up to more than its source.
+- An estimated total's exact part is its whole source periods, and the rest comes only from split
+  ones. Its share of each is the true share by days, give or take 1 in the last digit shown.
+- An average is the day-weighted mean, rounded to the last digit shown. It's never below the lowest
+  of its figures or above the highest.
+- A snapshot is the reading on the cell's last day if there is one. Otherwise it's an estimate on
+  the straight line between the readings on either side, rounded, or is empty if one side has none.
+
+Running totals:
+
+- Just the totals that you named have one, and only in a table with no gap between its rows.
+- It's the sum of its total's values, from the first one down to its own row. It's empty above that
+  first value, and from any later row that lacks a figure to the foot of the table. So it never
+  counts a day with no figure as zero.
+- From one value to the next, it changes by exactly the lower row's own value. A row with no working
   day repeats the value and status above.
 - It's an estimate just when its start or its row's end splits a source period. When it's exact,
   it's the sum of the source's own figures.
@@ -220,26 +228,30 @@ working-day column, read "working day" for "day" wherever a cell or a figure is 
 
 - A cell shows its own value. An estimate's text begins with `~`, and its CSV status is `estimate`.
   An empty cell has no number.
-- In a CSV, a total's two parts are in their own fields, and no two columns have the same heading.
-  That last is checked on every run, which is refused if they would.
-- Each cell that isn't exact is under just one footnote, which is its own.
-- An estimate's footnote names each source period that it splits, and the two ends of a run that
-  holds the others. A snapshot's gives the dates of both readings. A running total's names its first
-  and last source period, which are the only ones that it can split.
-- Above its start, a running total has its total's note.
+- In a CSV, a total's two parts are in their own fields. No two columns have the same heading, since
+  every run checks that, and is refused if they would.
+- In text, each cell that isn't exact is under just one footnote, which is its own.
+- An estimate's footnote names each source period that it splits, and both ends of a range that
+  covers the rest, as in `2023-W40 to 2023-W52`. A snapshot's gives the dates of both readings. A
+  running total's names its first and last source period, the only ones that it can split.
+- Above its first value, a running total has the same note as its total.
 
 **Only tested:**
 
-- Reading text: the options, a file's rows, the holidays, a calendar's name, a period's label and a
-  number, which cells mean "no figure", and the apostrophes that a CSV adds to headings. The proofs
-  take what those give as right.
+- Reading text: the options and their defaults, a file's rows, the holidays, a calendar's name, a
+  period's label and a number, which cells mean "no figure", and the apostrophes that a CSV adds to
+  headings. The proofs take what those give as right.
 - That valid files and declarations are accepted, and the messages for those that aren't, such as
   which estimate's line is named.
-- That a figure that's left out is checked first, is counted, and doesn't set the decimal places.
-- Writing a label or a number, the amounts and days in a footnote or a column's summary, the
-  footnotes' numbers, and the layout of both formats.
-- That a running total's summary names its starting row, that its note names a gap's row, and that
-  `--running` leaves the rest of the table as it was.
+- That a figure with no working day is checked and counted before it's left out.
+- That a column has no more decimal places than `--decimals` and the figures that it keeps call for.
+- That a CSV's note fields hold their cells' footnotes.
+- Everything else that a footnote says: its amounts and days, which periods it calls exact and which
+  apportioned, and why a cell is empty.
+- The other lines under a text table: the one that says whether any value is an estimate, the list
+  of shared boundaries, and each column's summary, with its sums and a running total's starting row.
+- Writing a label or a number, the footnotes' numbers, and the layout of both formats.
+- That `--running` leaves the rest of the table as it was.
 
 test/model.py compares the built program with a day-by-day model, on 400 random sets of files and
 options, and on 400 with working days. It checks every value to its last digit, and every word of
