@@ -70,3 +70,64 @@ Three smaller ones aren't stated anywhere:
   twice, and recast's CSV piped back in, with and without estimates in its running total.
 - 3.65 million days with a row for each: 4 to 11 s and up to 3.4 GB. 5,000 columns, each with a
   running total: under 3 s.
+
+## 2027-01-07, at 41a30b4
+
+**No new bug.** The code hasn't changed since the review above, and a second `--holidays` still
+throws away the first.
+
+### For the owner to decide
+
+Each of these follows from a stated rule or from what a CSV is, so I don't call it a bug. But each
+exits with 0 and could put a wrong number on a chart.
+
+- **Two ditto marks hide a row.** A lone `"` in a column that isn't read opens a quoted cell, and
+  the next one closes it. This file gives no March, and the summary says that the column "adds up to
+  21, as the source does", where the editor sees 71. In a holidays file, `2023-12-25,"` and
+  `2023-12-26,"` leave Boxing Day open, and it gets 30 of its week's 120.
+
+      month,A,Source
+      2024-01,10,HR
+      2024-02,11,"
+      2024-03,50,"
+
+- **A rounded average can be read back, and then shows digits that are wrong.** January to June 2024
+  at 1, 1, 0, 1, 1, 0 average to 0.66 with `--decimals 2`. Recast them `--to quarter --format csv`
+  first, and the same half year from that CSV is an exact 1.00.
+- **`--working-days` drops a month-end reading that's dated on a weekend,** even if it isn't a
+  repeat of Friday's. With 120 on 2024-02-29, 500 on Sunday 2024-03-31 and 140 on 2024-04-30, March
+  is ~130. If it's the first or last reading, its row just goes. Only the text output says that any
+  figure was left out.
+- **A holidays file with a start and an end column closes only the start.** Under `date,until`, the
+  row `2023-12-25,2023-12-26` leaves the 26th open, since other columns are ignored.
+- **A point between thousands is read as a decimal point.** `1.234`, `987` and `1.002` total an
+  exact 989.236. README.md warns only of the comma.
+- **An unquoted `1,234` is read as 1 if its row leaves off an empty last cell,** as `2024-01,1,234`
+  does under `month,A,Note`.
+- **"As the source does" can hide figures that were left out,** if they cancel. Of 100, 600, 700 and
+  -100, a table of the middle two says so, and doesn't mention the others.
+
+Two refusals could also surprise her:
+
+- With no `--to`, a working-day column's May 2024 runs to Sunday, June 2, so `--until 2024-05-31`
+  leaves May out. If it was the only row, the message says that no series has a value.
+- Under `week ending`, a week that's dated Thursday 2024-03-28 because of Good Friday "overlaps" the
+  one that ends on Friday 2024-03-22, even for a working-day snapshot with that holiday.
+
+### What I tried that turned up nothing else
+
+- The footnotes of 1,425 random tables. The amounts in each add up to its cell's exact and
+  apportioned parts, and each mark in the text leads to the note that the CSV has for that cell.
+  Shuffling the source rows changed nothing, and `--from` and `--until` changed no cell that they
+  kept.
+- recast's CSV read back onto the same periods, 828 times: every kind of week and fiscal year, with
+  and without working days, in nine runs of years from 0001 to 9999. Every value and status agreed.
+- 12,000 runs with damaged files of figures or holidays. None crashed, and each refusal was one line
+  with no table.
+- Holidays with lone CRs, stray quotes, tabs, UTF-16 or a date cut short, which are all refused.
+- Headings that look like options, or differ only by the CSV's apostrophe. File names with control
+  characters or bad UTF-8, `/dev/stdin`, and output that's closed, full or cut off by a size limit.
+  The line that's named after blank lines and cells of several lines.
+- Time, at two sizes each: rows in reverse or mixed order, a footnote on each of 80,000 rows, 5,000
+  `--to` ranges, 2,000 files, 8,000 status columns, a million blank rows and a 4 MB number. It grew
+  about in step with the size, and none took 4 s.
