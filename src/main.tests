@@ -608,6 +608,76 @@ test "a mistake in the holidays exits with 1, and an unreadable file with 2" wit
   })
 }
 
+const rates = "day,Rate\n2023-12-25,50\n2023-12-26,10\n2023-12-27,10\n2023-12-28,10\n2023-12-29,10\n2024-01-01,70\n2024-01-02,20\n2024-01-03,20\n2024-01-04,20\n2024-01-05,20\n"
+const weekly_rates = "rates.csv --average Rate --working-days Rate --to week"
+
+test "a day in any holidays file is closed, and the summary names them in order" with scenarios {
+  with_tool(() => {
+    write_file("rates.csv", rates)
+    write_file("h2023.csv", "date\n2023-12-25\n")
+    write_file("h2024.csv", "period,name\n2024-01-01..2024-01-01,New Year\n")
+    result = run_command("{weekly_rates} --holidays h2023.csv --holidays h2024.csv")
+    expect result.exit_code == 0
+    expect result.stdout == """
+      week      Rate
+      2023-W52    10
+      2024-W01    20
+
+      No value is an estimate.
+
+      Rate: averages by day, from rates.csv. By working days. Weekend: Saturday,
+      Sunday. Holidays: h2023.csv, h2024.csv. Left out: 2 figures with no working day.
+      Estimated: 0 of 2 values.
+
+      """
+    expect rows_of("{weekly_rates} --holidays h2024.csv --holidays h2023.csv --holidays h2024.csv")
+      == ["2023-W52 10", "2024-W01 20"]
+  })
+}
+
+test "every holidays file is read and checked, wherever it comes" with scenarios {
+  with_tool(() => {
+    write_file("rates.csv", rates)
+    write_file("h2024.csv", "period,name\n2024-01-01..2024-01-01,New Year\n")
+    both =
+      each("--holidays h2023.csv --holidays h2024.csv", "--holidays h2024.csv --holidays h2023.csv")
+    expect run_command("{weekly_rates} {both}") == refused(2, `"h2023.csv": no such file or folder`)
+    write_file("h2023.csv", "date\n2023-12-32\n")
+    expect run_command("{weekly_rates} {both}")
+      == refused(1, `h2023.csv, line 2: "2023-12-32" isn't clearly a day: write it like 2024-03-01`)
+  })
+}
+
+test "a second --weekend adds to the first" with scenarios {
+  with_tool(() => {
+    write_file("permits.csv", "week starting,Permits\n2024-06-02,100\n")
+    result = run_command(
+      "permits.csv --total Permits --working-days Permits --weekend friday --weekend Saturday --to 2024-06-02..2024-06-06 --format csv"
+    )
+    expect result.exit_code == 0
+    expect result.stdout == """
+      period,first day,last day,Permits,Permits status,Permits exact part,Permits apportioned part,Permits note
+      2024-06-02..2024-06-06,2024-06-02,2024-06-06,100,exact,100,0,
+
+      """
+  })
+}
+
+test "several --weekend options can't close all seven days, or include none" with scenarios {
+  with_tool(() => {
+    (first, second) = each(
+      ("monday,tuesday,wednesday,thursday", "friday,saturday,sunday"),
+      ("none", "friday"),
+      ("friday", "none"),
+      ("none", "none"),
+    )
+    command = "monthly.csv --average Rent --working-days Rent --weekend {first}"
+    result = run_command("{command} --weekend {second}")
+    expect result.exit_code == 2 and result.stdout == ""
+    expect result == run_command("{command},{second}")
+  })
+}
+
 const sales = "month,Sales,Staff\n2024-01,100,7\n2024-02,200,8\n2024-03,300,9\n2024-04,400,9\n2024-05,500,8\n2024-06,600,6\n"
 
 test "a running total follows its total, and isn't another series" with scenarios {
