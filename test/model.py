@@ -48,7 +48,7 @@ PERIODS = {
 # They have only their working days, and `periods` has all of their days. `closed` is none for an
 # ordinary column. `refusal` is the start of the message, if the column can't be used.
 Series = namedtuple("Series", "kind calendar places figures on_day ends periods closed left_out refusal")
-Closed = namedtuple("Closed", "weekend holidays options open_days")
+Closed = namedtuple("Closed", "weekend holiday_files options open_days")
 WEEKDAYS = ["Monday", "Tuesday", "Wednesday", "Thursday", "Friday", "Saturday", "Sunday"]
 
 # How often each kind of input and outcome came up, so that none is left out unnoticed.
@@ -78,27 +78,41 @@ def working(closed, days):
     return [day for day in days if day in closed.open_days] if closed else days
 
 
+def make_holidays(rng, name):
+    """Writes a file of holidays in a calendar of its own, and returns its days."""
+    calendar = rng.choice(["day", "day", "week", "month", "period"])
+    if calendar == "period":
+        starts = rng.choices(range(700, 3700), k=60)
+        chosen = [(range_label(days), days) for at in starts for days in [ALL_DAYS[at : at + rng.randint(1, 20)]]]
+    else:
+        periods = list(PERIODS[calendar].items())
+        chosen = rng.choices(periods, k=len(periods) // rng.choice([3, 30]))
+    with open(name, "w") as file:
+        file.write(f"{calendar},name\n" + "".join(f"{label},shut\n" for label, _ in chosen))
+    return {day for _, days in chosen for day in days}
+
+
 def make_closed(rng):
-    """Chooses a weekend, and may write a file of holidays."""
+    """Chooses the closed days, and spreads them over any number of options, in any order."""
     weekend, holidays, options = WEEKDAYS[5:], set(), []
     if rng.random() < 0.6:
         weekend = rng.sample(WEEKDAYS, rng.choice([0, 1, 2, 2, 3, 6]))
-        options += ["--weekend", rng.choice([str, str.lower, str.upper])(",".join(weekend) or "none")]
-    if rng.random() < 0.7:
-        calendar = rng.choice(["day", "day", "week", "month", "period"])
-        if calendar == "period":
-            starts = rng.choices(range(700, 3700), k=60)
-            chosen = [(range_label(days), days) for at in starts for days in [ALL_DAYS[at : at + rng.randint(1, 20)]]]
-        else:
-            periods = list(PERIODS[calendar].items())
-            chosen = rng.choices(periods, k=len(periods) // rng.choice([3, 30]))
-        with open("holidays.csv", "w") as file:
-            file.write(f"{calendar},name\n" + "".join(f"{label},shut\n" for label, _ in chosen))
-        holidays = {day for _, days in chosen for day in days}
-        options += ["--holidays", "holidays.csv"]
-    seen.update({"no weekend": not weekend, "holidays": bool(holidays)})
+        lists = [[] for _ in range(rng.randint(1, 3))]
+        for name in weekend + weekend[: rng.randint(0, 1)]:
+            rng.choice(lists).append(name)
+        for names in list(filter(None, lists)) or [["none"]]:
+            options.append(("--weekend", rng.choice([str, str.lower, str.upper])(",".join(names))))
+    seen.update({"no weekend": not weekend, "several weekends": len(options) > 1})
+    names = [f"holidays{n}.csv" for n in range(rng.choice([0, 0, 0, 1, 1, 1, 1, 2, 2, 3]))]
+    for name in names:
+        holidays |= make_holidays(rng, name)
+    options += [("--holidays", name) for name in names + names[: rng.random() < 0.2]]
+    rng.shuffle(options)
+    files = [value for option, value in options if option == "--holidays"]
+    seen.update({"one holidays file": len(files) == 1, "several holidays files": len(names) > 1})
+    seen.update({"holidays file given twice": len(files) > len(names)})
     open_days = [day for day in ALL_DAYS if WEEKDAYS[day.weekday()] not in weekend and day not in holidays]
-    return Closed(weekend, holidays, options, set(open_days))
+    return Closed(weekend, files, [word for pair in options for word in pair], set(open_days))
 
 
 def make_series(rng, kind, decimals, closed):
@@ -317,7 +331,8 @@ def expected_summary(series, rows):
     if series.closed:
         weekend = [name for name in WEEKDAYS if name in series.closed.weekend]
         summary += f" By working days. Weekend: {', '.join(weekend) or 'none'}."
-        summary += " Holidays: holidays.csv." * bool(series.closed.holidays)
+        if series.closed.holiday_files:
+            summary += f" Holidays: {', '.join(series.closed.holiday_files)}."
     if series.left_out:
         seen["figures left out"] += 1
         summary += f" Left out: {series.left_out:,} figure{'s' * (series.left_out != 1)} with no working day."
