@@ -28,6 +28,8 @@
 12. Where two neighboring rows both have a running total, it changes by exactly the lower row's own
     value, to the last digit shown, or not at all if that row has no working day.
 13. `--running` never changes another column's cells, and a run without it is unaffected.
+14. Spreading my holidays over several files, or my weekend over several options, in any order,
+    never changes a cell.
 
 ## Other rules that a user would notice
 
@@ -55,6 +57,7 @@
 - `--weekend` may repeat a day or have spaces around its names, and `none` may have any capitals.
 - A holidays file may have just its heading, but an empty one is refused. Its rows may have any
   number of cells.
+- A holidays file that's given twice is named twice in the summary.
 - A currency sign, a lone dash and a row of figures with too few or too many cells are refused.
 - In CSV output, a heading that a spreadsheet would run as a formula gets a leading apostrophe. The
   column sums and the list of shared boundaries are only in the text output.

@@ -87,6 +87,8 @@ side.
 
       out/recast examples/service.csv examples/budget.csv --snapshot Staff --total Budget --format csv
 
+If you repeat `--to`, `--from`, `--until`, `--decimals` or `--format`, the last one counts.
+
 It exits with 1 if the figures or declarations can't make a table, 2 for a wrong option or an
 unreadable file, and 3 if it couldn't write the output.
 
@@ -95,10 +97,13 @@ unreadable file, and 3 if it couldn't write the output.
 `--working-days COLUMN` says that a declared column runs only on working days. Repeat it for each
 such column. The others are ordinary, and their cells don't change. Two more options go with it:
 
-- `--weekend friday,saturday` lists the closed weekdays by their full names, or is `none`. The
-  default is Saturday and Sunday.
+- `--weekend friday,saturday` lists up to six closed weekdays by their full names, or is `none`. The
+  default is Saturday and Sunday. Repeating it means the same as one list joined by commas, so all
+  seven days, or `none` with another `--weekend`, exits with 2.
 - `--holidays FILE` is a CSV whose first column is read as in your other files. Every day of each
-  period is closed. Other columns are ignored, and repeats are harmless.
+  period is closed. Other columns are ignored, and repeats are harmless. Repeat the option for each
+  file, such as one for each year. Each is read under its own heading, a day in any of them is
+  closed, and the summary names them in the order given.
 
 **The holidays must cover all of your years.** Every day that isn't closed by those two is a working
 day, so in a year that the file leaves out, Christmas Day gets its share of a total.
@@ -189,8 +194,8 @@ Columns and rows:
   are that column's numbers with no digit lost, whatever their decimal places, and no others. Only
   those with no working day are left out, and any total among those is zero.
 - None of those numbers is marked as an estimate in a status column of its own file.
-- Just the columns that you named go by working days, which are the days that are in neither your
-  weekend nor your holidays. The other columns count every day.
+- Just the columns that you named go by working days, which are the days that are in none of your
+  `--weekend` options and none of your holidays files. The other columns count every day.
 - Each row is a period that you asked for, within `--from` and `--until`, and none that has a value
   is left out. Rows are in order and never overlap, and only your own ranges can leave a gap. A
   calendar's rows are whole days, weeks, months, quarters or years.
@@ -254,11 +259,11 @@ Running totals:
 - That `--running` leaves the rest of the table as it was.
 
 test/model.py compares the built program with a day-by-day model, on 400 random sets of files and
-options, and on 400 with working days. It checks every value to its last digit, and every word of
-the footnotes and summaries, and then tries the same run with `--running`. On 400 more, with status
-columns, it checks that a run is either refused for its first estimate or gives just what it would
-with no statuses. It also gives recast its own estimates back, under 400 random headings, and each
-has to be refused.
+options, and on 400 with working days, whose closed days are spread over several options in any
+order. It checks every value to its last digit, and every word of the footnotes and summaries, and
+then tries the same run with `--running`. On 400 more, with status columns, it checks that a run is
+either refused for its first estimate or gives just what it would with no statuses. It also gives
+recast its own estimates back, under 400 random headings, and each has to be refused.
 
 **Checked as it runs:** arithmetic stops the program if it overflows, though 30 digits over ten
 thousand years fit. So does an index that's out of range, and the proofs are about runs that don't

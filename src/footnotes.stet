@@ -233,7 +233,8 @@ fn describe_schedule(series: Series) -> Text {
   names = days.weekend.names()
   weekend = if names.is_empty() { "none" } else { names.join(", ") }
   var text = " By working days. Weekend: {weekend}."
-  if days.holidays is some(holidays) { text.add(" Holidays: {holidays.file}.") }
+  files = days.holidays.map(listed => listed.file)
+  if not files.is_empty() { text.add(" Holidays: {files.join(", ")}.") }
   if series.left_out > 0 {
     text.add(" Left out: {series.left_out.with_noun("figure", "figures")} with no working day.")
   }

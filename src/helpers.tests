@@ -17,5 +17,5 @@ pub fn dates(first: Str, last: Str) -> Span {
 }
 
 pub fn monday_to_friday() -> Schedule {
-  :working(Frozen.of(WorkingDays(schedules.saturday_and_sunday, none)))
+  :working(Frozen.of(WorkingDays(schedules.saturday_and_sunday, [])))
 }

@@ -8,7 +8,7 @@ import ./calendars { Calendar }
 import ./charts { Chart, has_no_estimate }
 import ./csv_output
 import ./labels
-import ./schedules { Holidays, Schedule, Weekend, WorkingDays, saturday_and_sunday }
+import ./schedules { Holidays, Schedule, Weekend, WorkingDays, is_joined_from }
 import ./series { Kind, Series }
 import ./sheets { Declaration, InputError, Sheet, is_declared }
 import ./spans { Span, have_no_gap }
@@ -24,8 +24,8 @@ data Options {
   columns: List<ColumnOption>,
   running: List<Text>,           // a declared total to show a running total beside
   working_days: List<Text>,      // a declared column that runs only on working days
-  weekend: Weekend?,             // the closed weekdays, or none (default: saturday,sunday)
-  holidays: cli.File?,           // a CSV whose first column has the other closed days
+  weekend: List<Weekend>,        // the closed weekdays, or none (default: saturday,sunday)
+  holidays: List<cli.File>,      // a CSV whose first column has the other closed days
   to: Target = :shared_periods,  // the rows, such as month or year-starting-july
   from: Date?,                   // leave out periods that start before this day, as in 2024-01-01
   until: Date?,                  // leave out periods that end after this day
@@ -34,8 +34,10 @@ data Options {
 }
   where files.size > 0, "name at least one FILE",
     columns.size > 0, "declare a column with --total, --average or --snapshot",
-    working_days.size > 0 or (weekend is none and holidays is none),
-    "--weekend and --holidays need --working-days"
+    working_days.size > 0 or (weekend.is_empty() and holidays.is_empty()),
+    "--weekend and --holidays need --working-days",
+    schedules.can_join(weekend),
+    "--weekend must be none, or up to six weekdays by their full names, as in friday,saturday"
 
 type Format = text | csv
 
@@ -118,11 +120,11 @@ spec fn is_named_by(series: Series, option: ColumnOption, files: [Sheet]) -> Boo
   }
 }
 
-spec fn has_right_schedule(series: Series, options: Options, holidays: Holidays?) -> Bool {
+spec fn has_right_schedule(series: Series, options: Options, holidays: [Holidays]) -> Bool {
   match series.schedule {
     :every_day => not options.working_days.has(series.name)
     :working(days) => options.working_days.has(series.name)
-      and days.weekend == (options.weekend else saturday_and_sunday)
+      and is_joined_from(days.weekend, options.weekend)
       and days.holidays == holidays
   }
 }
@@ -138,7 +140,7 @@ spec fn has_right_rows(chart: Chart, options: Options) -> Bool {
     }
 }
 
-fn make_chart(options: Options, files: [Sheet], holidays: Holidays?) -> Chart {
+fn make_chart(options: Options, files: [Sheet], holidays: [Holidays]) -> Chart {
   // There's a column for each declaration, in the same order.
   claim if succeeds {
     result.columns.size == options.columns.size and every at, column in result.columns {
@@ -161,7 +163,7 @@ fn make_chart(options: Options, files: [Sheet], holidays: Holidays?) -> Chart {
   // With no --to, nothing is estimated.
   claim if succeeds and options.to is :shared_periods { has_no_estimate(result) }
 
-  weekend = options.weekend else saturday_and_sunday
+  weekend = Weekend.join(options.weekend)
   working = Schedule.working(Frozen.of(WorkingDays(weekend, holidays)))
   declarations = options.columns.map(column => column.declaration(options.working_days, working))
   all_series = sheets.find_series(files, declarations, options.decimals)

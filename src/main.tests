@@ -678,6 +678,14 @@ test "several --weekend options can't close all seven days, or include none" wit
   })
 }
 
+test "the last --to, --from, --until, --decimals and --format count" with scenarios {
+  with_tool(() => {
+    first = "--to year --from 2024-03-01 --until 2024-01-31 --decimals 5 --format csv"
+    last = "--to month --from 2024-02-01 --until 2024-02-29 --decimals 1 --format text"
+    expect rows_of("monthly.csv --snapshot Staff {first} {last}") == ["2024-02 60.0"]
+  })
+}
+
 const sales = "month,Sales,Staff\n2024-01,100,7\n2024-02,200,8\n2024-03,300,9\n2024-04,400,9\n2024-05,500,8\n2024-06,600,6\n"
 
 test "a running total follows its total, and isn't another series" with scenarios {

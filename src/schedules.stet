@@ -33,6 +33,26 @@ pub Weekend is Shown, FromText {
   }
 }
 
+// Returns the days that are in any of the weekends, or the usual two if there are no weekends.
+pub fn Weekend.join(weekends: [Weekend]) -> Weekend {
+  claim is_joined_from(result, weekends)
+
+  if weekends.is_empty() { return saturday_and_sunday }
+  var is_closed = [false; 7]
+  for at in 0..7 {
+    is_closed[at] = weekends.any(weekend => weekend.is_closed[at])
+  }
+
+  Weekend { is_closed }
+}
+
+// Says whether they'd still be a weekend if they were written as one list.
+pub fn can_join(weekends: [Weekend]) -> Bool {
+  weekends.size <= 1
+    or (weekends.all(weekend => weekend.is_closed.has(true))
+      and Weekend.join(weekends).is_closed.has(false))
+}
+
 pub fn Weekend.names(self) -> List<Text> {
   var names = List<Text>()
   for at, name in weekday_names {
@@ -47,7 +67,7 @@ pub data Holidays { file: Text, periods: List<Span> }
 
 pub type WorkingDays {
   pub readonly weekend: Weekend,
-  pub readonly holidays: Holidays?,
+  pub readonly holidays: List<Holidays>,
   days_off: List<Boundary>,  // The holidays that aren't on a weekend, in order.
 }
   claim is_rising(@days_off)
@@ -59,12 +79,19 @@ pub type WorkingDays {
 
 spec fn is_weekend(weekend: Weekend, day: Int) -> Bool { weekend.is_closed[weekday_on(day) - 1] }
 
+pub spec fn is_joined_from(joined: Weekend, weekends: [Weekend]) -> Bool {
+  if weekends.size == 0 { return joined == saturday_and_sunday }
+  every at in 0..7 {
+    joined.is_closed[at] == any weekend in weekends { weekend.is_closed[at] }
+  }
+}
+
 spec fn is_in_any(periods: [Span], day: Int) -> Bool {
   any period in periods { period.start <= day < period.end }
 }
 
-spec fn is_holiday(holidays: Holidays?, day: Int) -> Bool {
-  holidays is some(listed) and is_in_any(listed.periods, day)
+spec fn is_holiday(holidays: [Holidays], day: Int) -> Bool {
+  any listed in holidays { is_in_any(listed.periods, day) }
 }
 
 pub spec fn runs_on(schedule: Schedule, day: Int) -> Bool {
@@ -93,10 +120,10 @@ pub spec fn span_for(schedule: Schedule, period: Span) -> Span? {
   if start < end { Span { start, end } } else { none }
 }
 
-pub fn WorkingDays.new(weekend: Weekend, take holidays: Holidays?) -> WorkingDays {
+pub fn WorkingDays.new(weekend: Weekend, take holidays: List<Holidays>) -> WorkingDays {
   claim result.weekend == weekend and result.holidays == old holidays
 
-  days_off = if holidays is some(listed) { weekend.open_days_in(listed.periods) } else { [] }
+  days_off = weekend.open_days_in(holidays.flat_map(listed => listed.periods))
   WorkingDays { weekend, holidays, days_off }
 }
 

@@ -2,7 +2,7 @@ import time { Date }
 import ./helpers { dates, span }
 
 fn working(weekend: Weekend, periods: [Span]) -> Schedule {
-  :working(Frozen.of(WorkingDays(weekend, Holidays { file: "", periods: copy periods })))
+  :working(Frozen.of(WorkingDays(weekend, [Holidays { file: "", periods: copy periods }])))
 }
 
 test "a period's span has a day for each of its working days" {

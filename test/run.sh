@@ -36,3 +36,5 @@ fi
 
 expect_exit 0 "$PROGRAM" --help
 expect_text out usage
+expect_text out 'saturday,sunday) (can be repeated)'
+expect_text out 'the other closed days (can be repeated)'
