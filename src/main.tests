@@ -686,6 +686,49 @@ test "the last --to, --from, --until, --decimals and --format count" with scenar
   })
 }
 
+fn refused_for_quote(file: Str, line: Int, label: Str) -> CommandResult {
+  refused(
+    1,
+    "{file}, line {line}: a quote opens a cell that would hide the row for {label}, so remove the quote if it's a ditto mark",
+  )
+}
+
+test "two ditto marks can't hide a row of figures, whatever the chart's dates" with scenarios {
+  with_tool(() => {
+    write_file("hires.csv", "month,Source,A\n2024-01,HR,10\n2024-02,\",11\n2024-03,\",50\n")
+    options = each("", "--until 2024-01-31", "--from 2024-04-01", "--total Source")
+    expect run_command("hires.csv --total A --to month {options}")
+      == refused_for_quote("hires.csv", 3, "2024-03")
+  })
+}
+
+test "two ditto marks can't hide a holiday" with scenarios {
+  with_tool(() => {
+    write_file("court.csv", "week,Hearings\n2023-W52,120\n")
+    write_file("shut.csv", "date,name\n2023-12-22,Christmas\n2023-12-25,\"\n2023-12-26,\"\n")
+    expect run_command(
+      "court.csv --total Hearings --working-days Hearings --holidays shut.csv --to day"
+    ) == refused_for_quote("shut.csv", 3, "2023-12-26")
+  })
+}
+
+test "a cell of several lines is fine if none looks like a row, and so is a quoted ditto mark"
+    with scenarios {
+  with_tool(() => {
+    write_file(
+      "hires.csv",
+      "month,Source,A\n2024-01,\"HR, revised in\n2024-05 and again\nlater, by hand\",10\n2024-02,\"\"\"\",11\n2024-03,\"\"\"\",50\n",
+    )
+    result = run_command("hires.csv --total A --to quarter --format csv")
+    expect result.exit_code == 0
+    expect result.stdout == """
+      quarter,first day,last day,A,A status,A exact part,A apportioned part,A note
+      2024-Q1,2024-01-01,2024-03-31,71,exact,71,0,
+
+      """
+  })
+}
+
 const sales = "month,Sales,Staff\n2024-01,100,7\n2024-02,200,8\n2024-03,300,9\n2024-04,400,9\n2024-05,500,8\n2024-06,600,6\n"
 
 test "a running total follows its total, and isn't another series" with scenarios {
