@@ -30,6 +30,8 @@
 13. `--running` never changes another column's cells, and a run without it is unaffected.
 14. Spreading my holidays over several files, or my weekend over several options, in any order,
     never changes a cell.
+15. Below the headings, a line that starts with a period and a comma is never swallowed by a cell
+    above it.
 
 ## Other rules that a user would notice
 
@@ -58,6 +60,8 @@
 - A holidays file may have just its heading, but an empty one is refused. Its rows may have any
   number of cells.
 - A holidays file that's given twice is named twice in the summary.
+- A quoted cell that hides a row is reported before its row's other mistakes. A lone CR in it starts
+  a line too. But if the quotes aren't valid CSV, that's reported instead, at the line where it shows.
 - A currency sign, a lone dash and a row of figures with too few or too many cells are refused.
 - In CSV output, a heading that a spreadsheet would run as a formula gets a leading apostrophe. The
   column sums and the list of shared boundaries are only in the text output.

@@ -68,6 +68,16 @@ for a column that you didn't declare. So a column of recast's CSV that has no es
 back. **Once a status column is removed or renamed, its estimates can't be told from exact
 figures.**
 
+In a CSV, a ditto mark (a lone `"`) opens a quoted cell, and the next one closes it, which would hide
+the rows that start between them. So below the headings, **a quoted cell of several lines is refused
+if any line after its first starts with a period and then a comma.** The period is one that the
+file's first column would read. That goes for holidays too, and for a column that you didn't
+declare, whatever `--from` and `--until` say. The message names the line where the cell starts.
+Remove the ditto marks, or write each as `""""`. If it's a real note, reword that line.
+
+Other cells of several lines are accepted. So ditto marks can still hide a row whose period is
+mistyped or missing, and a quote in the row of headings can hide any row.
+
 A cell is `n/a` if a total or an average lacks any of its days, or a snapshot lacks a reading on one
 side.
 
@@ -246,6 +256,7 @@ Running totals:
 - Reading text: the options and their defaults, a file's rows, the holidays, a calendar's name, a
   period's label and a number, which cells mean "no figure", and the apostrophes that a CSV adds to
   headings. The proofs take what those give as right.
+- That a quoted cell can't hide a line that starts with a period and a comma.
 - That valid files and declarations are accepted, and the messages for those that aren't, such as
   which estimate's line is named.
 - That a figure with no working day is checked and counted before it's left out.
@@ -263,7 +274,9 @@ options, and on 400 with working days, whose closed days are spread over several
 order. It checks every value to its last digit, and every word of the footnotes and summaries, and
 then tries the same run with `--running`. On 400 more, with status columns, it checks that a run is
 either refused for its first estimate or gives just what it would with no statuses. It also gives
-recast its own estimates back, under 400 random headings, and each has to be refused.
+recast its own estimates back, under 400 random headings, and each has to be refused. It reads 400
+files with ditto marks and notes of several lines, as figures and as holidays, and checks that every
+row counts or else the run is refused for the cell that hid one.
 
 **Checked as it runs:** arithmetic stops the program if it overflows, though 30 digits over ten
 thousand years fit. So does an index that's out of range, and the proofs are about runs that don't

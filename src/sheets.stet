@@ -35,7 +35,7 @@ pub fn Sheet.parse(file: Str, text: Str) -> Sheet {
   (calendar, headings) = read_headings(file, edit reader)
   unescaped = reader.row[1..].map(heading => csv.unescape_formula(heading))
   var rows = List<Row>()
-  while next_row(file, edit reader) is some(cells) {
+  while next_period_row(file, calendar, edit reader) is some(cells) {
     line = reader.line
 
     // An unquoted 1,234 makes an extra cell, and would otherwise be read as 1.
@@ -55,7 +55,7 @@ pub fn parse_holidays(file: Str, text: Str) -> Holidays {
   var reader = csv.reader(text, ',')
   (calendar, _) = read_headings(file, edit reader)
   var periods = List<Span>()
-  while next_row(file, edit reader) is some(cells) {
+  while next_period_row(file, calendar, edit reader) is some(cells) {
     periods.push(read_period(file, reader.line, calendar, cells[0]))
   }
 
@@ -89,6 +89,38 @@ fn next_row(file: Str, edit reader: csv.Reader) -> List<Text>? {
     cells = reader.row.map(cell => copy unicode.trim(cell))
     if cells.any(cell => not cell.is_empty()) { return cells }
   }
+}
+
+// The same, for a row below the headings. Two ditto marks are the quotes around one cell, which
+// would hide the rows that start between them.
+fn next_period_row(file: Str, calendar: Calendar, edit reader: csv.Reader) -> List<Text>? {
+  cells = try next_row(file, edit reader)
+
+  // These are the untrimmed cells, since trimming can take away a line break.
+  for at, cell in reader.row {
+    label = hidden_label(calendar, cell) else continue
+    fail error_at(
+      file,
+      reader.line + reader.row[..at].sum(earlier => earlier.count("\n")),
+      "a quote opens a cell that would hide the row for {label}, so remove the quote if it's a ditto mark",
+    )
+  }
+
+  cells
+}
+
+const line_breaks = ascii_set("\r\n")
+
+// Looks for a line of the cell, after its first, that starts with a period's label and a comma.
+fn hidden_label(calendar: Calendar, cell: Str) -> Str? {
+  first_break = try cell.find_in(line_breaks)
+  for line in cell[first_break..].split_in(line_breaks) {
+    (start, some(_)) = line.cut(',') else continue
+    label = unicode.trim(start)
+    if labels.read(calendar, label) is not none { return label }
+  }
+
+  none
 }
 
 // The terms that the claims use. They read a cell with `is_no_figure` and `Amount.parse`, which are
