@@ -851,6 +851,34 @@ test "a CSV is refused if a running total would have another column's heading" w
   })
 }
 
+test "a text table is refused if a running total would have another column's heading"
+    with scenarios {
+  with_tool(() => {
+    write_file("sales.csv", "month,Sales,Sales so far\n2024-01,1,11\n2024-02,2,13\n")
+    columns = each(
+      "--total Sales --snapshot 'Sales so far'",
+      "--average 'Sales so far' --total Sales",
+      "--total Sales --total 'Sales so far' --running 'Sales so far'",
+    )
+    expect run_command("sales.csv {columns} --running Sales --to month") == refused(
+      1,
+      `the table would have two columns headed "Sales so far", so rename the one in your file`,
+    )
+  })
+}
+
+test "a heading like a running total's is fine in text, unless the table has both" with scenarios {
+  with_tool(() => {
+    write_file("sales.csv", "month,Sales,Sales so far,Sales so far note\n2024-01,1,11,5\n")
+    command = "sales.csv --total Sales --to month"
+    expect rows_of("{command} --running Sales") == ["2024-01 1 1"]
+    expect rows_of("{command} --snapshot 'Sales so far'") == ["2024-01 1 11"]
+    expect rows_of("{command} --total 'Sales so far' --running 'Sales so far'")
+      == ["2024-01 1 11 11"]
+    expect rows_of("{command} --running Sales --total 'Sales so far note'") == ["2024-01 1 1 5"]
+  })
+}
+
 test "--running has to name a declared total, once" with scenarios {
   with_tool(() => {
     write_file("sales.csv", sales)
