@@ -51,7 +51,17 @@ fn Page.add_column(
   for at, cell in shown { @rows[at].append([cell_text(cell, places), marks[at]]) }
 }
 
+// A reader would take one of the declared columns for a running total.
+spec fn has_ambiguous_heading(chart: Chart) -> Bool {
+  any column in chart.columns {
+    column.running is not none
+      and any other in chart.columns { other.series.name == running_totals.heading(column.series) }
+  }
+}
+
 pub fn write(chart: Chart) -> Text {
+  claim fails == has_ambiguous_heading(chart)
+
   var page = Page(chart)
   for column in chart.columns {
     series = column.series
