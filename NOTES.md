@@ -68,7 +68,8 @@
 - Such an apostrophe doesn't hide a status column: `'+5% status`, which is what recast writes beside
   `+5%`, counts as `+5% status`. A blank heading's status column is ` status`, with its space.
 - CSV output is refused if two of its headings would be the same, as with a column named `day` and
-  `--to day`, or columns named `Sales` and `Sales status`.
+  `--to day`, or columns named `Sales` and `Sales status`. Text allows both of those, even with
+  `--running`.
 - By rule 4, a running total is an estimate just when the start of its first row, or the end of its
   own, splits a source period. So it's exact again once a split period has been counted in full.
 - A total with no value in the table has an empty running total, whose summary names no row.

@@ -191,7 +191,8 @@ Budget so far: running total of Budget from 2023-Q3. Estimated: 3 of 4 values.
 - It isn't another series, so the rows and the shared boundaries stay as they are.
 
 The run exits with 1 if `--running` names anything but a declared total, names one twice, or is used
-with `--to` ranges that leave any day between them.
+with `--to` ranges that leave any day between them. It does too, in text as in CSV, if you also
+declare a column that's headed `COLUMN so far`.
 
 ## How sure it is
 
@@ -245,7 +246,8 @@ Running totals:
   An empty cell has no number.
 - In a CSV, a total's two parts are in their own fields. No two columns have the same heading, since
   every run checks that, and is refused if they would.
-- In text, each cell that isn't exact is under just one footnote, which is its own.
+- In text, each cell that isn't exact is under just one footnote, which is its own. No running total
+  has a declared column's heading, since every run checks that, and is refused just when one would.
 - An estimate's footnote names each source period that it splits, and both ends of a range that
   covers the rest, as in `2023-W40 to 2023-W52`. A snapshot's gives the dates of both readings. A
   running total's names its first and last source period, the only ones that it can split.

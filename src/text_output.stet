@@ -8,6 +8,7 @@ import ./charts { Chart, Column }
 import ./footnotes
 import ./labels
 import ./running_totals { RunningTotal, is_running_total_of }
+import ./sheets { InputError }
 import ./spans { Span }
 
 const page_width = 80
@@ -62,6 +63,7 @@ spec fn has_ambiguous_heading(chart: Chart) -> Bool {
 pub fn write(chart: Chart) -> Text {
   claim fails == has_ambiguous_heading(chart)
 
+  check_headings(chart)
   var page = Page(chart)
   for column in chart.columns {
     series = column.series
@@ -88,6 +90,18 @@ pub fn write(chart: Chart) -> Text {
   }
 
   "{unicode.format_table(page.rows, page.alignments)}\n{key}\n{in_common}{page.notes}"
+}
+
+fn check_headings(chart: Chart) {
+  for column in chart.columns {
+    if column.running is none { continue }
+    heading = running_totals.heading(column.series)
+    if chart.columns.any(other => other.series.name == heading) {
+      fail InputError {
+        message: "the table would have two columns headed \"{heading}\", so rename the one in your file",
+      }
+    }
+  }
 }
 
 fn cell_text(cell: Cell, places: Places) -> Text {
