@@ -189,7 +189,23 @@ test "a heading can't run as a spreadsheet formula, and a loss stays a number" w
     write_file("odd.csv", "year,=1+1\n2024,-5.0")
     expect run_command("odd.csv --average =1+1 --to year --format csv").stdout == """
       "year","first day","last day","'=1+1","'=1+1 status","'=1+1 note"
-      "2024","2024-01-01","2024-12-31","-5.0","exact",""
+      2024,2024-01-01,2024-12-31,-5.0,exact,
+
+      """
+  })
+}
+
+test "a row with a loss has only the quotes that it needs" with scenarios {
+  with_tool(() => {
+    write_file("shop.csv", "month,Profit\n2024-01,-3\n2024-02,-2900\n")
+    result = run_command(
+      "shop.csv --total Profit --to 2024-01-01..2024-01-31,2024-02-01..2024-02-10 --format csv"
+    )
+    expect result.exit_code == 0
+    expect result.stdout == """
+      period,first day,last day,Profit,Profit status,Profit exact part,Profit apportioned part,Profit note
+      2024-01-01..2024-01-31,2024-01-01,2024-01-31,-3,exact,-3,0,
+      2024-02-01..2024-02-10,2024-02-01,2024-02-10,-1000,estimate,0,-1000,"Apportioned by days from 2024-02 (-2,900 over 29 days)."
 
       """
   })
