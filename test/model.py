@@ -7,6 +7,7 @@ import csv
 import io
 import os
 import random
+import re
 import subprocess
 from bisect import bisect_left, bisect_right
 from collections import Counter, namedtuple
@@ -266,6 +267,26 @@ def note_by_days(series, days, status):
     return f"{exact}Apportioned by days: {' and '.join(parts)}."
 
 
+def check_csv(output):
+    """Below the headings, a cell has only the quotes that it needs, and can't be run as a formula."""
+    stream = io.StringIO(output)
+    next(csv.reader(stream))
+    below = stream.read()
+    rows = list(csv.reader(io.StringIO(below)))
+
+    def quoted(cell):
+        return '"' + cell.replace('"', '""') + '"' if re.search('[,"\r\n]', cell) else cell
+
+    for line, row in zip_longest(below.splitlines(), rows):
+        assert line == ",".join(map(quoted, row)), line
+
+        # A spreadsheet that's set to another separator can start a cell inside one of ours.
+        for cell in row:
+            is_loss = re.fullmatch(r"-\d+(\.\d+)?", cell)
+            assert is_loss or not re.search(r"""^[\t\r\n]|(^|[,;\t\r\n])[ "]*[-+=@]""", cell), cell
+            seen.update({"loss in a CSV": bool(is_loss)})
+
+
 def days_of(row):
     first, last = date.fromisoformat(row["first day"]), date.fromisoformat(row["last day"])
     return [first + DAY * n for n in range((last - first).days + 1)]
@@ -426,6 +447,7 @@ def check_running(series, heading, rows):
 def check_with_running(command, heading, columns, plain_rows):
     """--running adds three fields after the total's note, and changes no other."""
     output = subprocess.check_output(command + ["--format", "csv"], text=True)
+    check_csv(output)
     rows = list(csv.DictReader(io.StringIO(output)))
     fields = list(plain_rows[0])
     at = fields.index("total note") + 1
@@ -560,6 +582,7 @@ def check_case(rng, closed=None):
     seen.update({"--from": bool(first), "--until": bool(last)})
     seen.update({"no --to": is_default, "--to shared": target == "shared" and not is_default})
     seen.update({"listed rows": is_listed, "empty listed row": is_listed and filled[-1] < len(periods) - 1})
+    check_csv(result.stdout)
     rows = list(csv.DictReader(io.StringIO(result.stdout)))
     assert [days_of(row) for row in rows] == (periods if is_listed else periods[filled[0] : filled[-1] + 1])
     if target == "shared":
@@ -650,15 +673,16 @@ def check_statuses(rng):
 
 
 def check_round_trip(rng):
-    """Whatever a series is called, no number that recast estimated can be read back from its CSV."""
+    """Whatever a series is called, its CSV has no formula, and no estimate in it can be read back."""
     pieces = ["A", "5", "%", "+", "-", "-5", "=", "@", "'", '"', ",", ";", " ", "\n", " status", " exact part"]
     name = "".join(rng.choices(pieces, k=rng.randint(0, 4))).strip()
     kind = rng.choice(["total", "average", "snapshot"])
-    years = [["year", name], ["2023", "100"], ["2024", "1200"]]
+    years = [["year", name], ["2023", "100"], ["2024", "1200"], ["2026", "-1200.5"]]
     running = [f"--running={name}"] if kind == "total" and rng.random() < 0.5 else []
     options = [f"--{kind}={name}", *running, "--to", "quarter", "--format", "csv"]
-    code, output, _ = run_on({"years.csv": years}, options)
+    code, output, _ = run_on({"=years;@.csv": years}, options)
     assert code == 0, name
+    check_csv(output)
     rows = list(csv.reader(io.StringIO(output)))
     for column in [3, 5, 6] + [8] * len(running) if kind == "total" else [3]:
         code, output, message = run_on({"quarters.csv": rows}, [f"--{kind}={rows[0][column].strip()}"])
