@@ -5,9 +5,6 @@
 - Should a running total go on below a row that its total has no value for? The ticket makes it the
   sum of the values down to each row, but that would count the days with no figure as zero, against
   rule 6. So for now it's empty from that row down, and `--from` can start it after the gap.
-- Should every CSV have only the quotes that it needs? Without `--running`, a row with a negative
-  number has all of its cells in quotes, and rule 13 keeps that. The ticket's example has no such
-  quotes, so a table with a running total doesn't. A CSV reader gets the same cells either way.
 
 ## Rules that must always hold
 
@@ -32,6 +29,7 @@
     never changes a cell.
 15. Below the headings, a line that starts with a period and a comma is never swallowed by a cell
     above it.
+16. No cell of my CSV below the headings can be run as a formula.
 
 ## Other rules that a user would notice
 

@@ -93,7 +93,8 @@ side.
   for an average too, and rounding doesn't make it an estimate: 1 for January and 2 for February
   average to an exact 1.
 - `--format csv` is for a charting program. Beside each value are its status (`exact`, `estimate` or
-  `missing`) and its footnote, and for a total, its exact and apportioned parts.
+  `missing`) and its footnote, and for a total, its exact and apportioned parts. Below the headings,
+  a cell is quoted only if it has a comma, a quote or a line break, and none can run as a formula.
 
       out/recast examples/service.csv examples/budget.csv --snapshot Staff --total Budget --format csv
 
@@ -263,7 +264,8 @@ Running totals:
   which estimate's line is named.
 - That a figure with no working day is checked and counted before it's left out.
 - That a column has no more decimal places than `--decimals` and the figures that it keeps call for.
-- That a CSV's note fields hold their cells' footnotes.
+- That a CSV's note fields hold their cells' footnotes, that it has only the quotes that it needs
+  below its headings, and that no cell can run as a formula.
 - Everything else that a footnote says: its amounts and days, which periods it calls exact and which
   apportioned, and why a cell is empty.
 - The other lines under a text table: the one that says whether any value is an estimate, the list

@@ -13,23 +13,12 @@ import ./sheets { InputError }
 import ./spans { Span }
 
 pub fn write(chart: Chart) -> Text {
-  var out = csv.Writer.for_people(',', line_ending: :lf)
-  out.write_row(heading_row(chart))
+  var top = csv.Writer.for_people(',', line_ending: :lf)
+  top.write_row(heading_row(chart))
 
-  // That writer quotes the whole of a row that has a negative number, but a table with a running
-  // total has only the quotes that it needs. Its rows are safe from formulas as long as no note
-  // repeats a heading or any other text of the editor's.
-  if chart.columns.any(column => column.running is not none) {
-    var plain = csv.Writer.for_programs(',', line_ending: :lf)
-    write_rows(edit plain, chart)
-    return out.take_text() + plain.take_text()
-  }
-
-  write_rows(edit out, chart)
-  out.take_text()
-}
-
-fn write_rows(edit out: csv.Writer, chart: Chart) {
+  // That writer guards against formulas, but quotes the whole of a row that has a negative number.
+  // The other rows need no guard, as long as no note repeats any text of the editor's.
+  var out = top.take_text()
   for at, period in chart.periods {
     var row: List<Text> = [
       labels.write(chart.calendar, period),
@@ -41,8 +30,10 @@ fn write_rows(edit out: csv.Writer, chart: Chart) {
       if column.running is some(running) { row.append(running_fields(chart, column, running, at)) }
     }
 
-    out.write_row(row)
+    csv.add_exact_row(edit out, row, ',', line_ending: :lf)
   }
+
+  out
 }
 
 fn heading_row(chart: Chart) -> List<Text> {
