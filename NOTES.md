@@ -2,9 +2,9 @@
 
 ## Open questions about the spec
 
-- Should a running total go on below a row that its total has no value for? The ticket makes it the
-  sum of the values down to each row, but that would count the days with no figure as zero, against
-  rule 6. So for now it's empty from that row down, and `--from` can start it after the gap.
+- Should a quoted heading be refused too, if it would hide a row? The ticket's rule is for cells
+  below the headings, and accepts all others. So for now, rule 15 takes all of such a cell as part
+  of the headings, and `month,A,"` above `2024-01,10,"` loses January. README.md gives that limit.
 
 ## Rules that must always hold
 
@@ -59,7 +59,7 @@
   number of cells.
 - A holidays file that's given twice is named twice in the summary.
 - A quoted cell that hides a row is reported before its row's other mistakes. A lone CR in it starts
-  a line too. But if the quotes aren't valid CSV, that's reported instead, at the line where it shows.
+  a line too. But quotes that aren't valid CSV are reported as that, at the line where it shows.
 - A currency sign, a lone dash and a row of figures with too few or too many cells are refused.
 - In CSV output, a heading that a spreadsheet would run as a formula gets a leading apostrophe. The
   column sums and the list of shared boundaries are only in the text output.

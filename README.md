@@ -68,10 +68,10 @@ for a column that you didn't declare. So a column of recast's CSV that has no es
 back. **Once a status column is removed or renamed, its estimates can't be told from exact
 figures.**
 
-In a CSV, a ditto mark (a lone `"`) opens a quoted cell, and the next one closes it, which would hide
-the rows that start between them. So below the headings, **a quoted cell of several lines is refused
-if any line after its first starts with a period and then a comma.** The period is one that the
-file's first column would read. That goes for holidays too, and for a column that you didn't
+In a CSV, a ditto mark (a lone `"`) opens a quoted cell, and the next one closes it, which would
+hide the rows that start between them. So below the headings, **a quoted cell of several lines is
+refused if any line after its first starts with a period and then a comma.** The period is one that
+the file's first column would read. That goes for holidays too, and for a column that you didn't
 declare, whatever `--from` and `--until` say. The message names the line where the cell starts.
 Remove the ditto marks, or write each as `""""`. If it's a real note, reword that line.
 
@@ -80,6 +80,16 @@ mistyped or missing, and a quote in the row of headings can hide any row.
 
 A cell is `n/a` if a total or an average lacks any of its days, or a snapshot lacks a reading on one
 side.
+
+**A file can't show these mistakes, so they come out as exact, with no warning:**
+
+- A point is always a decimal point. With points between thousands, `1.234`, `987` and `1.002` total
+  989.236.
+- A comma outside quotes always ends a cell. That's refused if it gives the row too many cells, but
+  under `month,A,Note`, the row `2024-01,1,234` is read as 1, with 234 as its note.
+- A file that's cut short is read as it stands, so its last 1234 can become 12.
+- An average that's read back from recast's own CSV keeps its rounding, so what's 0.66 from the
+  original figures can come back as 1.00, even with `--decimals 2`. Use the original figures.
 
 ## Your chart's periods
 
@@ -117,7 +127,7 @@ such column. The others are ordinary, and their cells don't change. Two more opt
   closed, and the summary names them in the order given.
 
 **The holidays must cover all of your years.** Every day that isn't closed by those two is a working
-day, so in a year that the file leaves out, Christmas Day gets its share of a total.
+day, so in a year that your files leave out, Christmas Day gets its share of a total.
 
     out/recast examples/hearings.csv --total Hearings --to month \
       --working-days Hearings --holidays examples/holidays.csv
@@ -259,7 +269,7 @@ Running totals:
 - Reading text: the options and their defaults, a file's rows, the holidays, a calendar's name, a
   period's label and a number, which cells mean "no figure", and the apostrophes that a CSV adds to
   headings. The proofs take what those give as right.
-- That a quoted cell can't hide a line that starts with a period and a comma.
+- That a quoted cell below the headings can't hide a line that starts with a period and a comma.
 - That valid files and declarations are accepted, and the messages for those that aren't, such as
   which estimate's line is named.
 - That a figure with no working day is checked and counted before it's left out.
