@@ -1,4 +1,5 @@
-// These tests run the real main on a simulated machine.
+// Tests of the command line and the exit codes. They run the real main on a simulated machine, as
+// do those in end_to_end/, which has a file for each other subject and shares the helpers here.
 import server/scenarios { CommandResult, run_command, start_command, write_file }
 
 const weekly = """
@@ -23,7 +24,8 @@ const fiscal = """
   2023/24,"3,660"
   """
 
-fn with_tool(scene: fn()) {
+// Starts a machine that has the three files above.
+pub fn with_tool(scene: fn()) {
   scenarios.run(
     main,
     autostart: false,
@@ -32,191 +34,14 @@ fn with_tool(scene: fn()) {
   )
 }
 
-fn refused(exit_code: u8, message: Str) -> CommandResult {
+pub fn refused(exit_code: u8, message: Str) -> CommandResult {
   CommandResult { exit_code, stderr: "recast: {message}\n" }
 }
 
-test "each kind is recast in its own way, in the order that it was declared" with scenarios {
-  with_tool(() => {
-    result = run_command(
-      "fiscal.csv monthly.csv --snapshot Staff --total Budget --average Rent --to quarter"
-    )
-    expect result.stdout == """
-      quarter  Staff       Budget        Rent
-      2023-Q3    n/a  [1]    ~920  [3]    n/a  [4]
-      2023-Q4    n/a  [1]    ~920  [3]    n/a  [4]
-      2024-Q1     55         ~910  [3]  13.19
-      2024-Q2    n/a  [2]    ~910  [3]    n/a  [5]
-
-      ~ marks an estimate.
-      The series share no boundary.
-
-      Staff: snapshots by month, from monthly.csv. Estimated: 0 of 1 value.
-        [1] 2023-Q3 to 2023-Q4: No value, since the period ends before the first
-            reading or after the last.
-        [2] 2024-Q2: No value, since the period ends before the first reading or after
-            the last.
-
-      Budget: totals by year starting July, from fiscal.csv. Estimated: 4 of 4 values.
-      The column adds up to 3,660, as the source does.
-        [3] 2023-Q3 to 2024-Q2: Apportioned by days from 2023/24 (3,660 over 366
-            days).
-
-      Rent: averages by month, from monthly.csv. Estimated: 0 of 1 value.
-        [4] 2023-Q3 to 2023-Q4: No value, since the source has no figures for these
-            days.
-        [5] 2024-Q2: No value, since the source has no figures for these days.
-
-      """
-  })
-}
-
-test "a period that no series covers is left off the end, and accounted for" with scenarios {
-  with_tool(() => {
-    expect run_command("weekly.csv --total Visits --to month --decimals 1").stdout == """
-      month      Visits
-      2024-01  ~3,928.6  [1]
-
-      ~ marks an estimate.
-
-      Visits: totals by week, from weekly.csv. Estimated: 1 of 1 value. The column
-      adds up to 3,928.6. Another 1,271.4 falls on days with no value here, making the
-      source's 5,200.0.
-        [1] 2024-01: Exact: 3,500.0 for 2024-W01 to 2024-W04. Apportioned by days:
-            428.6 of the 1,000.0 for 2024-W05 (3 of 7 days).
-
-      """
-    expect run_command("weekly.csv --total Visits --to year")
-      == refused(1, "no series has a value for a whole year")
-  })
-}
-
-test "with no --to, the rows run between the boundaries that the series share" with scenarios {
-  with_tool(() => {
-    write_file(
-      "terms.csv",
-      "period,Fines\n2024-01-01..2024-02-10,5\n2024-02-11..2024-02-29,6\n2024-03-01..2024-03-31,7",
-    )
-    expect run_command("monthly.csv terms.csv --average Rent --total Fines").stdout == """
-      period                   Rent    Fines
-      2024-01-01..2024-02-29  14.83       11
-      2024-03-01..2024-03-31  10.00        7
-
-      No value is an estimate.
-      The series share 3 boundaries, at the start of 2024-01-01, 2024-03-01,
-      2024-04-01.
-
-      Rent: averages by month, from monthly.csv. Estimated: 0 of 2 values.
-
-      Fines: totals by period, from terms.csv. Estimated: 0 of 2 values. The column
-      adds up to 18, as the source does.
-
-      """
-    expect run_command("weekly.csv monthly.csv --total Visits --average Rent") == refused(
-      1,
-      "the series share no whole period, so choose periods to estimate, as in --to quarter",
-    )
-  })
-}
-
 // Returns the rows under the table's headings, with one space between cells.
-fn rows_of(arguments: Str) -> List<Text> {
+pub fn rows_of(arguments: Str) -> List<Text> {
   output = run_command(arguments).stdout
   output.cut_text("\n\n").0.lines()[1..].map(line => line.words().list().join(" "))
-}
-
-test "--from and --until keep whole periods, and cut none" with scenarios {
-  with_tool(() => {
-    command = "monthly.csv --snapshot Staff --to month"
-    expect rows_of("{command} --from 2024-02-01") == ["2024-02 60", "2024-03 55"]
-    expect rows_of("{command} --from 2024-01-02 --until 2024-03-30") == ["2024-02 60"]
-    expect rows_of("{command} --until 2024-01-31") == ["2024-01 50"]
-    expect run_command("{command} --from 2024-03-01 --until 2024-01-31")
-      == refused(1, "no series has a value for a whole month within those dates")
-  })
-}
-
-test "the editor can list periods of her own, if they don't overlap" with scenarios {
-  with_tool(() => {
-    command = "fiscal.csv --total Budget --to"
-    expect rows_of("{command} 2023-06-01..2023-07-01,2023-12-24..2023-12-26")
-      == ["2023-06-01..2023-07-01 n/a [1]", "2023-12-24..2023-12-26 ~30 [2]"]
-    expect run_command("{command} 2023-07-01..2023-07-05,2023-07-05..2023-07-09").exit_code == 2
-  })
-}
-
-test "listed periods are refused if they're out of order, or if all are empty" with scenarios {
-  with_tool(() => {
-    command = "fiscal.csv --total Budget --to"
-    expect run_command("{command} 2023-08-01..2023-08-05,2023-07-01..2023-07-05").exit_code == 2
-    expect run_command("{command} 2020-01-01..2020-01-31")
-      == refused(1, "no series has a value for a whole period")
-  })
-}
-
-test "a CSV has each cell's status and note, and the two parts of a total" with scenarios {
-  with_tool(() => {
-    result = run_command(
-      "weekly.csv monthly.csv --total Visits --snapshot Staff --to month --until 2024-02-29 --format csv"
-    )
-    expect result.stdout == """
-      month,first day,last day,Visits,Visits status,Visits exact part,Visits apportioned part,Visits note,Staff,Staff status,Staff note
-      2024-01,2024-01-01,2024-01-31,3929,estimate,3500,429,"Exact: 3,500 for 2024-W01 to 2024-W04. Apportioned by days: 429 of the 1,000 for 2024-W05 (3 of 7 days).",50,exact,
-      2024-02,2024-02-01,2024-02-29,,missing,,,"No value, since the source covers only 11 of the 29 days.",60,exact,
-
-      """
-  })
-}
-
-test "a CSV is refused if two of its columns would have the same heading" with scenarios {
-  with_tool(() => {
-    write_file("meter.csv", "month,day,night,night status\n2024-01,310,62,1")
-    expect run_command("meter.csv --total day --total night --to day --format csv")
-      == refused(1, `the CSV would have two columns headed "day", so rename the one in your file`)
-    expect run_command("meter.csv --total night --snapshot 'night status' --format csv") == refused(
-      1,
-      `the CSV would have two columns headed "night status", so rename the one in your file`,
-    )
-
-    // Nothing clashes with these rows, or in text.
-    expect run_command("meter.csv --total day --total night --to week --format csv").exit_code == 0
-    expect rows_of("meter.csv --total day --to day --until 2024-01-01") == ["2024-01-01 ~10 [1]"]
-  })
-}
-
-test "a heading can't run as a spreadsheet formula, and a loss stays a number" with scenarios {
-  with_tool(() => {
-    write_file("odd.csv", "year,=1+1\n2024,-5.0")
-    expect run_command("odd.csv --average =1+1 --to year --format csv").stdout == """
-      "year","first day","last day","'=1+1","'=1+1 status","'=1+1 note"
-      2024,2024-01-01,2024-12-31,-5.0,exact,
-
-      """
-  })
-}
-
-test "a row with a loss has only the quotes that it needs" with scenarios {
-  with_tool(() => {
-    write_file("shop.csv", "month,Profit\n2024-01,-3\n2024-02,-2900\n")
-    result = run_command(
-      "shop.csv --total Profit --to 2024-01-01..2024-01-31,2024-02-01..2024-02-10 --format csv"
-    )
-    expect result.exit_code == 0
-    expect result.stdout == """
-      period,first day,last day,Profit,Profit status,Profit exact part,Profit apportioned part,Profit note
-      2024-01-01..2024-01-31,2024-01-01,2024-01-31,-3,exact,-3,0,
-      2024-02-01..2024-02-10,2024-02-01,2024-02-10,-1000,estimate,0,-1000,"Apportioned by days from 2024-02 (-2,900 over 29 days)."
-
-      """
-  })
-}
-
-test "a heading can't send control codes to the terminal" with scenarios {
-  with_tool(() => {
-    write_file("odd.csv", "year,A\u{1b}[2J\n2024,1")
-    result = run_command("odd.csv --total 'A\u{1b}[2J' --to year")
-    expect result.exit_code == 0 and not result.stdout.contains("\u{1b}")
-  })
 }
 
 test "each declaration has to match just one column, and each file has to be used" with scenarios {
@@ -256,15 +81,6 @@ test "FY2024 is the year that ends in 2024, and 2024/25 is the next" with scenar
       2024/25,2024-04-01,2025-03-31,110,exact,110,0,
 
       """
-  })
-}
-
-test "an average keeps its source's places, and is exact though it's rounded" with scenarios {
-  with_tool(() => {
-    write_file("wait.csv", "month,Wait\n2024-01,1\n2024-02,2")
-    command = "wait.csv --average Wait --to 2024-01-01..2024-02-29"
-    expect rows_of(command) == ["2024-01-01..2024-02-29 1"]
-    expect rows_of("{command} --decimals 2") == ["2024-01-01..2024-02-29 1.48"]
   })
 }
 
@@ -625,6 +441,7 @@ test "a mistake in the holidays exits with 1, and an unreadable file with 2" wit
 }
 
 const rates = "day,Rate\n2023-12-25,50\n2023-12-26,10\n2023-12-27,10\n2023-12-28,10\n2023-12-29,10\n2024-01-01,70\n2024-01-02,20\n2024-01-03,20\n2024-01-04,20\n2024-01-05,20\n"
+
 const weekly_rates = "rates.csv --average Rate --working-days Rate --to week"
 
 test "a day in any holidays file is closed, and the summary names them in order" with scenarios {
