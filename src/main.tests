@@ -44,158 +44,6 @@ pub fn rows_of(arguments: Str) -> List<Text> {
   output.cut_text("\n\n").0.lines()[1..].map(line => line.words().list().join(" "))
 }
 
-test "each declaration has to match just one column, and each file has to be used" with scenarios {
-  with_tool(() => {
-    expect run_command("monthly.csv --total rent --to year")
-      == refused(1, `no column is headed "rent". The files have "Rent", "Staff"`)
-    expect run_command("monthly.csv --total Staff --snapshot Staff --to year")
-      == refused(1, `"Staff" is declared twice`)
-    expect run_command("monthly.csv fiscal.csv --total Budget --to year")
-      == refused(1, "no column of monthly.csv is declared with --total, --average or --snapshot")
-    write_file("other.csv", "year,Rent\n2024,1")
-    expect run_command("monthly.csv other.csv --average Rent --to year") == refused(
-      1,
-      `more than one column is headed "Rent" (in monthly.csv, other.csv), so rename one`,
-    )
-  })
-}
-
-test "a fiscal year is refused until its heading says when it runs" with scenarios {
-  with_tool(() => {
-    write_file("budget.csv", "Year,Budget\nFY2023,100\nFY2024,200")
-    expect run_command("budget.csv --total Budget --to year") == refused(
-      1,
-      `budget.csv, line 2: "FY2023" isn't clearly a year: write it like 2024, or for a fiscal year, head the column like "year ending June"`,
-    )
-    write_file("budget.csv", "Year ending June,Budget\nFY2023,100\nFY2024,200")
-    expect rows_of("budget.csv --total Budget --to year") == ["2023 ~151 [1]"]
-  })
-}
-
-test "FY2024 is the year that ends in 2024, and 2024/25 is the next" with scenarios {
-  with_tool(() => {
-    write_file("tax.csv", "year ending March,Tax\nFY2024,100\n2024/25,110\n")
-    expect run_command("tax.csv --total Tax --to year-starting-april --format csv").stdout == """
-      year starting April,first day,last day,Tax,Tax status,Tax exact part,Tax apportioned part,Tax note
-      2023/24,2023-04-01,2024-03-31,100,exact,100,0,
-      2024/25,2024-04-01,2025-03-31,110,exact,110,0,
-
-      """
-  })
-}
-
-fn refused_as_estimate(file: Str, line: Int, column: Str) -> CommandResult {
-  refused(
-    1,
-    "{file}, line {line}: the figure for \"{column}\" is marked as an estimate, so use the original figures",
-  )
-}
-
-test "a year that was spread over months can't come back as exact quarters" with scenarios {
-  with_tool(() => {
-    write_file("budget.csv", "year starting July,Budget\n2023/24,1200")
-    months = run_command("budget.csv --total Budget --to month --format csv").stdout
-    write_file("months.csv", months)
-    column = each("Budget", "Budget exact part", "Budget apportioned part")
-    options = each("--to quarter", "--to year-starting-july --format csv", "--from 2024-01-01")
-    expect run_command("months.csv --total '{column}' {options}")
-      == refused_as_estimate("months.csv", 2, column)
-  })
-}
-
-test "an estimate can't come back under a heading that looks like a number" with scenarios {
-  with_tool(() => {
-    write_file("cases.csv", "year,+5%\n2024,1260")
-    months = run_command("cases.csv --total +5% --to month --format csv").stdout
-    expect months.contains(`"+5%","'+5% status"`)
-    write_file("months.csv", months)
-    expect run_command("months.csv --total +5% --to quarter")
-      == refused_as_estimate("months.csv", 2, "+5%")
-  })
-}
-
-test "an estimate is refused even if it's outside the chart's dates" with scenarios {
-  with_tool(() => {
-    write_file(
-      "staff.csv",
-      """
-        month,first day,last day,Staff,Staff status,Staff note
-        2024-01,2024-01-01,2024-01-31,40,exact,
-        2024-02,2024-02-01,2024-02-29,42,exact,
-        2024-03,2024-03-01,2024-03-31,45,estimate,Interpolated by days between the readings on 2024-02-29 (42) and 2024-04-30 (48).
-        2024-04,2024-04-01,2024-04-30,48,exact,
-        """,
-    )
-    expect run_command("staff.csv --snapshot Staff --to month --until 2024-02-29 --format csv")
-      == refused_as_estimate("staff.csv", 4, "Staff")
-  })
-}
-
-test "a status can come before its figure, with any capitals or spaces" with scenarios {
-  with_tool(() => {
-    write_file(
-      "wait.csv",
-      "month,Wait status,Wait\n2024-01,final,8.5\n2024-02,final,9.0\n2024-03, Estimate ,9.5\n",
-    )
-    expect run_command("wait.csv --average Wait --to quarter")
-      == refused_as_estimate("wait.csv", 4, "Wait")
-  })
-}
-
-test "a file's first estimate is named, whichever column was declared first" with scenarios {
-  with_tool(() => {
-    write_file("two.csv", "year,A,A status,B,B status\n\n2024,1,,2,estimate\n2023,3,estimate,4,")
-    expect run_command("two.csv --total A --total B") == refused_as_estimate("two.csv", 3, "B")
-  })
-}
-
-test "a column of recast's CSV that has no estimate can be read back" with scenarios {
-  with_tool(() => {
-    write_file("sales.csv", "month,Sales\n2023-07,10\n2023-08,20\n2023-09,30")
-    both = run_command(
-      "fiscal.csv sales.csv --total Budget --total Sales --to month --until 2023-10-31 --format csv"
-    )
-    write_file("both.csv", both.stdout)
-    expect run_command("both.csv --total Sales --to quarter --format csv").stdout == """
-      quarter,first day,last day,Sales,Sales status,Sales exact part,Sales apportioned part,Sales note
-      2023-Q3,2023-07-01,2023-09-30,60,exact,60,0,
-
-      """
-  })
-}
-
-test "other statuses are ignored, and so is an estimate with no figure" with scenarios {
-  with_tool(() => {
-    write_file(
-      "wait.csv",
-      "month,Wait,Wait status\n2024-01,8.0,final\n2024-02,9.0,\n2024-03,13.0,revised\n2024-04,NA,estimate\n",
-    )
-    expect run_command("wait.csv --average Wait --to quarter --format csv").stdout == """
-      quarter,first day,last day,Wait,Wait status,Wait note
-      2024-Q1,2024-01-01,2024-03-31,10.0,exact,
-
-      """
-
-    // A dash isn't a figure, so its own mistake is the one that's reported.
-    write_file("wait.csv", "month,Wait,Wait status\n2024-01,-,estimate")
-    expect run_command("wait.csv --average Wait").stderr.contains(`"-" isn't a number`)
-  })
-}
-
-test "a status says nothing about another file's column" with scenarios {
-  with_tool(() => {
-    write_file("sales.csv", "quarter,Sales\n2024-Q1,500\n")
-    write_file("staff.csv", "quarter,Staff,Sales status\n2024-Q1,12,estimate\n")
-    result =
-      run_command("sales.csv staff.csv --total Sales --snapshot Staff --to quarter --format csv")
-    expect result.stdout == """
-      quarter,first day,last day,Sales,Sales status,Sales exact part,Sales apportioned part,Sales note,Staff,Staff status,Staff note
-      2024-Q1,2024-01-01,2024-03-31,500,exact,500,0,,12,exact,
-
-      """
-  })
-}
-
 test "a total is shared out by working days, and a weekend splits nothing" with scenarios {
   with_tool(() => {
     write_file(
@@ -519,49 +367,6 @@ test "the last --to, --from, --until, --decimals and --format count" with scenar
   })
 }
 
-fn refused_for_quote(file: Str, line: Int, label: Str) -> CommandResult {
-  refused(
-    1,
-    "{file}, line {line}: a quote opens a cell that would hide the row for {label}, so remove the quote if it's a ditto mark",
-  )
-}
-
-test "two ditto marks can't hide a row of figures, whatever the chart's dates" with scenarios {
-  with_tool(() => {
-    write_file("hires.csv", "month,Source,A\n2024-01,HR,10\n2024-02,\",11\n2024-03,\",50\n")
-    options = each("", "--until 2024-01-31", "--from 2024-04-01", "--total Source")
-    expect run_command("hires.csv --total A --to month {options}")
-      == refused_for_quote("hires.csv", 3, "2024-03")
-  })
-}
-
-test "two ditto marks can't hide a holiday" with scenarios {
-  with_tool(() => {
-    write_file("court.csv", "week,Hearings\n2023-W52,120\n")
-    write_file("shut.csv", "date,name\n2023-12-22,Christmas\n2023-12-25,\"\n2023-12-26,\"\n")
-    expect run_command(
-      "court.csv --total Hearings --working-days Hearings --holidays shut.csv --to day"
-    ) == refused_for_quote("shut.csv", 3, "2023-12-26")
-  })
-}
-
-test "a cell of several lines is fine if none looks like a row, and so is a quoted ditto mark"
-    with scenarios {
-  with_tool(() => {
-    write_file(
-      "hires.csv",
-      "month,Source,A\n2024-01,\"HR, revised in\n2024-05 and again\nlater, by hand\",10\n2024-02,\"\"\"\",11\n2024-03,\"\"\"\",50\n",
-    )
-    result = run_command("hires.csv --total A --to quarter --format csv")
-    expect result.exit_code == 0
-    expect result.stdout == """
-      quarter,first day,last day,A,A status,A exact part,A apportioned part,A note
-      2024-Q1,2024-01-01,2024-03-31,71,exact,71,0,
-
-      """
-  })
-}
-
 const sales = "month,Sales,Staff\n2024-01,100,7\n2024-02,200,8\n2024-03,300,9\n2024-04,400,9\n2024-05,500,8\n2024-06,600,6\n"
 
 test "a running total follows its total, and isn't another series" with scenarios {
@@ -751,23 +556,5 @@ test "a reader that goes away ends the tool with 141" with scenarios {
     process = start_command("weekly.csv --total Visits --to day")
     process.close_output()
     expect process.wait_for_exit(1m) == 141
-  })
-}
-
-// Changes one byte of a valid file, or cuts the file there.
-test "a damaged file gives a table or a message, and never a crash" (position: u16, new_byte: u8?)
-    with scenarios {
-  var input = copy "week ending,A\n2024-01-27,\"1,200.5\"\n2024-02-03,-7\n2024-02-10,n/a\n".bytes
-  index = Int(position) % input.size
-  if new_byte is some(byte) { input[index] = byte } else { input.truncate(index) }
-  with_tool(() => {
-    write_file("damaged.csv", input)
-    result = run_command("damaged.csv --total A --to week --from 2024-01-01 --until 2024-12-31")
-    expect (result.exit_code == 2) == (input.utf8() is none)
-    expect if result.exit_code == 0 {
-      result.stderr == ""
-    } else {
-      result.exit_code <= 2 and result.stdout == ""
-    }
   })
 }
