@@ -85,6 +85,19 @@ test "a cell of several lines is fine if none looks like a row, and so is a quot
   })
 }
 
+test "a quoted heading of several lines is accepted, even if one looks like a row" with scenarios {
+  with_tool(() => {
+    write_file("hires.csv", "month,A,\"Source, revised\n2024-05, by hand\"\n2024-01,10,HR\n")
+    result = run_command("hires.csv --total A --to month --format csv")
+    expect result.exit_code == 0
+    expect result.stdout == """
+      month,first day,last day,A,A status,A exact part,A apportioned part,A note
+      2024-01,2024-01-01,2024-01-31,10,exact,10,0,
+
+      """
+  })
+}
+
 // Changes one byte of a valid file, or cuts the file there.
 test "a damaged file gives a table or a message, and never a crash" (position: u16, new_byte: u8?)
     with scenarios {

@@ -68,6 +68,21 @@ test "a CSV has each cell's status and note, and the two parts of a total" with 
   })
 }
 
+test "an estimated average and snapshot each have their own note in a CSV" with scenarios {
+  with_tool(() => {
+    write_file("service.csv", "month,Wait,Staff\n2024-01,10.0,100\n2024-02,20.0,158\n")
+    result = run_command(
+      "service.csv --average Wait --snapshot Staff --to 2024-01-22..2024-02-05 --format csv"
+    )
+    expect result.exit_code == 0
+    expect result.stdout == """
+      period,first day,last day,Wait,Wait status,Wait note,Staff,Staff status,Staff note
+      2024-01-22..2024-02-05,2024-01-22,2024-02-05,13.3,estimate,"Weighted by days from 2024-01 to 2024-02, assuming no change within 2024-01 (10 of 31 days) or 2024-02 (5 of 29 days).",110,estimate,Interpolated by days between the readings on 2024-01-31 (100) and 2024-02-29 (158).
+
+      """
+  })
+}
+
 test "a CSV is refused if two of its columns would have the same heading" with scenarios {
   with_tool(() => {
     write_file("meter.csv", "month,day,night,night status\n2024-01,310,62,1")

@@ -25,6 +25,22 @@ test "a running total follows its total, and isn't another series" with scenario
   })
 }
 
+test "a running total is exact once a split year has been counted in full" with scenarios {
+  with_tool(() => {
+    write_file("budget.csv", "year starting July,Budget\n2023/24,1200\n")
+    result = run_command("budget.csv --total Budget --running Budget --to quarter --format csv")
+    expect result.exit_code == 0
+    expect result.stdout == """
+      quarter,first day,last day,Budget,Budget status,Budget exact part,Budget apportioned part,Budget note,Budget so far,Budget so far status,Budget so far note
+      2023-Q3,2023-07-01,2023-09-30,302,estimate,0,302,"Apportioned by days from 2023/24 (1,200 over 366 days).",302,estimate,"Apportioned by days from 2023/24 (1,200 over 366 days)."
+      2023-Q4,2023-10-01,2023-12-31,301,estimate,0,301,"Apportioned by days from 2023/24 (1,200 over 366 days).",603,estimate,"Apportioned by days from 2023/24 (1,200 over 366 days)."
+      2024-Q1,2024-01-01,2024-03-31,299,estimate,0,299,"Apportioned by days from 2023/24 (1,200 over 366 days).",902,estimate,"Apportioned by days from 2023/24 (1,200 over 366 days)."
+      2024-Q2,2024-04-01,2024-06-30,298,estimate,0,298,"Apportioned by days from 2023/24 (1,200 over 366 days).",1200,exact,
+
+      """
+  })
+}
+
 test "--from moves a running total's start, and a new year doesn't" with scenarios {
   with_tool(() => {
     write_file(
@@ -62,6 +78,30 @@ test "each running total starts at its own total's first value" with scenarios {
       2024-Q1,2024-01-01,2024-03-31,10,exact,10,0,,10,exact,,,missing,,,"No value, since the source has no figures for these days.",,missing,"No value, since the source has no figures for these days."
       2024-Q2,2024-04-01,2024-06-30,20,exact,20,0,,30,exact,,6,exact,6,0,,6,exact,
       2024-Q3,2024-07-01,2024-09-30,30,exact,30,0,,60,exact,,15,exact,15,0,,21,exact,
+
+      """
+  })
+}
+
+test "a running total is empty from the first row that lacks a figure" with scenarios {
+  with_tool(() => {
+    write_file("sales.csv", "month,Sales\n2024-01,10\n2024-02,NA\n2024-03,30\n")
+    result = run_command("sales.csv --total Sales --running Sales --to month")
+    expect result.exit_code == 0
+    expect result.stdout == """
+      month    Sales       Sales so far
+      2024-01     10                 10
+      2024-02    n/a  [1]           n/a  [2]
+      2024-03     30                n/a  [2]
+
+      No value is an estimate.
+
+      Sales: totals by month, from sales.csv. Estimated: 0 of 2 values. The column
+      adds up to 40, as the source does.
+        [1] 2024-02: No value, since the source has no figures for these days.
+
+      Sales so far: running total of Sales from 2024-01. Estimated: 0 of 1 value.
+        [2] 2024-02 to 2024-03: No value, since the total has none for 2024-02.
 
       """
   })

@@ -67,6 +67,17 @@ test "a file's first estimate is named, whichever column was declared first" wit
   })
 }
 
+test "an estimate is named before an earlier file's total on a closed day" with scenarios {
+  with_tool(() => {
+    write_file("trades.csv", "day,Trades\n2024-06-07,5\n2024-06-08,2\n")
+    write_file("wait.csv", "month,Wait,Wait status\n2024-06,9,estimate\n")
+    result = run_command(
+      "trades.csv wait.csv --total Trades --working-days Trades --average Wait --to day"
+    )
+    expect result == refused_as_estimate("wait.csv", 2, "Wait")
+  })
+}
+
 test "a column of recast's CSV that has no estimate can be read back" with scenarios {
   with_tool(() => {
     write_file("sales.csv", "month,Sales\n2023-07,10\n2023-08,20\n2023-09,30")

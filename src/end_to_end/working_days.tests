@@ -133,6 +133,27 @@ test "a Saturday's total is refused even if it's outside the chart's dates" with
   })
 }
 
+test "a closed day's figure sets no decimal places" with scenarios {
+  with_tool(() => {
+    write_file("fx.csv", "day,Rate\n2024-06-07,5\n2024-06-08,9.25\n")
+    result = run_command("fx.csv --average Rate --working-days Rate --to day --format csv")
+    expect result.exit_code == 0
+    expect result.stdout == """
+      day,first day,last day,Rate,Rate status,Rate note
+      2024-06-07,2024-06-07,2024-06-07,5,exact,
+
+      """
+  })
+}
+
+test "two figures for a closed day are refused, though both would be left out" with scenarios {
+  with_tool(() => {
+    write_file("fx.csv", "day,Rate\n2024-06-07,5\n2024-06-08,6\n2024-06-08,7\n")
+    result = run_command("fx.csv --average Rate --working-days Rate --to day")
+    expect result == refused(1, `fx.csv: "Rate" has two figures for 2024-06-08`)
+  })
+}
+
 test "--working-days has to name a declared column, once" with scenarios {
   with_tool(() => {
     command = "monthly.csv --average Rent --working-days"
