@@ -1,9 +1,12 @@
-import ./helpers { dates, figure, monday_to_friday, span }
+import ./helpers { dates, figure, monday_to_friday, series_of, span }
 import ./series { Kind }
-import ./timelines { Figure, Timeline }
+import ./timelines { Figure }
 
-fn series_of(kind: Kind, figures: [Figure]) -> Series {
-  Series { name: "", kind, file: "", calendar: :ranges, places: 0, timeline: Timeline(figures) }
+fn by_working_days(kind: Kind, periods: [Span]) -> Series {
+  schedule = monday_to_friday()
+  figures =
+    periods.filter_map(period => Figure { period, span: try schedule.span_of(period), value: 1 })
+  Series { ..series_of(kind, figures), schedule }
 }
 
 test "a boundary is shared only if every series has it" {
@@ -18,13 +21,6 @@ test "after a gap, a total can start again, but a snapshot has no reading" {
   figures = [figure(0, 2, 1), figure(4, 6, 1)]
   expect shared_by([series_of(:total, figures)]) == [0, 2, 4, 6]
   expect shared_by([series_of(:snapshot, figures)]) == [0, 2, 6]
-}
-
-fn by_working_days(kind: Kind, periods: [Span]) -> Series {
-  schedule = monday_to_friday()
-  figures =
-    periods.filter_map(period => Figure { period, span: try schedule.span_of(period), value: 1 })
-  Series { ..series_of(kind, figures), schedule }
 }
 
 // Day 4 is a Monday.

@@ -1,20 +1,11 @@
-import ./helpers { dates, monday_to_friday }
+import ./helpers { dates, monday_to_friday, read_series }
 import ./schedules { Schedule }
 import ./series { Kind }
-import ./sheets { Declaration, Sheet }
 
 const weeks = "week,A\n2024-W01,700\n2024-W02,1400\n2024-W03,70\n2024-W04,7"
 
-fn declared(kind: Kind, text: Str, schedule: Schedule = :every_day) -> Series {
-  sheets.find_series(
-    [Sheet.parse("a.csv", text)],
-    [Declaration { name: "A", kind, schedule }],
-    0,
-  )[0]
-}
-
 fn note(kind: Kind, first: Str, last: Str, schedule: Schedule = :every_day) -> Text? {
-  source = declared(kind, weeks, schedule)
+  source = read_series(kind, weeks, schedule)
   explain(source, dates(first, last), source.cell(dates(first, last)))
 }
 
@@ -75,7 +66,7 @@ test "a row with no working day is empty, whatever the kind" {
 }
 
 test "a total's summary accounts for all of its source" {
-  series = declared(:total, weeks)
+  series = read_series(:total, weeks)
   expect summarize(Column { series, cells: [series.cell(dates("2024-01-01", "2024-01-28"))] })
     == "A: totals by week, from a.csv. Estimated: 0 of 1 value. The column adds up to 2,177, as the source does."
   expect summarize(Column {
@@ -86,7 +77,7 @@ test "a total's summary accounts for all of its source" {
 }
 
 test "a summary writes both of its counts with commas" {
-  series = declared(:average, weeks)
+  series = read_series(:average, weeks)
   cell = series.cell(dates("2024-01-01", "2024-01-01"))
   expect summarize(Column { series, cells: List.filled(1200, cell) })
     == "A: averages by week, from a.csv. Estimated: 1,200 of 1,200 values."
@@ -94,7 +85,7 @@ test "a summary writes both of its counts with commas" {
 
 // Returns the summary of a running total of `weeks`, and then each row's note.
 fn running_notes(periods: [Span], schedule: Schedule = :every_day) -> List<Text> {
-  chart = Chart(:ranges, periods, [declared(:total, weeks, schedule)], ["A"])
+  chart = Chart(:ranges, periods, [read_series(:total, weeks, schedule)], ["A"])
   column = chart.columns[0]
   running = column.running else panic("it was asked for")
   [summarize_running(chart, column.series, running)]

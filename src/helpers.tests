@@ -1,6 +1,9 @@
-// Short ways to write spans and timelines in tests.
+// Short ways to write spans, figures and series in tests.
 import time
+import ./amounts { Places }
 import ./schedules { Schedule, WorkingDays }
+import ./series { Kind, Series }
+import ./sheets { Declaration, Sheet }
 import ./spans { Boundary, Span }
 import ./timelines { Figure, Timeline, Units }
 
@@ -18,4 +21,33 @@ pub fn dates(first: Str, last: Str) -> Span {
 
 pub fn monday_to_friday() -> Schedule {
   :working(Frozen.of(WorkingDays(schedules.saturday_and_sunday, [])))
+}
+
+pub fn series_of(kind: Kind, figures: [Figure]) -> Series {
+  Series {
+    name: "A",
+    kind,
+    file: "a.csv",
+    calendar: :ranges,
+    places: 0,
+    timeline: Timeline(figures),
+  }
+}
+
+// Reads the text as a.csv, and declares its first column after the periods.
+pub fn read_series(
+  kind: Kind,
+  text: Str,
+  schedule: Schedule = :every_day,
+  min_places: Places = 0,
+) -> Series {
+  sheet = Sheet.parse("a.csv", text)
+  declared = Declaration { name: sheet.columns[0], kind, schedule }
+  sheets.find_series([sheet], [declared], min_places)[0]
+}
+
+// Returns the message that `read_series` fails with, or "accepted".
+pub fn refusal(text: Str, kind: Kind = :total, schedule: Schedule = :every_day) -> Text {
+  _ = read_series(kind, text, schedule) catch e { return e.message }
+  "accepted"
 }

@@ -1,11 +1,4 @@
-import ./helpers { dates, figure, monday_to_friday, span }
-import ./sheets { Declaration, Sheet }
-import ./timelines { Figure }
-
-fn total_of(figures: [Figure]) -> Series {
-  timeline = Timeline(figures)
-  Series { name: "A", kind: :total, file: "a.csv", calendar: :ranges, places: 0, timeline }
-}
+import ./helpers { dates, figure, monday_to_friday, read_series, series_of, span }
 
 fn add_up(series: Series, periods: [Span]) -> RunningTotal {
   RunningTotal(series, periods, periods.map(period => series.cell(period)))
@@ -14,14 +7,14 @@ fn add_up(series: Series, periods: [Span]) -> RunningTotal {
 fn values(running: RunningTotal) -> List<i128?> { running.cells.map(cell => cell.value()) }
 
 test "it starts at the first value, and a loss takes it down" {
-  series = total_of([figure(7, 14, 5), figure(14, 21, -8)])
+  series = series_of(:total, [figure(7, 14, 5), figure(14, 21, -8)])
   expect add_up(series, [span(0, 8), span(8, 14), span(14, 21)]).start == 1
   expect add_up(series, [span(0, 7), span(7, 14), span(14, 21)])
     == RunningTotal { start: 1, end: 3, cells: [:missing(0), :exact(5), :exact(-3)] }
 }
 
 test "it's exact again once a split period has been counted in full" {
-  series = total_of([figure(0, 3, 100), figure(3, 4, 1), figure(4, 6, 0)])
+  series = series_of(:total, [figure(0, 3, 100), figure(3, 4, 1), figure(4, 6, 0)])
   figures = series.timeline.figures
   expect add_up(series, List.filled_by(6, day => span(day, day + 1))).cells == [
     :estimate(33, [figures[0]]),
@@ -34,27 +27,25 @@ test "it's exact again once a split period has been counted in full" {
 }
 
 test "it stays an estimate if its start splits a period" {
-  series = total_of([figure(0, 7, 70), figure(7, 14, 5)])
+  series = series_of(:total, [figure(0, 7, 70), figure(7, 14, 5)])
   figures = series.timeline.figures
   expect add_up(series, [span(5, 7), span(7, 14)]).cells
     == [:estimate(20, [figures[0]]), :estimate(25, figures)]
 }
 
 test "it never counts a day with no figure as zero" {
-  series = total_of([figure(0, 7, 1), figure(each(8, 14), 15, 2), figure(15, 21, 4)])
+  series = series_of(:total, [figure(0, 7, 1), figure(each(8, 14), 15, 2), figure(15, 21, 4)])
   running = add_up(series, [span(0, 7), span(7, 14), span(14, 21)])
   expect running.end == 1 and values(running) == [1, none, none]
 }
 
 test "it's empty if the total has no value" {
-  expect add_up(total_of([figure(0, 3, 1)]), [span(0, 7)])
+  expect add_up(series_of(:total, [figure(0, 3, 1)]), [span(0, 7)])
     == RunningTotal { start: 1, end: 1, cells: [:missing(0)] }
 }
 
 test "a row with no working day repeats the cell above, once it has started" {
-  sheet = Sheet.parse("a.csv", "period,A\n2024-06-07..2024-06-10,11")
-  declared = Declaration { name: "A", kind: :total, schedule: monday_to_friday() }
-  series = sheets.find_series([sheet], [declared], 0)[0]
+  series = read_series(:total, "period,A\n2024-06-07..2024-06-10,11", monday_to_friday())
   days = ["07", "08", "09", "10"].map(day => dates("2024-06-{day}", "2024-06-{day}"))
   friday = Cell.estimate(6, series.timeline.figures)
   expect add_up(series, days).cells == [friday, friday, friday, :exact(11)]
@@ -62,6 +53,6 @@ test "a row with no working day repeats the cell above, once it has started" {
 }
 
 test "it can have more digits than any figure" {
-  series = total_of([figure(0, 1, timelines.max_units), figure(1, 2, timelines.max_units)])
+  series = series_of(:total, [figure(0, 1, timelines.max_units), figure(1, 2, timelines.max_units)])
   expect add_up(series, [span(0, 1), span(1, 2)]).cells[1] == :exact(2 * timelines.max_units)
 }

@@ -17,7 +17,7 @@ pub data Declaration { name: Text, kind: Kind, schedule: Schedule = :every_day }
 pub type Sheet {
   file: Text,
   calendar: Calendar,
-  columns: List<Text>,
+  pub readonly columns: List<Text>,
   // The same headings as recast's CSV meant them: untrimmed, and without the apostrophes that guard
   // against formulas. It gives one to "+5% status", but none to "+5%".
   unescaped: List<Text>,

@@ -1,17 +1,9 @@
-import ./helpers { dates, monday_to_friday }
-
-fn first_series(text: Str, min_places: Places = 0) -> Series {
-  Sheet.parse("a.csv", text).series(0, Declaration { name: "Sales", kind: :total }, min_places)
-}
-
-fn refusal(text: Str) -> Text {
-  _ = first_series(text) catch e { return e.message }
-  "accepted"
-}
+import ./helpers { dates, monday_to_friday, read_series, refusal }
 
 test "a spreadsheet's export is read, in any order and with gaps" {
-  sales = first_series(
-    "\u{feff}Month, Sales,Note\r\n2024-04,\"1,200\",late\r\n,,\r\n2024-03,n/a,\r\n2024-02,,\r\n 2024-01 , 0.25 ,\r\n"
+  sales = read_series(
+    :total,
+    "\u{feff}Month, Sales,Note\r\n2024-04,\"1,200\",late\r\n,,\r\n2024-03,n/a,\r\n2024-02,,\r\n 2024-01 , 0.25 ,\r\n",
   )
   expect sales.calendar == :months and sales.places == 2
   january = dates("2024-01-01", "2024-01-31")
@@ -23,8 +15,10 @@ test "a spreadsheet's export is read, in any order and with gaps" {
 }
 
 test "places can be added, but never taken away" {
-  expect first_series("year,Sales\n2024,1.25", min_places: 1).timeline.figures[0].value == 125
-  expect first_series("year,Sales\n2024,1.25", min_places: 3).timeline.figures[0].value == 1250
+  expect read_series(:total, "year,Sales\n2024,1.25", min_places: 1).timeline.figures[0].value
+    == 125
+  expect read_series(:total, "year,Sales\n2024,1.25", min_places: 3).timeline.figures[0].value
+    == 1250
 }
 
 test "a mistake in the layout is reported with its line" {
@@ -67,41 +61,35 @@ test "a day can't be counted twice" {
     == "a.csv: \"Sales\" has figures for the week ending 2024-01-06 and the week ending 2024-01-12, which overlap"
 }
 
-fn by_working_days(kind: Kind, text: Str) -> Series {
-  declared = Declaration { name: "A", kind, schedule: monday_to_friday() }
-  find_series([Sheet.parse("a.csv", text)], [declared], 0)[0]
-}
-
-fn working_refusal(kind: Kind, text: Str) -> Text {
-  _ = by_working_days(kind, text) catch e { return e.message }
-  "accepted"
-}
-
 test "a figure with no working day is left out, and so are its decimal places" {
-  prices = by_working_days(:average, "day,A\n2024-06-07,5\n2024-06-08,9.25\n2024-06-09,NA")
-  expect prices.timeline == by_working_days(:average, "day,A\n2024-06-07,5").timeline
+  weekdays = monday_to_friday()
+  prices = read_series(:average, "day,A\n2024-06-07,5\n2024-06-08,9.25\n2024-06-09,NA", weekdays)
+  expect prices.timeline == read_series(:average, "day,A\n2024-06-07,5", weekdays).timeline
   expect prices.left_out == 1 and prices.places == 0
-  expect working_refusal(each(Kind.all), "day,A\n2024-06-07,\n2024-06-08,0")
+  expect refusal("day,A\n2024-06-07,\n2024-06-08,0", each(Kind.all), weekdays)
     == "a.csv: \"A\" has no figures for a period with a working day"
 }
 
 test "a figure with no working day is still checked" {
+  weekdays = monday_to_friday()
   friday = "day,A,A status\n2024-06-07,5,\n"
   kind = each(Kind.all)
-  expect working_refusal(kind, "{friday}2024-06-08,x,").starts_with("a.csv, line 3: \"x\" isn't")
-  expect working_refusal(kind, "{friday}2024-06-08,0,\n2024-06-08,0,")
+  expect refusal("{friday}2024-06-08,x,", kind, weekdays).starts_with("a.csv, line 3: \"x\" isn't")
+  expect refusal("{friday}2024-06-08,0,\n2024-06-08,0,", kind, weekdays)
     == "a.csv: \"A\" has two figures for 2024-06-08"
-  expect working_refusal(kind, "{friday}2024-06-08,7,estimate").contains("marked as an estimate")
-  expect working_refusal(kind, "period,A\n2024-06-07..2024-06-08,1\n2024-06-08..2024-06-10,1")
+  expect refusal("{friday}2024-06-08,7,estimate", kind, weekdays).contains("marked as an estimate")
+  expect refusal("period,A\n2024-06-07..2024-06-08,1\n2024-06-08..2024-06-10,1", kind, weekdays)
     .ends_with("which overlap")
 }
 
 test "a total with no working day is refused, unless it's zero" {
+  weekdays = monday_to_friday()
   friday = "day,A\n2024-06-07,5\n"
-  expect working_refusal(:total, "{friday}2024-06-08,{each("0", "-0.00", "", "NA")}") == "accepted"
-  expect working_refusal(:total, "{friday}2024-06-09,-0.5\n2024-06-08,0.5")
+  expect refusal("{friday}2024-06-08,{each("0", "-0.00", "", "NA")}", :total, weekdays)
+    == "accepted"
+  expect refusal("{friday}2024-06-09,-0.5\n2024-06-08,0.5", :total, weekdays)
     == "a.csv, line 3: \"A\" has a total of -0.5, but the period has no working day"
-  expect working_refusal(:total, "day,A\n2024-06-08,2").starts_with("a.csv, line 2: ")
+  expect refusal("day,A\n2024-06-08,2", :total, weekdays).starts_with("a.csv, line 2: ")
 }
 
 test "the first line that would lose a total is named, whichever column was declared first" {
