@@ -5,11 +5,11 @@ import ./amounts { Places }
 import ./cells { Cell, value_if_within }
 import ./charts { Chart, Column }
 import ./footnotes
+import ./input_errors { InputError }
 import ./labels
 import ./running_totals { RunningTotal, is_running_total_of }
 import ./schedules { span_for }
 import ./series { Series }
-import ./sheets { InputError }
 import ./spans { Span }
 
 pub fn write(chart: Chart) -> Text {

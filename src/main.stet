@@ -7,10 +7,12 @@ import ./amounts { Places }
 import ./calendars { Calendar }
 import ./charts { Chart, has_no_estimate }
 import ./csv_output
+import ./holidays { Holidays }
+import ./input_errors { InputError }
 import ./labels
-import ./schedules { Holidays, Schedule, Weekend, WorkingDays, is_joined_from }
+import ./schedules { Schedule, Weekend, WorkingDays, is_joined_from }
 import ./series { Kind, Series }
-import ./sheets { Declaration, InputError, Sheet, is_declared }
+import ./sheets { Declaration, Sheet, is_declared }
 import ./spans { Span, have_no_gap }
 import ./targets { Target, Window, is_asked_for, is_filled, is_unbroken }
 import ./text_output
@@ -177,8 +179,7 @@ fn make_chart(options: Options, files: [Sheet], holidays: [Holidays]) -> Chart {
 
 fn run(options: Options) -> Text {
   files = options.files.map(file => Sheet.parse(file.text(), io.read_text(file.path())))
-  holidays =
-    options.holidays.map(file => sheets.parse_holidays(file.text(), io.read_text(file.path())))
+  holidays = options.holidays.map(file => Holidays.parse(file.text(), io.read_text(file.path())))
   chart = make_chart(options, files, holidays)
   match options.format {
     :text => text_output.write(chart)

@@ -3,6 +3,7 @@
 part proofs/schedules
 
 import ./calendars { weekday_names, weekday_on }
+import ./holidays { Holidays }
 import ./spans { Boundary, Span, end_of_time, is_rising, start_of_time }
 
 pub type Schedule = every_day | working(Frozen<WorkingDays>)
@@ -61,9 +62,6 @@ pub fn Weekend.names(self) -> List<Text> {
 
   names
 }
-
-// The periods may be in any order, and may overlap.
-pub data Holidays { file: Text, periods: List<Span> }
 
 pub type WorkingDays {
   pub readonly weekend: Weekend,

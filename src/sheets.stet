@@ -1,16 +1,14 @@
 // Reads a CSV file whose first column has periods, and whose other columns have series.
 import csv
-import unicode
 import ./amounts { Amount, Places }
 import ./calendars { Calendar }
+import ./input_errors { InputError, error_at }
 import ./labels
-import ./schedules { Holidays, Schedule, span_for }
+import ./row_readers { RowReader }
+import ./schedules { Schedule, span_for }
 import ./series { Kind, Series }
 import ./spans { Span }
 import ./timelines { Figure, Timeline }
-
-// A mistake in what the editor gave, with a message for her.
-pub data InputError { message: Text }
 
 pub data Declaration { name: Text, kind: Kind, schedule: Schedule = :every_day }
 
@@ -26,101 +24,22 @@ pub type Sheet {
 
 data Row { line: Int, period: Span, cells: List<Text> }
 
-fn error_at(file: Str, line: Int, message: Str) -> InputError {
-  InputError { message: "{file}, line {line}: {message}" }
-}
-
 pub fn Sheet.parse(file: Str, text: Str) -> Sheet {
-  var reader = csv.reader(text, ',')
-  (calendar, headings) = read_headings(file, edit reader)
-  unescaped = reader.row[1..].map(heading => csv.unescape_formula(heading))
-  var rows = List<Row>()
-  while next_period_row(file, calendar, edit reader) is some(cells) {
-    line = reader.line
+  var reader = RowReader(file, text), rows = List<Row>()
+  width = reader.headings.size
+  while reader.next_row() is some(cells) {
+    line = reader.line()
 
     // An unquoted 1,234 makes an extra cell, and would otherwise be read as 1.
-    if cells.size != headings.size {
-      fail error_at(file, line, "expected {headings.size} cells, but found {cells.size}")
+    if cells.size != width {
+      fail error_at(file, line, "expected {width} cells, but found {cells.size}")
     }
 
-    period = read_period(file, line, calendar, cells[0])
-    rows.push(Row { line, period, cells: cells[1..] })
+    rows.push(Row { line, period: reader.read_period(cells[0]), cells: cells[1..] })
   }
 
-  Sheet { file, calendar, columns: headings[1..], unescaped, rows }
-}
-
-// Only the first column is read, so a row can have any number of other cells.
-pub fn parse_holidays(file: Str, text: Str) -> Holidays {
-  var reader = csv.reader(text, ',')
-  (calendar, _) = read_headings(file, edit reader)
-  var periods = List<Span>()
-  while next_period_row(file, calendar, edit reader) is some(cells) {
-    periods.push(read_period(file, reader.line, calendar, cells[0]))
-  }
-
-  Holidays { file, periods }
-}
-
-fn read_headings(file: Str, edit reader: csv.Reader) -> (Calendar, List<Text>) {
-  headings = next_row(file, edit reader) else fail InputError { message: "{file} is empty" }
-  calendar = Calendar.from_name(headings[0]) else fail error_at(
-    file,
-    reader.line,
-    "the first heading is \"{headings[0]}\", but it has to name the periods, as in: {calendars.choices}",
-  )
-
-  (calendar, headings)
-}
-
-fn read_period(file: Str, line: Int, calendar: Calendar, label: Str) -> Span {
-  labels.read(calendar, label) else fail error_at(
-    file,
-    line,
-    "\"{label}\" isn't clearly a {calendar.name()}: {labels.hint(calendar)}",
-  )
-}
-
-// Returns the trimmed cells of the next row that has anything in it.
-fn next_row(file: Str, edit reader: csv.Reader) -> List<Text>? {
-  loop {
-    has_row = reader.next() catch e { fail error_at(file, e.line, "{e.kind.message()}") }
-    if not has_row { return none }
-    cells = reader.row.map(cell => copy unicode.trim(cell))
-    if cells.any(cell => not cell.is_empty()) { return cells }
-  }
-}
-
-// The same, for a row below the headings. Two ditto marks are the quotes around one cell, which
-// would hide the rows that start between them.
-fn next_period_row(file: Str, calendar: Calendar, edit reader: csv.Reader) -> List<Text>? {
-  cells = try next_row(file, edit reader)
-
-  // These are the untrimmed cells, since trimming can take away a line break.
-  for at, cell in reader.row {
-    label = hidden_label(calendar, cell) else continue
-    fail error_at(
-      file,
-      reader.line + reader.row[..at].sum(earlier => earlier.count("\n")),
-      "a quote opens a cell that would hide the row for {label}, so remove the quote if it's a ditto mark",
-    )
-  }
-
-  cells
-}
-
-const line_breaks = ascii_set("\r\n")
-
-// Looks for a line of the cell, after its first, that starts with a period's label and a comma.
-fn hidden_label(calendar: Calendar, cell: Str) -> Str? {
-  first_break = try cell.find_in(line_breaks)
-  for line in cell[first_break..].split_in(line_breaks) {
-    (start, some(_)) = line.cut(',') else continue
-    label = unicode.trim(start)
-    if labels.read(calendar, label) is not none { return label }
-  }
-
-  none
+  unescaped = reader.untrimmed_headings[1..].map(heading => csv.unescape_formula(heading))
+  Sheet { file, calendar: reader.calendar, columns: reader.headings[1..], unescaped, rows }
 }
 
 // The terms that the claims use. They read a cell with `is_no_figure` and `Amount.parse`, which are

@@ -100,9 +100,3 @@ test "the first line that would lose a total is named, whichever column was decl
     message: "a.csv, line 3: \"B\" has a total of 2, but the period has no working day",
   }
 }
-
-test "only the first column of a holidays file is read" {
-  expect parse_holidays("h.csv", "month,name\n2024-08\n\nAugust 2024,shut,all month").periods
-    == List.filled(2, dates("2024-08-01", "2024-08-31"))
-  expect parse_holidays("h.csv", "date\n").periods.is_empty()
-}

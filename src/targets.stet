@@ -4,10 +4,10 @@ part proofs/targets
 import time { Date, epoch_day }
 import ./boundaries { is_shared }
 import ./calendars { Calendar, is_period_of }
+import ./input_errors { InputError }
 import ./labels
 import ./schedules { position_of }
 import ./series { Series, has_value_for }
-import ./sheets { InputError }
 import ./spans { Boundary, Span, are_in_order, have_no_gap }
 
 pub type Target =

@@ -6,9 +6,9 @@ import ./amounts { Places }
 import ./cells { Cell }
 import ./charts { Chart, Column }
 import ./footnotes
+import ./input_errors { InputError }
 import ./labels
 import ./running_totals { RunningTotal, is_running_total_of }
-import ./sheets { InputError }
 import ./spans { Span }
 
 const page_width = 80
