@@ -2,8 +2,8 @@
 import time
 import ./amounts { Places }
 import ./schedules { Schedule, WorkingDays }
-import ./series { Kind, Series }
-import ./sheets { Declaration, Sheet }
+import ./series { Declaration, Kind, Series }
+import ./sheets { Sheet }
 import ./spans { Boundary, Span }
 import ./timelines { Figure, Timeline, Units }
 

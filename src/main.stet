@@ -11,8 +11,8 @@ import ./holidays { Holidays }
 import ./input_errors { InputError }
 import ./labels
 import ./schedules { Schedule, Weekend, WorkingDays, is_joined_from }
-import ./series { Kind, Series }
-import ./sheets { Declaration, Sheet, is_declared }
+import ./series { Declaration, Kind, Series }
+import ./sheets { Sheet, is_declared }
 import ./spans { Span, have_no_gap }
 import ./targets { Target, Window, is_asked_for, is_filled, is_unbroken }
 import ./text_output

@@ -8,6 +8,8 @@ import ./timelines { Timeline }
 
 pub type Kind = total | average | snapshot
 
+pub data Declaration { name: Text, kind: Kind, schedule: Schedule = :every_day }
+
 pub data Series {
   name: Text,
   kind: Kind,

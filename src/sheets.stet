@@ -2,27 +2,26 @@
 import csv
 import ./amounts { Amount, Places }
 import ./calendars { Calendar }
+import ./faults { has_marked_estimate, loses_a_total, refuse_faults }
 import ./input_errors { InputError, error_at }
 import ./labels
 import ./row_readers { RowReader }
 import ./schedules { Schedule, span_for }
-import ./series { Kind, Series }
+import ./series { Declaration, Series }
 import ./spans { Span }
 import ./timelines { Figure, Timeline }
 
-pub data Declaration { name: Text, kind: Kind, schedule: Schedule = :every_day }
-
 pub type Sheet {
-  file: Text,
-  calendar: Calendar,
+  pub readonly file: Text,
+  pub readonly calendar: Calendar,
   pub readonly columns: List<Text>,
   // The same headings as recast's CSV meant them: untrimmed, and without the apostrophes that guard
   // against formulas. It gives one to "+5% status", but none to "+5%".
-  unescaped: List<Text>,
-  rows: List<Row>,
+  pub readonly unescaped: List<Text>,
+  pub readonly rows: List<Row>,
 }
 
-data Row { line: Int, period: Span, cells: List<Text> }
+pub data Row { line: Int, period: Span, cells: List<Text> }
 
 pub fn Sheet.parse(file: Str, text: Str) -> Sheet {
   var reader = RowReader(file, text), rows = List<Row>()
@@ -49,7 +48,7 @@ spec fn has_figure(row: Row, column: Int) -> Bool {
   row.cells.get(column) is some(cell) and not is_no_figure(cell)
 }
 
-spec fn amount_in(row: Row, column: Int) -> Amount? {
+pub spec fn amount_in(row: Row, column: Int) -> Amount? {
   opaque
 
   if row.cells.get(column) is some(cell) and Amount.parse(cell) returns amount {
@@ -99,47 +98,6 @@ spec fn is_read_from(series: Series, sheet: Sheet, column: Int) -> Bool {
     }
 }
 
-spec fn is_status_of(status: Str, heading: Str) -> Bool {
-  status.strip_suffix(" status") is some(name)
-    and (heading == name
-      or heading == name + " exact part"
-      or heading == name + " apportioned part")
-}
-
-spec fn is_status_column(sheet: Sheet, status: Int, column: Int) -> Bool {
-  is_status_in(sheet.columns, status, column) or is_status_in(sheet.unescaped, status, column)
-}
-
-spec fn is_status_in(headings: [Text], status: Int, column: Int) -> Bool {
-  headings.get(status) is some(other)
-    and headings.get(column) is some(heading)
-    and is_status_of(other, heading)
-}
-
-spec fn is_marked(row: Row, column: Int, status: Int) -> Bool {
-  amount_in(row, column) is not none
-    and row.cells.get(status) is some(cell)
-    and cell.equals_no_case_ascii("estimate")
-}
-
-spec fn has_marked_estimate(sheet: Sheet, column: Int) -> Bool {
-  any status in 0..sheet.columns.size {
-    is_status_column(sheet, status, column)
-      and any row in sheet.rows { is_marked(row, column, status) }
-  }
-}
-
-spec fn would_be_lost(row: Row, column: Int, declared: Declaration) -> Bool {
-  declared.kind is :total
-    and span_for(declared.schedule, row.period) is none
-    and amount_in(row, column) is some(amount)
-    and amount.units != 0
-}
-
-spec fn loses_a_total(sheet: Sheet, column: Int, declared: Declaration) -> Bool {
-  any row in sheet.rows { would_be_lost(row, column, declared) }
-}
-
 // A series' figures are all taken as exact, so its file can't mark any of them as an estimate. Any
 // total that's left out is zero.
 pub spec fn is_declared(series: Series, sheets: [Sheet], declared: Declaration) -> Bool {
@@ -181,9 +139,7 @@ pub fn find_series(
     }
   }
 
-  for sheet in sheets { sheet.refuse_estimates(declarations) }
-  for sheet in sheets { sheet.refuse_lost_totals(declarations) }
-
+  refuse_faults(sheets, declarations)
   var found = List<Series>()
   for declared in declarations {
     if found.any(earlier => earlier.name == declared.name) {
@@ -238,139 +194,6 @@ fn locate(sheets: [Sheet], name: Str) -> (Int, Int) {
       }
     }
   }
-}
-
-// Fails at the first line that marks a declared figure as an estimate.
-fn Sheet.refuse_estimates(self, declarations: [Declaration]) {
-  claim fails == any column, heading in @columns {
-    declarations.any(declared => declared.name == heading) and has_marked_estimate(self, column)
-  }
-
-  pairs = @columns_with_statuses(declarations)
-  for done, row in @rows {
-    invariant every earlier in @rows[..done] {
-      every (column, status) in pairs { not is_marked(earlier, column, status) }
-    }
-
-    for (column, status) in pairs {
-      if row.marks_estimate(column, status) {
-        fail error_at(
-          @file,
-          row.line,
-          "the figure for \"{@columns[column]}\" is marked as an estimate, so use the original figures",
-        )
-      }
-    }
-  }
-}
-
-// Pairs the position of each declared column with that of each of its status columns.
-fn Sheet.columns_with_statuses(self, declarations: [Declaration]) -> List<(Int, Int)> {
-  claim every (column, status) in result {
-    @columns.get(column) is some(heading)
-      and declarations.any(declared => declared.name == heading)
-      and 0 <= status < @columns.size
-      and is_status_column(self, status, column)
-  }
-
-  claim every column, heading in @columns {
-    every status in 0..@columns.size {
-      if declarations.any(declared => declared.name == heading)
-          and is_status_column(self, status, column) {
-        result.has((column, status))
-      }
-    }
-  }
-
-  var pairs = List<(Int, Int)>()
-  for column, heading in @columns {
-    if not declarations.any(declared => declared.name == heading) { continue }
-    wanted = status_headings(heading)
-    wanted_unescaped = status_headings(@unescaped[column])
-    for status, other in @columns {
-      if wanted.has(other) or wanted_unescaped.has(@unescaped[status]) {
-        pairs.push((column, status))
-      }
-    }
-  }
-
-  pairs
-}
-
-// In recast's own CSV, a total's two parts share its status.
-fn status_headings(heading: Str) -> List<Text> {
-  claim every status: Text { result.has(status) == is_status_of(status, heading) }
-
-  var headings: List<Text> = ["{heading} status"]
-  for part in [" exact part", " apportioned part"] {
-    if heading.strip_suffix(part) is some(total) { headings.push("{total} status") }
-  }
-
-  headings
-}
-
-fn Row.marks_estimate(self, column: Int, status: Int) -> Bool {
-  claim result == is_marked(self, column, status)
-
-  if not @cells[status].equals_no_case_ascii("estimate") { return false }
-  _ = Amount.parse(@cells[column]) catch _ { return false }
-  true
-}
-
-// Fails at the first line that has a total other than zero, but no working day to put it on.
-fn Sheet.refuse_lost_totals(self, declarations: [Declaration]) {
-  claim fails == any column, heading in @columns {
-    any declared in declarations {
-      declared.name == heading and loses_a_total(self, column, declared)
-    }
-  }
-
-  pairs = @working_columns(declarations)
-  for done, row in @rows {
-    invariant every earlier in @rows[..done] {
-      every (column, at) in pairs { not would_be_lost(earlier, column, declarations[at]) }
-    }
-
-    for (column, at) in pairs {
-      if row.would_lose(column, declarations[at]) {
-        fail error_at(
-          @file,
-          row.line,
-          "\"{@columns[column]}\" has a total of {row.cells[column]}, but the period has no working day",
-        )
-      }
-    }
-  }
-}
-
-// Pairs the position of each working-day column with that of its declaration.
-fn Sheet.working_columns(self, declarations: [Declaration]) -> List<(Int, Int)> {
-  claim every (column, at) in result {
-    declarations.get(at) is some(declared) and @columns.get(column) == declared.name
-  }
-
-  claim every column, heading in @columns {
-    every at, declared in declarations {
-      if declared.schedule is :working(_) and declared.name == heading { result.has((column, at)) }
-    }
-  }
-
-  var pairs = List<(Int, Int)>()
-  for column, heading in @columns {
-    for at, declared in declarations {
-      if declared.schedule is :working(_) and declared.name == heading { pairs.push((column, at)) }
-    }
-  }
-
-  pairs
-}
-
-fn Row.would_lose(self, column: Int, declared: Declaration) -> Bool {
-  claim result == would_be_lost(self, column, declared)
-
-  if declared.kind is not :total or declared.schedule.span_of(@period) is not none { return false }
-  amount = Amount.parse(@cells[column]) catch _ { return false }
-  amount.units != 0
 }
 
 fn is_no_figure(cell: Str) -> Bool { cell.lower_ascii() is "" | "na" | "n/a" }

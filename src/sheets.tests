@@ -1,4 +1,5 @@
 import ./helpers { dates, monday_to_friday, read_series, refusal }
+import ./series { Kind }
 
 test "a spreadsheet's export is read, in any order and with gaps" {
   sales = read_series(
@@ -80,23 +81,4 @@ test "a figure with no working day is still checked" {
   expect refusal("{friday}2024-06-08,7,estimate", kind, weekdays).contains("marked as an estimate")
   expect refusal("period,A\n2024-06-07..2024-06-08,1\n2024-06-08..2024-06-10,1", kind, weekdays)
     .ends_with("which overlap")
-}
-
-test "a total with no working day is refused, unless it's zero" {
-  weekdays = monday_to_friday()
-  friday = "day,A\n2024-06-07,5\n"
-  expect refusal("{friday}2024-06-08,{each("0", "-0.00", "", "NA")}", :total, weekdays)
-    == "accepted"
-  expect refusal("{friday}2024-06-09,-0.5\n2024-06-08,0.5", :total, weekdays)
-    == "a.csv, line 3: \"A\" has a total of -0.5, but the period has no working day"
-  expect refusal("day,A\n2024-06-08,2", :total, weekdays).starts_with("a.csv, line 2: ")
-}
-
-test "the first line that would lose a total is named, whichever column was declared first" {
-  sheet = Sheet.parse("a.csv", "day,A,B\n2024-06-07,1,1\n2024-06-08,0,2\n2024-06-09,3,0")
-  schedule = monday_to_friday()
-  both = ["A", "B"].map(name => Declaration { name, kind: :total, schedule })
-  expect find_series([sheet], both, 0) fails InputError {
-    message: "a.csv, line 3: \"B\" has a total of 2, but the period has no working day",
-  }
 }
