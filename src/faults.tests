@@ -1,7 +1,7 @@
 // The tests of marked estimates are in end_to_end/statuses.tests.
+import ./declarations { find_series }
 import ./helpers { monday_to_friday, refusal }
 import ./input_errors { InputError }
-import ./sheets { find_series }
 
 test "a total with no working day is refused, unless it's zero" {
   weekdays = monday_to_friday()

@@ -1,6 +1,7 @@
 // Short ways to write spans, figures and series in tests.
 import time
 import ./amounts { Places }
+import ./declarations { find_series }
 import ./schedules { Schedule, WorkingDays }
 import ./series { Declaration, Kind, Series }
 import ./sheets { Sheet }
@@ -43,7 +44,7 @@ pub fn read_series(
 ) -> Series {
   sheet = Sheet.parse("a.csv", text)
   declared = Declaration { name: sheet.columns[0], kind, schedule }
-  sheets.find_series([sheet], [declared], min_places)[0]
+  find_series([sheet], [declared], min_places)[0]
 }
 
 // Returns the message that `read_series` fails with, or "accepted".

@@ -7,12 +7,13 @@ import ./amounts { Places }
 import ./calendars { Calendar }
 import ./charts { Chart, has_no_estimate }
 import ./csv_output
+import ./declarations { find_series, is_declared }
 import ./holidays { Holidays }
 import ./input_errors { InputError }
 import ./labels
 import ./schedules { Schedule, Weekend, WorkingDays, is_joined_from }
 import ./series { Declaration, Kind, Series }
-import ./sheets { Sheet, is_declared }
+import ./sheets { Sheet }
 import ./spans { Span, have_no_gap }
 import ./targets { Target, Window, is_asked_for, is_filled, is_unbroken }
 import ./text_output
@@ -168,7 +169,7 @@ fn make_chart(options: Options, files: [Sheet], holidays: [Holidays]) -> Chart {
   weekend = Weekend.join(options.weekend)
   working = Schedule.working(Frozen.of(WorkingDays(weekend, holidays)))
   declarations = options.columns.map(column => column.declaration(options.working_days, working))
-  all_series = sheets.find_series(files, declarations, options.decimals)
+  all_series = find_series(files, declarations, options.decimals)
   check_working_columns(options.working_days, declarations)
   check_running_columns(options.running, declarations, options.to)
   periods = options.to.periods(Window { from: options.from, until: options.until }, all_series)

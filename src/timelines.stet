@@ -14,8 +14,6 @@ pub type Timeline { pub readonly figures: List<Figure> }
   // No day is counted twice.
   claim is_in_order(@figures)
 
-pub data Overlap { earlier: Span, later: Span }
-
 pub spec fn is_in_order(figures: [Figure]) -> Bool {
   every j in 0..figures.size {
     every i in 0..j { figures[i].span.end <= figures[j].span.start }
@@ -26,21 +24,9 @@ pub spec fn touches(figure: Figure, span: Span) -> Bool {
   figure.span.start < span.end and span.start < figure.span.end
 }
 
-// Takes figures in any order, and fails if two of them share a day.
-pub fn Timeline.new(unsorted: [Figure]) -> Timeline {
-  claim if succeeds { is_permutation(result.figures, unsorted) }
-  claim if fails {
-    any figure in unsorted { unsorted.count(other => touches(other, figure.span)) > 1 }
-  }
-
-  figures = unsorted.sorted_by(figure => figure.span.start)
-  for at in 1..figures.size {
-    earlier = figures[at - 1]
-    later = figures[at]
-    if earlier.span.end > later.span.start {
-      fail Overlap { earlier: earlier.period, later: later.period }
-    }
-  }
+pub fn Timeline.new(take figures: List<Figure>) -> Timeline {
+  proved require is_in_order(figures)
+  claim result.figures == old figures
 
   Timeline { figures }
 }

@@ -6,7 +6,7 @@ pub proof fn every_day_moves_nothing() {
   claim every boundary: Boundary { position_of(:every_day, boundary) == boundary }
 }
 
-proof fn positions_never_fall(schedule: Schedule) {
+pub proof fn positions_never_fall(schedule: Schedule) {
   claim every early: Boundary {
     every late: Boundary {
       if early <= late { position_of(schedule, early) <= position_of(schedule, late) }
