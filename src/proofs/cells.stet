@@ -1,18 +1,6 @@
 // Rules about several cells at once, and the lemmas that the claims in cells.stet need.
 part of cells
 
-// Take any run of periods, one after another, whose two ends split no source period. Their totals
-// add up to exactly the source totals between those ends.
-pub proof fn totals_add_up(timeline: Timeline, periods: [Span], values: [i128], whole: Span) {
-  require is_run(periods, whole), not splits_any(timeline.figures, whole)
-  require values.size == periods.size
-  require every at in 0..periods.size { total(timeline, periods[at]) returns _ }
-  require every at in 0..periods.size { total(timeline, periods[at]).value() == values[at] }
-  claim values.sum() == timeline.figures.sum(figure => value_if_within(figure, whole))
-
-  run_adds_up(timeline, periods, values, whole)
-}
-
 // How much of the source has built up by a boundary.
 pub spec fn built_up(figures: [Figure], boundary: Int) -> Int {
   figures.sum(figure => running_share(figure, boundary))
@@ -25,31 +13,6 @@ pub proof fn gains_only_build_up(figures: [Figure], early: Int, late: Int) {
 
   prove every figure in figures {
     0 <= running_share(figure, early) <= running_share(figure, late) <= figure.value
-  }
-}
-
-spec fn is_run(periods: [Span], whole: Span) -> Bool {
-  periods.size > 0
-    and periods[0].start == whole.start
-    and periods[periods.size - 1].end == whole.end
-    and every at in 1..periods.size { periods[at - 1].end == periods[at].start }
-}
-
-proof fn run_adds_up(timeline: Timeline, periods: [Span], values: [i128], whole: Span) {
-  require is_run(periods, whole), values.size == periods.size
-  require every at in 0..periods.size {
-    values[at] == timeline.figures.sum(figure => share(figure, periods[at]))
-  }
-
-  claim values.sum() == timeline.figures.sum(figure => share(figure, whole))
-
-  last = periods.size - 1
-  if last > 0 {
-    before = Span { start: whole.start, end: periods[last].start }
-    run_adds_up(timeline, periods[..last], values[..last], before)
-
-    // The rounded running total where two periods meet is added once and taken away once.
-    shares_join(timeline.figures, before, periods[last], whole)
   }
 }
 
@@ -122,12 +85,6 @@ proof fn covers_at_most(figures: [Figure], start: Int, end: Int) {
     cut = min(end, last.span.start)
     covers_at_most(earlier, start, cut)
   }
-}
-
-proof fn shares_join(figures: [Figure], first: Span, second: Span, both: Span) {
-  require both.start == first.start, first.end == second.start, second.end == both.end
-  claim figures.sum(figure => share(figure, both))
-    == figures.sum(figure => share(figure, first)) + figures.sum(figure => share(figure, second))
 }
 
 // The figures outside a span can be left out of a sum to which they add nothing.
