@@ -38,9 +38,7 @@ data Options {
   where files.size > 0, "name at least one FILE",
     columns.size > 0, "declare a column with --total, --average or --snapshot",
     working_days.size > 0 or (weekend.is_empty() and holidays.is_empty()),
-    "--weekend and --holidays need --working-days",
-    schedules.can_join(weekend),
-    "--weekend must be none, or up to six weekdays by their full names, as in friday,saturday"
+    "--weekend and --holidays need --working-days"
 
 type Format = text | csv
 
@@ -75,16 +73,18 @@ fn ColumnOption.declaration(self, working_columns: [Text], working: Schedule) ->
   Declaration { name, kind, schedule: if working_columns.has(name) { working } else { :every_day } }
 }
 
-fn check_working_columns(names: [Text], declarations: [Declaration]) {
+// Each of an option's names has to be allowed, and to come only once. `needed` says how an allowed
+// column is declared.
+fn check_names(option: Str, names: [Text], needed: Str, is_allowed: fn(Str) -> Bool) {
+  claim succeeds == every at, name in names { is_allowed(name) and not names[..at].has(name) }
+
   for at, name in names {
-    if not declarations.any(declared => declared.name == name) {
-      fail InputError {
-        message: "--working-days names \"{name}\", which isn't declared with --total, --average or --snapshot",
-      }
+    if not is_allowed(name) {
+      fail InputError { message: "{option} names \"{name}\", which isn't declared with {needed}" }
     }
 
     if names[..at].has(name) {
-      fail InputError { message: "--working-days names \"{name}\" twice" }
+      fail InputError { message: "{option} names \"{name}\" twice" }
     }
   }
 }
@@ -96,15 +96,9 @@ fn check_running_columns(names: [Text], declarations: [Declaration], target: Tar
         and not names[..at].has(name)
     })
 
-  for at, name in names {
-    if not declarations.any(declared => declared.name == name and declared.kind is :total) {
-      fail InputError { message: "--running names \"{name}\", which isn't declared with --total" }
-    }
-
-    if names[..at].has(name) {
-      fail InputError { message: "--running names \"{name}\" twice" }
-    }
-  }
+  check_names("--running", names, "--total", name => {
+    declarations.any(declared => declared.name == name and declared.kind is :total)
+  })
 
   if not names.is_empty() and target.first_gap() is some(gap) {
     fail InputError {
@@ -170,12 +164,26 @@ fn make_chart(options: Options, files: [Sheet], holidays: [Holidays]) -> Chart {
   working = Schedule.working(Frozen.of(WorkingDays(weekend, holidays)))
   declarations = options.columns.map(column => column.declaration(options.working_days, working))
   all_series = find_series(files, declarations, options.decimals)
-  check_working_columns(options.working_days, declarations)
+  check_names("--working-days", options.working_days, "--total, --average or --snapshot", name => {
+    declarations.any(declared => declared.name == name)
+  })
+
   check_running_columns(options.running, declarations, options.to)
   periods = options.to.periods(Window { from: options.from, until: options.until }, all_series)
   chart = Chart(options.to.calendar(), periods, all_series, options.running)
   proof charts.shared_rows_have_no_estimate(chart)
   chart
+}
+
+fn read_options() -> Options {
+  options = cli.read<Options>("recast")
+
+  // This isn't in the `where` of Options, since a message there can't share Weekend's words.
+  if not schedules.can_join(options.weekend) {
+    fail cli.invalid("recast", "--weekend {system.unquoted_line(schedules.weekend_rule)}")
+  }
+
+  options
 }
 
 fn run(options: Options) -> Text {
@@ -189,7 +197,7 @@ fn run(options: Options) -> Text {
 }
 
 fn main() -> u8 {
-  options = cli.read<Options>("recast") catch e { return cli.report(e) }
+  options = read_options() catch e { return cli.report(e) }
   output = run(options) catch e {
     return match e {
       InputError(mistake) => io.report(1, "recast: {system.unquoted_line(mistake.message)}")

@@ -15,8 +15,11 @@ pub const saturday_and_sunday = Weekend {
   is_closed: [false, false, false, false, false, true, true],
 }
 
+pub const weekend_rule =
+  "must be none, or up to six weekdays by their full names, as in friday,saturday"
+
 pub Weekend is Shown, FromText {
-  misfit = "must be none, or up to six weekdays by their full names, as in friday,saturday"
+  misfit = weekend_rule
 
   fn text(self) -> Text {
     names = @names()
@@ -125,7 +128,10 @@ pub fn WorkingDays.new(weekend: Weekend, take holidays: List<Holidays>) -> Worki
   WorkingDays { weekend, holidays, days_off }
 }
 
-fn Weekend.has(self, day: Int) -> Bool { @is_closed[(day + 3).floor_mod(7)] }
+// Day 0 is 1970-01-01, which was a Thursday.
+const monday_before_day_0 = -3
+
+fn Weekend.has(self, day: Int) -> Bool { @is_closed[(day - monday_before_day_0).floor_mod(7)] }
 
 // Each day is looked at once, however many of the periods have it.
 fn Weekend.open_days_in(self, periods: [Span]) -> List<Boundary> {
@@ -160,12 +166,12 @@ fn Weekend.open_days_in(self, periods: [Span]) -> List<Boundary> {
   days
 }
 
-// Counts from the Monday before day 0, so it's negative for earlier boundaries.
+// Counts from `monday_before_day_0`, so it's negative for earlier boundaries.
 fn Weekend.days_before(self, boundary: Boundary) -> Int {
   claim result == weekends_before(self, boundary)
 
-  weeks = (boundary + 3).floor_div(7)
-  rest = (boundary + 3).floor_mod(7)
+  weeks = (boundary - monday_before_day_0).floor_div(7)
+  rest = (boundary - monday_before_day_0).floor_mod(7)
   weeks * @is_closed.count(closed => closed) + @is_closed[..rest].count(closed => closed)
 }
 

@@ -24,6 +24,7 @@ pub proof fn closed_days_take_no_room(schedule: Schedule, early: Boundary, late:
   if early < late { closed_days_take_no_room(schedule, early, late - 1) }
 }
 
+// Counts from the Monday that's 3 days before day 0.
 spec fn weekends_before(weekend: Weekend, boundary: Int) -> Int {
   opaque
 
