@@ -1,5 +1,6 @@
 // Finds the dates at which every series can be cut without splitting any of its periods.
 import ./cells { Cell }
+import ./positions { Position }
 import ./schedules { position_of, runs_on }
 import ./series { Series, is_cell_for }
 import ./spans { Boundary, Span, end_of_time, is_rising }
@@ -7,7 +8,7 @@ import ./spans { Boundary, Span, end_of_time, is_rising }
 // A total's or an average's boundaries are where its periods start or end. A snapshot's are its
 // readings, and the start of its first period. Dates with only closed days between them have one
 // position, so they're all boundaries if one is.
-pub spec fn is_boundary_of(series: Series, boundary: Int) -> Bool {
+pub spec fn is_boundary_of(series: Series, boundary: Boundary) -> Bool {
   position = position_of(series.schedule, boundary)
   any at, figure in series.timeline.figures {
     figure.span.end == position
@@ -17,13 +18,13 @@ pub spec fn is_boundary_of(series: Series, boundary: Int) -> Bool {
 
 // Of the boundaries that have only closed days between them, just the last is kept. An ordinary
 // series runs every day, so with one of those they're all kept.
-pub spec fn is_shared(all_series: [Series], boundary: Int) -> Bool {
+pub spec fn is_shared(all_series: [Series], boundary: Boundary) -> Bool {
   all_series.size > 0
     and (every one in all_series { is_boundary_of(one, boundary) })
     and (boundary == end_of_time or any one in all_series { runs_on(one.schedule, boundary) })
 }
 
-spec fn splits_nothing(series: Series, boundary: Int) -> Bool {
+spec fn splits_nothing(series: Series, boundary: Boundary) -> Bool {
   position = position_of(series.schedule, boundary)
   every figure in series.timeline.figures { not (figure.span.start < position < figure.span.end) }
 }
@@ -47,7 +48,7 @@ pub fn shared_by(all_series: [Series]) -> List<Boundary> {
   }
 
   first = all_series.first() else return []
-  var edges = List<Boundary>()
+  var edges = List<Position>()
   spec figures = first.timeline.figures
   for at, figure in first.timeline.figures {
     invariant if at == 0 { edges.is_empty() } else { edges.last() == figures[at - 1].span.end }

@@ -1,4 +1,4 @@
-import ./helpers { dates, figure, monday_to_friday, series_of, span }
+import ./helpers { dates, figure, monday_to_friday, numbered_days, series_of }
 import ./series { Kind }
 import ./timelines { Figure }
 
@@ -25,15 +25,15 @@ test "after a gap, a total can start again, but a snapshot has no reading" {
 
 // Day 4 is a Monday.
 test "a working-day series has a boundary on each side of every closed day beside its own" {
-  weeks = by_working_days(each(Kind.all), [span(4, 11), span(11, 18)])
+  weeks = by_working_days(each(Kind.all), [numbered_days(4, 11), numbered_days(11, 18)])
   days = series_of(:total, List.filled_by(21, day => figure(day, day + 1, 1)))
   expect shared_by([weeks, days]) == [2, 3, 4, 9, 10, 11, 16, 17, 18]
   expect shared_by([days, weeks]) == shared_by([weeks, days])
 }
 
 test "if every series is by working days, just the last of those boundaries is kept" {
-  from_monday = by_working_days(each(Kind.all), [span(4, 11), span(11, 18)])
-  from_saturday = by_working_days(:total, [span(2, 9), span(9, 16)])
+  from_monday = by_working_days(each(Kind.all), [numbered_days(4, 11), numbered_days(11, 18)])
+  from_saturday = by_working_days(:total, [numbered_days(2, 9), numbered_days(9, 16)])
   expect shared_by([from_saturday]) == [4, 11, 18]
   expect shared_by([from_saturday, from_monday]) == [4, 11, 18]
 }

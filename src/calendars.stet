@@ -113,6 +113,10 @@ spec fn is_outside(calendar: Calendar, day: Int) -> Bool {
   never_turns(calendar, start_of_time, day + 1) or never_turns(calendar, day + 1, end_of_time + 1)
 }
 
+spec fn share_a_day(one: Span, other: Span) -> Bool {
+  one.start < other.end and other.start < one.end
+}
+
 spec fn is_period_on(found: Span?, calendar: Calendar, day: Int) -> Bool {
   match found {
     some(period) => is_period_of(calendar, period) and period.start <= day < period.end
@@ -158,19 +162,17 @@ fn months_on(date: Date, length: Month, first_month: Month) -> Span? {
 // Returns the periods that share a day with `span`, in order.
 pub fn Calendar.periods_over(self, span: Span) -> List<Span> {
   claim are_in_order(result) and have_no_gap(result)
-  claim every period in result {
-    is_period_of(self, period) and period.days_shared_with(span) > 0
-  }
+  claim every period in result { is_period_of(self, period) and share_a_day(period, span) }
 
   // None is left out.
   claim every period: Span {
-    if is_period_of(self, period) and period.days_shared_with(span) > 0 { result.has(period) }
+    if is_period_of(self, period) and share_a_day(period, span) { result.has(period) }
   }
 
   var periods = List<Span>(), day: Int = span.start
   while day < span.end {
     invariant every period in periods {
-      is_period_of(self, period) and period.days_shared_with(span) > 0 and period.end <= day
+      is_period_of(self, period) and share_a_day(period, span) and period.end <= day
     }
 
     // A day is only skipped before the calendar's first turn or after its last, so no gap opens.

@@ -39,8 +39,9 @@ test "periods follow one another with no gap or overlap" (
   if calendar is :ranges { return }
   span = Span { start, end: Int(start) + Int(days) * 4 + 1 }
   periods = calendar.periods_over(span)
-  expect periods.all(period => period.days_shared_with(span) > 0)
-  expect periods.sum(period => period.days_shared_with(span)) == span.days()
+  days_shared = periods.map(period => min(period.end, span.end) - max(period.start, span.start))
+  expect days_shared.all(count => count > 0)
+  expect days_shared.sum() == span.end - span.start
   for at in 1..periods.size { expect periods[at - 1].end == periods[at].start }
 }
 

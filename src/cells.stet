@@ -1,9 +1,9 @@
 // Works out one cell of the table: a series' value for one of the chosen periods.
-// Its spans are numbered by the series' schedule, so for a working-day column a "day" here is a
-// working day.
+// It goes by positions and never by dates, so for a working-day column a "day" here is a working
+// day.
 part proofs/cells
 
-import ./spans { Boundary, Span }
+import ./positions { Position, PositionSpan }
 import ./timelines { Figure, Timeline, is_in_order, touches }
 
 pub type Cell =
@@ -20,36 +20,36 @@ pub fn Cell.value(self) -> i128? {
 
 // The terms that the claims use. They look at every figure, and call none of the code below.
 
-spec fn is_on(figure: Figure, day: Int) -> Bool { figure.span.start <= day < figure.span.end }
+spec fn is_on(figure: Figure, day: Position) -> Bool { figure.span.start <= day < figure.span.end }
 
-spec fn days_in(figure: Figure, start: Int, end: Int) -> Int {
-  max(min(figure.span.end, end) - max(figure.span.start, start), 0)
+spec fn days_in(figure: Figure, start: Position, end: Position) -> Int {
+  max(Int(min(figure.span.end, end) - max(figure.span.start, start)), 0)
 }
 
-spec fn days_with_figures(figures: [Figure], span: Span) -> Int {
+spec fn days_with_figures(figures: [Figure], span: PositionSpan) -> Int {
   figures.sum(figure => days_in(figure, span.start, span.end))
 }
 
-pub spec fn is_covered(figures: [Figure], span: Span) -> Bool {
-  days_with_figures(figures, span) == span.end - span.start
+pub spec fn is_covered(figures: [Figure], span: PositionSpan) -> Bool {
+  days_with_figures(figures, span) == Int(span.end - span.start)
 }
 
-pub spec fn has_reading_on_each_side(figures: [Figure], boundary: Int) -> Bool {
-  (any figure in figures { figure.span.end <= boundary })
-    and (any figure in figures { figure.span.end >= boundary })
+pub spec fn has_reading_on_each_side(figures: [Figure], position: Position) -> Bool {
+  (any figure in figures { figure.span.end <= position })
+    and (any figure in figures { figure.span.end >= position })
 }
 
-spec fn is_cut_at(figure: Figure, boundary: Int) -> Bool {
-  figure.span.start < boundary < figure.span.end
+spec fn is_cut_at(figure: Figure, position: Position) -> Bool {
+  figure.span.start < position < figure.span.end
 }
 
-pub spec fn splits_any(figures: [Figure], span: Span) -> Bool {
+pub spec fn splits_any(figures: [Figure], span: PositionSpan) -> Bool {
   any figure in figures { is_cut_at(figure, span.start) or is_cut_at(figure, span.end) }
 }
 
 // A total or an average is missing if a day has no figure. Otherwise it's an estimate just when it
 // splits a source period, and then it names every figure that it draws on.
-spec fn is_marked_truly(cell: Cell, figures: [Figure], span: Span) -> Bool {
+spec fn is_marked_truly(cell: Cell, figures: [Figure], span: PositionSpan) -> Bool {
   match cell {
     :missing(days) => not is_covered(figures, span) and days == days_with_figures(figures, span)
     :exact(_) => is_covered(figures, span) and not splits_any(figures, span)
@@ -69,25 +69,25 @@ spec fn nearest(amount: Int, days: Int) -> Int {
   if amount >= 0 { (2 * amount + days) / (2 * days) } else { -((days - 2 * amount) / (2 * days)) }
 }
 
-spec fn running_share(figure: Figure, boundary: Int) -> Int {
+spec fn running_share(figure: Figure, position: Position) -> Int {
   opaque
 
-  claim if boundary <= figure.span.start { result == 0 }
-  claim if boundary >= figure.span.end { result == figure.value }
+  claim if position <= figure.span.start { result == 0 }
+  claim if position >= figure.span.end { result == figure.value }
 
-  elapsed = days_in(figure, figure.span.start, boundary)
-  nearest(figure.value * elapsed, figure.span.end - figure.span.start)
+  elapsed = days_in(figure, figure.span.start, position)
+  nearest(figure.value * elapsed, Int(figure.span.end - figure.span.start))
 }
 
-spec fn share(figure: Figure, span: Span) -> Int {
+spec fn share(figure: Figure, span: PositionSpan) -> Int {
   running_share(figure, span.end) - running_share(figure, span.start)
 }
 
-pub spec fn value_if_within(figure: Figure, span: Span) -> Int {
+pub spec fn value_if_within(figure: Figure, span: PositionSpan) -> Int {
   if span.start <= figure.span.start and figure.span.end <= span.end { figure.value } else { 0 }
 }
 
-spec fn weighted(figure: Figure, span: Span) -> Int {
+spec fn weighted(figure: Figure, span: PositionSpan) -> Int {
   figure.value * days_in(figure, span.start, span.end)
 }
 
@@ -95,40 +95,40 @@ spec fn are_nearest_readings(
   before: Figure,
   after: Figure,
   figures: [Figure],
-  boundary: Int,
+  position: Position,
 ) -> Bool {
   figures.has(before)
     and figures.has(after)
-    and before.span.end < boundary < after.span.end
+    and before.span.end < position < after.span.end
     and every figure in figures { not (before.span.end < figure.span.end < after.span.end) }
 }
 
 // The earlier reading, plus as much of the change to the later one as the days since then account
 // for. It's rounded once, at the end.
-spec fn on_line(before: Figure, after: Figure, boundary: Int) -> Int {
+spec fn on_line(before: Figure, after: Figure, position: Position) -> Int {
   require before.span.end < after.span.end
 
-  gap = after.span.end - before.span.end
+  gap = Int(after.span.end - before.span.end)
   change = after.value - before.value
-  nearest(before.value * gap + change * (boundary - before.span.end), gap)
+  nearest(before.value * gap + change * Int(position - before.span.end), gap)
 }
 
 // What a cell has to be, for each kind of series.
 
-pub spec fn is_total(cell: Cell, figures: [Figure], span: Span) -> Bool {
+pub spec fn is_total(cell: Cell, figures: [Figure], span: PositionSpan) -> Bool {
   is_marked_truly(cell, figures, span)
     and if cell.value() is some(value) { value == figures.sum(figure => share(figure, span)) }
 }
 
-pub spec fn is_average(cell: Cell, figures: [Figure], span: Span) -> Bool {
+pub spec fn is_average(cell: Cell, figures: [Figure], span: PositionSpan) -> Bool {
   is_marked_truly(cell, figures, span)
     and if cell.value() is some(value) {
-      value == nearest(figures.sum(figure => weighted(figure, span)), span.end - span.start)
+      value == nearest(figures.sum(figure => weighted(figure, span)), Int(span.end - span.start))
     }
 }
 
 // It's the reading on the last day if there is one, and otherwise lies between the nearest two.
-pub spec fn is_snapshot(cell: Cell, figures: [Figure], span: Span) -> Bool {
+pub spec fn is_snapshot(cell: Cell, figures: [Figure], span: PositionSpan) -> Bool {
   match cell {
     :exact(value) => any figure in figures { figure.span.end == span.end and figure.value == value }
     :missing(_) => not has_reading_on_each_side(figures, span.end)
@@ -147,21 +147,21 @@ fn divide(amount: i128, days: Int) -> i128 {
   amount.div_round(days, :half_up) else never
 }
 
-// Returns the part of a total that has built up by `boundary`, if it's spread evenly over its days.
-fn accrued(figure: Figure, boundary: Boundary) -> i128 {
-  claim result == running_share(figure, boundary)
+// Returns the part of a total that has built up by `position`, if it's spread evenly over its days.
+fn accrued(figure: Figure, position: Position) -> i128 {
+  claim result == running_share(figure, position)
 
-  days = (boundary - figure.span.start).clamp(0, figure.span.days())
+  days = Int(position - figure.span.start).clamp(0, figure.span.days())
   divide(figure.value * days, figure.span.days())
 }
 
 // Returns the part of a total that belongs to `span`. Rounding the running total, and not each
 // part, makes the parts add up however the figure is cut.
-pub fn portion(figure: Figure, span: Span) -> i128 {
+pub fn portion(figure: Figure, span: PositionSpan) -> i128 {
   claim result == share(figure, span)
 
   // It's within one unit of the true share by days.
-  spec days = figure.span.end - figure.span.start
+  spec days = Int(figure.span.end - figure.span.start)
   claim -days <= result * days - figure.value * days_in(figure, span.start, span.end) <= days
 
   // Rounding never turns a gain into a loss, or makes a part larger than the whole.
@@ -175,7 +175,7 @@ pub fn portion(figure: Figure, span: Span) -> i128 {
   accrued(figure, span.end) - accrued(figure, span.start)
 }
 
-pub fn total(timeline: Timeline, span: Span) -> Cell {
+pub fn total(timeline: Timeline, span: PositionSpan) -> Cell {
   spec figures = timeline.figures
   claim is_total(result, figures, span)
 
@@ -187,13 +187,13 @@ pub fn total(timeline: Timeline, span: Span) -> Cell {
 }
 
 // Returns the part of an estimated total that comes from whole source periods.
-pub fn exact_part(sources: [Figure], span: Span) -> i128 {
+pub fn exact_part(sources: [Figure], span: PositionSpan) -> i128 {
   claim result == sources.sum(figure => value_if_within(figure, span))
 
   sources.sum(figure => if figure.span.is_within(span) { i128(figure.value) } else { 0 })
 }
 
-pub fn average(timeline: Timeline, span: Span) -> Cell {
+pub fn average(timeline: Timeline, span: PositionSpan) -> Cell {
   spec figures = timeline.figures
   claim is_average(result, figures, span)
 
@@ -208,7 +208,7 @@ pub fn average(timeline: Timeline, span: Span) -> Cell {
 
 // Returns the level at the close of the span's last day. Each figure is a reading taken at the
 // close of its own last day, and the level is taken to move in a straight line between readings.
-pub fn snapshot(timeline: Timeline, span: Span) -> Cell {
+pub fn snapshot(timeline: Timeline, span: PositionSpan) -> Cell {
   claim is_snapshot(result, timeline.figures, span)
 
   // A reading on the last day is always used, and a cell with one on each side is never empty.
@@ -228,19 +228,19 @@ pub fn snapshot(timeline: Timeline, span: Span) -> Cell {
   :estimate(interpolate(before, after, span.end), [before, after])
 }
 
-fn interpolate(before: Figure, after: Figure, boundary: Boundary) -> i128 {
-  require before.span.end < boundary < after.span.end
-  claim result == on_line(before, after, boundary)
+fn interpolate(before: Figure, after: Figure, position: Position) -> i128 {
+  require before.span.end < position < after.span.end
+  claim result == on_line(before, after, position)
   claim min(before.value, after.value) <= result <= max(before.value, after.value)
 
-  days_since = boundary - before.span.end
-  days_until = after.span.end - boundary
+  days_since = Int(position - before.span.end)
+  days_until = Int(after.span.end - position)
   sum = before.value * days_until + after.value * days_since
   divide(sum, days_since + days_until)
 }
 
 // Says how far a value that was worked out from the figures in `span` can be trusted.
-fn cell_from(timeline: Timeline, span: Span, value: i128) -> Cell {
+fn cell_from(timeline: Timeline, span: PositionSpan, value: i128) -> Cell {
   claim is_marked_truly(result, timeline.figures, span)
   claim result is :missing(_) or result.value() == value
 

@@ -53,7 +53,7 @@ test "half a unit rounds away from zero" {
 
 test "the largest average can be weighted over the longest span" {
   all_time = span(-719_528, 2_932_897)
-  timeline = Timeline([figure(all_time.start, all_time.end, -timelines.max_units)])
+  timeline = Timeline([figure(-719_528, 2_932_897, -timelines.max_units)])
   expect average(timeline, all_time) == :exact(-timelines.max_units)
 }
 

@@ -4,6 +4,7 @@ part proofs/charts
 import ./boundaries { is_shared }
 import ./calendars { Calendar }
 import ./cells { Cell, splits_any, value_if_within }
+import ./positions { Position, PositionSpan }
 import ./running_totals { RunningTotal, is_running_total_of, span_from }
 import ./schedules { position_of, span_for }
 import ./series { Series, is_cell_for }
@@ -81,7 +82,13 @@ pub spec fn is_filled_or_closed(cell: Cell, series: Series, period: Span) -> Boo
 
 // Take any rows of a total, with no gap between them, whose two ends split no source period. If the
 // only empty ones have no working day, they add up to exactly the source totals between those ends.
-pub proof fn column_adds_up(chart: Chart, column: Column, first: Int, last: Int, whole: Span) {
+pub proof fn column_adds_up(
+  chart: Chart,
+  column: Column,
+  first: Int,
+  last: Int,
+  whole: PositionSpan,
+) {
   spec figures = column.series.timeline.figures
 
   require chart.columns.has(column), column.series.kind is :total
@@ -171,7 +178,7 @@ pub proof fn running_total_skips_no_day(
   column: Column,
   running: RunningTotal,
   row: Int,
-  day: Int,
+  day: Position,
 ) {
   spec schedule = column.series.schedule
 

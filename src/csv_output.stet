@@ -83,8 +83,8 @@ fn fields(series: Series, period: Span, cell: Cell) -> List<Text> {
 
   // A total's exact part is its whole source periods, and the rest is shown as apportioned.
   claim if series.kind is :total and cell.value() is some(value) {
-    exact = if cell is :estimate(_, sources) {
-      sources.sum(figure => value_if_within(figure, span_for(series.schedule, period) else period))
+    exact = if cell is :estimate(_, sources) and span_for(series.schedule, period) is some(span) {
+      sources.sum(figure => value_if_within(figure, span))
     } else {
       value
     }

@@ -1,4 +1,4 @@
-import ./helpers { dates, monday_to_friday, read_series, refusal }
+import ./helpers { dates, figure, monday_to_friday, read_series, refusal }
 import ./series { Kind }
 
 test "a spreadsheet's export is read, in any order and with gaps" {
@@ -9,10 +9,8 @@ test "a spreadsheet's export is read, in any order and with gaps" {
   expect sales.calendar == :months and sales.places == 2
   january = dates("2024-01-01", "2024-01-31")
   april = dates("2024-04-01", "2024-04-30")
-  expect sales.timeline.figures == [
-    Figure { period: january, span: january, value: 25 },
-    Figure { period: april, span: april, value: 120_000 },
-  ]
+  expect sales.timeline.figures
+    == [figure(january.start, january.end, 25), figure(april.start, april.end, 120_000)]
 }
 
 test "places can be added, but never taken away" {

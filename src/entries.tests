@@ -1,8 +1,8 @@
-import ./helpers { refusal, span }
+import ./helpers { numbered_days, refusal }
 import ./spans { Boundary }
 
 fn entry(start: Boundary, end: Boundary) -> Entry {
-  Entry { line: 2, period: span(start, end), amount: Amount { units: 1, places: 0 } }
+  Entry { line: 2, period: numbered_days(start, end), amount: Amount { units: 1, places: 0 } }
 }
 
 fn in_date_order(take entries: List<Entry>) -> List<Entry> {

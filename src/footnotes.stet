@@ -4,6 +4,7 @@ import ./amounts
 import ./cells { Cell }
 import ./charts { Chart, Column }
 import ./labels
+import ./positions { PositionSpan }
 import ./running_totals { RunningTotal, is_running_total_of }
 import ./schedules { span_for }
 import ./series { Series }
@@ -23,15 +24,20 @@ spec fn names_run(note: [u8], series: Series, figures: [Figure]) -> Bool {
     or (names(note, series, figures[0]) and names(note, series, figures[figures.size - 1]))
 }
 
-spec fn is_whole(figure: Figure, span: Span) -> Bool {
+spec fn is_whole(figure: Figure, span: PositionSpan) -> Bool {
   span.start <= figure.span.start and figure.span.end <= span.end
 }
 
-spec fn names_each_split(note: [u8], series: Series, span: Span, sources: [Figure]) -> Bool {
+spec fn names_each_split(
+  note: [u8],
+  series: Series,
+  span: PositionSpan,
+  sources: [Figure],
+) -> Bool {
   every figure in sources { is_whole(figure, span) or names(note, series, figure) }
 }
 
-spec fn names_sources(note: [u8], series: Series, span: Span, sources: [Figure]) -> Bool {
+spec fn names_sources(note: [u8], series: Series, span: PositionSpan, sources: [Figure]) -> Bool {
   match series.kind {
     :total => names_each_split(note, series, span, sources)
       and names_run(note, series, sources.filter(figure => is_whole(figure, span)))
@@ -67,7 +73,7 @@ pub fn explain(series: Series, period: Span, cell: Cell) -> Text? {
   }
 }
 
-fn explain_total(series: Series, span: Span, sources: [Figure]) -> Text {
+fn explain_total(series: Series, span: PositionSpan, sources: [Figure]) -> Text {
   claim names_each_split(result, series, span, sources)
   claim names_run(result, series, sources.filter(figure => is_whole(figure, span)))
 
@@ -91,7 +97,7 @@ fn explain_total(series: Series, span: Span, sources: [Figure]) -> Text {
   "Exact: {exact} for {name_all(series, whole)}. {apportioned}"
 }
 
-fn explain_average(series: Series, span: Span, sources: [Figure]) -> Text {
+fn explain_average(series: Series, span: PositionSpan, sources: [Figure]) -> Text {
   claim names_each_split(result, series, span, sources) and names_run(result, series, sources)
 
   used = name_all(series, sources)
@@ -165,7 +171,7 @@ pub fn explain_running(chart: Chart, column: Column, running: RunningTotal, row:
 }
 
 // `ends` has the first and last source. All the rows that end inside one figure share a note.
-fn explain_sum(series: Series, span: Span, ends: [Figure]) -> Text {
+fn explain_sum(series: Series, span: PositionSpan, ends: [Figure]) -> Text {
   claim names_run(result, series, ends)
 
   if ends.size == 1 { return explain_total(series, span, ends) }
@@ -173,11 +179,11 @@ fn explain_sum(series: Series, span: Span, ends: [Figure]) -> Text {
   "Summed from {name_all(series, ends)}, counting only part of {parts.join(" and ")}, apportioned by {series.schedule.days()}."
 }
 
-fn split_figures(sources: [Figure], span: Span) -> List<Figure> {
+fn split_figures(sources: [Figure], span: PositionSpan) -> List<Figure> {
   sources.filter(figure => not figure.span.is_within(span))
 }
 
-fn name_split(series: Series, figure: Figure, span: Span) -> Text {
+fn name_split(series: Series, figure: Figure, span: PositionSpan) -> Text {
   claim names(result, series, figure)
 
   name = labels.describe(series.calendar, figure.period)

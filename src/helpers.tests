@@ -2,16 +2,22 @@
 import time
 import ./amounts { Places }
 import ./declarations { find_series }
+import ./positions { Position, PositionSpan }
 import ./schedules { Schedule, WorkingDays }
 import ./series { Declaration, Kind, Series }
 import ./sheets { Sheet }
 import ./spans { Boundary, Span }
 import ./timelines { Figure, Timeline, Units }
 
-pub fn span(start: Boundary, end: Boundary) -> Span { Span { start, end } }
+pub fn numbered_days(start: Boundary, end: Boundary) -> Span { Span { start, end } }
 
+pub fn span(start: Int, end: Int) -> PositionSpan {
+  PositionSpan { start: Position(start), end: Position(end) }
+}
+
+// It's for a series that runs every day, whose positions are its dates.
 pub fn figure(start: Boundary, end: Boundary, value: Units) -> Figure {
-  Figure { period: span(start, end), span: span(start, end), value }
+  Figure { period: numbered_days(start, end), span: span(start, end), value }
 }
 
 pub fn date(text: Str) -> time.Date { time.Date.parse(text) else panic("that's a date") }

@@ -1,6 +1,7 @@
 // Adds a column of totals up from the top of the table.
 import ./cells { Cell, splits_any }
 import ./charts { is_filled_or_closed }
+import ./positions { PositionSpan }
 import ./schedules { position_of }
 import ./series { Series }
 import ./spans { Span }
@@ -12,22 +13,22 @@ pub data RunningTotal { start: Int, end: Int, cells: List<Cell> }
 
 // The terms that the claims use. They call none of the code below.
 
-// Returns the days from the start of one row to the end of another, as the schedule numbers them.
-pub spec fn span_from(series: Series, first: Span, last: Span) -> Span? {
+// Returns the series' days from the start of one row to the end of another.
+pub spec fn span_from(series: Series, first: Span, last: Span) -> PositionSpan? {
   start = position_of(series.schedule, first.start)
   end = position_of(series.schedule, last.end)
-  if start < end { Span { start, end } } else { none }
+  if start < end { PositionSpan { start, end } } else { none }
 }
 
 // They're the first and the last of the sources, and no other source is split.
-spec fn are_ends_of(ends: [Figure], sources: [Figure], span: Span) -> Bool {
+spec fn are_ends_of(ends: [Figure], sources: [Figure], span: PositionSpan) -> Bool {
   sources.size > 0
     and ends == if sources.size == 1 { sources } else { [sources[0], sources[sources.size - 1]] }
     and every figure in sources { ends.has(figure) or not splits_any([figure], span) }
 }
 
 // It's an estimate just when one of the span's two ends splits a source period.
-spec fn is_marked_truly(cell: Cell, figures: [Figure], span: Span) -> Bool {
+spec fn is_marked_truly(cell: Cell, figures: [Figure], span: PositionSpan) -> Bool {
   match cell {
     :missing(_) => false
     :exact(_) => not splits_any(figures, span)
@@ -112,8 +113,8 @@ pub fn RunningTotal.new(series: Series, periods: [Span], totals: [Cell]) -> Runn
 
 pub fn heading(series: Series) -> Text { "{series.name} so far" }
 
-// Returns the days of the rows from `start` to `last`, as the series' schedule numbers them.
-pub fn span_of_rows(series: Series, periods: [Span], start: Int, last: Int) -> Span {
+// Returns the series' days of the rows from `start` to `last`.
+pub fn span_of_rows(series: Series, periods: [Span], start: Int, last: Int) -> PositionSpan {
   claim result == span_from(series, periods[start], periods[last])
 
   period = Span { start: periods[start].start, end: periods[last].end }
@@ -122,7 +123,7 @@ pub fn span_of_rows(series: Series, periods: [Span], start: Int, last: Int) -> S
 
 // The parts of a source period add up exactly, so a split between two of the rows doesn't matter.
 // Only one at either end of `span` makes the sum an estimate.
-fn cell_from(timeline: Timeline, span: Span, sum: i128) -> Cell {
+fn cell_from(timeline: Timeline, span: PositionSpan, sum: i128) -> Cell {
   claim result.value() == sum and is_marked_truly(result, timeline.figures, span)
 
   sources = timeline.during(span)

@@ -1,4 +1,4 @@
-import ./helpers { dates, figure, monday_to_friday, read_series, series_of, span }
+import ./helpers { dates, figure, monday_to_friday, numbered_days, read_series, series_of }
 
 fn add_up(series: Series, periods: [Span]) -> RunningTotal {
   RunningTotal(series, periods, periods.map(period => series.cell(period)))
@@ -8,15 +8,16 @@ fn values(running: RunningTotal) -> List<i128?> { running.cells.map(cell => cell
 
 test "it starts at the first value, and a loss takes it down" {
   series = series_of(:total, [figure(7, 14, 5), figure(14, 21, -8)])
-  expect add_up(series, [span(0, 8), span(8, 14), span(14, 21)]).start == 1
-  expect add_up(series, [span(0, 7), span(7, 14), span(14, 21)])
+  expect add_up(series, [numbered_days(0, 8), numbered_days(8, 14), numbered_days(14, 21)]).start
+    == 1
+  expect add_up(series, [numbered_days(0, 7), numbered_days(7, 14), numbered_days(14, 21)])
     == RunningTotal { start: 1, end: 3, cells: [:missing(0), :exact(5), :exact(-3)] }
 }
 
 test "it's exact again once a split period has been counted in full" {
   series = series_of(:total, [figure(0, 3, 100), figure(3, 4, 1), figure(4, 6, 0)])
   figures = series.timeline.figures
-  expect add_up(series, List.filled_by(6, day => span(day, day + 1))).cells == [
+  expect add_up(series, List.filled_by(6, day => numbered_days(day, day + 1))).cells == [
     :estimate(33, [figures[0]]),
     :estimate(67, [figures[0]]),
     :exact(100),
@@ -29,18 +30,18 @@ test "it's exact again once a split period has been counted in full" {
 test "it stays an estimate if its start splits a period" {
   series = series_of(:total, [figure(0, 7, 70), figure(7, 14, 5)])
   figures = series.timeline.figures
-  expect add_up(series, [span(5, 7), span(7, 14)]).cells
+  expect add_up(series, [numbered_days(5, 7), numbered_days(7, 14)]).cells
     == [:estimate(20, [figures[0]]), :estimate(25, figures)]
 }
 
 test "it never counts a day with no figure as zero" {
   series = series_of(:total, [figure(0, 7, 1), figure(each(8, 14), 15, 2), figure(15, 21, 4)])
-  running = add_up(series, [span(0, 7), span(7, 14), span(14, 21)])
+  running = add_up(series, [numbered_days(0, 7), numbered_days(7, 14), numbered_days(14, 21)])
   expect running.end == 1 and values(running) == [1, none, none]
 }
 
 test "it's empty if the total has no value" {
-  expect add_up(series_of(:total, [figure(0, 3, 1)]), [span(0, 7)])
+  expect add_up(series_of(:total, [figure(0, 3, 1)]), [numbered_days(0, 7)])
     == RunningTotal { start: 1, end: 1, cells: [:missing(0)] }
 }
 
@@ -54,5 +55,6 @@ test "a row with no working day repeats the cell above, once it has started" {
 
 test "it can have more digits than any figure" {
   series = series_of(:total, [figure(0, 1, timelines.max_units), figure(1, 2, timelines.max_units)])
-  expect add_up(series, [span(0, 1), span(1, 2)]).cells[1] == :exact(2 * timelines.max_units)
+  expect add_up(series, [numbered_days(0, 1), numbered_days(1, 2)]).cells[1]
+    == :exact(2 * timelines.max_units)
 }

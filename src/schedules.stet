@@ -4,6 +4,7 @@ part proofs/schedules
 
 import ./calendars { weekday_names, weekday_on }
 import ./holidays { Holidays }
+import ./positions { Position, PositionSpan, are_rising }
 import ./spans { Boundary, Span, end_of_time, is_rising, start_of_time }
 
 pub type Schedule = every_day | working(Frozen<WorkingDays>)
@@ -107,18 +108,18 @@ pub spec fn is_closed_throughout(schedule: Schedule, start: Int, end: Int) -> Bo
 }
 
 // Where a boundary would be if the closed days before it were taken out.
-pub spec fn position_of(schedule: Schedule, boundary: Int) -> Int {
-  claim min(start_of_time, boundary) <= result <= boundary
+pub spec fn position_of(schedule: Schedule, boundary: Boundary) -> Position {
+  claim Int(result) <= boundary
   decreases boundary - start_of_time
 
-  if boundary <= start_of_time { return boundary }
+  if boundary == start_of_time { return start_of_time }
   position_of(schedule, boundary - 1) + if runs_on(schedule, boundary - 1) { 1 } else { 0 }
 }
 
-pub spec fn span_for(schedule: Schedule, period: Span) -> Span? {
+pub spec fn span_for(schedule: Schedule, period: Span) -> PositionSpan? {
   start = position_of(schedule, period.start)
   end = position_of(schedule, period.end)
-  if start < end { Span { start, end } } else { none }
+  if start < end { PositionSpan { start, end } } else { none }
 }
 
 pub fn WorkingDays.new(weekend: Weekend, take holidays: List<Holidays>) -> WorkingDays {
@@ -175,15 +176,15 @@ fn Weekend.days_before(self, boundary: Boundary) -> Int {
   weeks * @is_closed.count(closed => closed) + @is_closed[..rest].count(closed => closed)
 }
 
-pub fn Schedule.position(self, boundary: Boundary) -> Boundary {
+pub fn Schedule.position(self, boundary: Boundary) -> Position {
   claim result == position_of(self, boundary)
 
   proof closed_days_add_up(self, boundary)
-  :working(days) = self else return boundary
+  :working(days) = self else return Position(boundary)
   weekends = days.weekend.days_before(boundary) - days.weekend.days_before(start_of_time)
   days_off = days.days_off.partition_point(day => day < boundary)
   proof count_of_first(days.days_off, boundary, days_off)
-  boundary - weekends - days_off
+  Position(boundary - weekends - days_off)
 }
 
 pub fn Schedule.is_open(self, day: Boundary) -> Bool {
@@ -194,12 +195,12 @@ pub fn Schedule.is_open(self, day: Boundary) -> Bool {
 }
 
 // Returns the positions of a period's working days, or none if it has no working day.
-pub fn Schedule.span_of(self, period: Span) -> Span? {
+pub fn Schedule.span_of(self, period: Span) -> PositionSpan? {
   claim result == span_for(self, period)
 
   start = @position(period.start)
   end = @position(period.end)
-  if start < end { Span { start, end } } else { none }
+  if start < end { PositionSpan { start, end } } else { none }
 }
 
 // Returns the first boundary that's at `position` or beyond. If there's none, the result is after
@@ -208,7 +209,7 @@ fn Schedule.first_at(self, position: Int) -> Int {
   require start_of_time <= position <= end_of_time + 1
   claim start_of_time <= result <= end_of_time + 1
   claim every boundary: Boundary {
-    (boundary >= result) == (position_of(self, boundary) >= position)
+    (boundary >= result) == (Int(position_of(self, boundary)) >= position)
   }
 
   proof positions_never_fall(self)
@@ -216,25 +217,25 @@ fn Schedule.first_at(self, position: Int) -> Int {
   var low = start_of_time, high = end_of_time + 1
   while low < high {
     middle = low + (high - low) / 2
-    if @position(middle) < position { low = middle + 1 } else { high = middle }
+    if Int(@position(middle)) < position { low = middle + 1 } else { high = middle }
   }
 
   low
 }
 
 // Returns every boundary that's at one of these positions.
-pub fn Schedule.boundaries_at(self, take positions: List<Boundary>) -> List<Boundary> {
-  proved require is_rising(positions)
+pub fn Schedule.boundaries_at(self, positions: [Position]) -> List<Boundary> {
+  proved require are_rising(positions)
   claim is_rising(result)
   claim every boundary: Boundary {
-    result.has(boundary) == (old positions).has(position_of(self, boundary))
+    result.has(boundary) == positions.has(position_of(self, boundary))
   }
 
-  if self is :every_day { return positions }
+  if self is :every_day { return positions.map(position => Boundary(Int(position))) }
   var found = List<Boundary>()
   for position in positions {
-    from = @first_at(position)
-    to = @first_at(position + 1)
+    from = @first_at(Int(position))
+    to = @first_at(Int(position) + 1)
     spec before = found
     for boundary in from..to {
       invariant every other: Boundary {
@@ -249,11 +250,11 @@ pub fn Schedule.boundaries_at(self, take positions: List<Boundary>) -> List<Boun
 }
 
 // Undoes `span_of`. The period runs from the span's first working day to its last.
-pub fn Schedule.period_of(self, span: Span) -> Span {
+pub fn Schedule.period_of(self, span: PositionSpan) -> Span {
   claim span_for(self, result) == span
   claim runs_on(self, result.start) and runs_on(self, result.end - 1)
 
-  Span { start: @first_at(span.start + 1) - 1, end: @first_at(span.end) }
+  Span { start: @first_at(Int(span.start) + 1) - 1, end: @first_at(Int(span.end)) }
 }
 
 // Returns what a footnote calls the days that it counts.

@@ -1,5 +1,5 @@
 import time { Date }
-import ./helpers { dates, span }
+import ./helpers { dates, numbered_days, span }
 
 fn working(weekend: Weekend, periods: [Span]) -> Schedule {
   :working(Frozen.of(WorkingDays(weekend, [Holidays { file: "", periods: copy periods }])))
@@ -10,7 +10,7 @@ test "a period's span has a day for each of its working days" {
   expect easter.span_of(dates("2024-03-01", "2024-03-31"))?.days() == 20
   expect easter.span_of(dates("2024-04-01", "2024-04-30"))?.days() == 21
   expect easter.span_of(dates("2024-03-29", "2024-04-01")) is none
-  expect Schedule.every_day.span_of(span(2, 4)) == span(2, 4)
+  expect Schedule.every_day.span_of(numbered_days(2, 4)) == span(2, 4)
 }
 
 test "just the working days move the position, whatever the weekend and the holidays" (
@@ -18,7 +18,8 @@ test "just the working days move the position, whatever the weekend and the holi
   holidays: List<(u8, u8)>,
 ) {
   origin = each(start_of_time, -30, end_of_time - 60)
-  periods = holidays.map(((at, days)) => span(origin + at % 55, origin + at % 55 + days % 6 + 1))
+  periods =
+    holidays.map(((at, days)) => numbered_days(origin + at % 55, origin + at % 55 + days % 6 + 1))
   schedule = working(Weekend { is_closed }, periods)
   expect schedule.position(start_of_time) == start_of_time
   for day in origin..origin + 60 {
@@ -27,7 +28,8 @@ test "just the working days move the position, whatever the weekend and the holi
     position = schedule.position(day)
     expect schedule.position(day + 1) == position + if is_off { 0 } else { 1 }
     if not is_off {
-      expect schedule.period_of(span(position, position + 1)) == span(day, day + 1)
+      expect schedule.period_of(PositionSpan { start: position, end: position + 1 })
+        == numbered_days(day, day + 1)
     }
   }
 }
@@ -35,7 +37,7 @@ test "just the working days move the position, whatever the weekend and the holi
 test "no boundary reaches a position after the last working day" {
   schedule = each(Schedule.every_day, working(saturday_and_sunday, []))
   expect schedule.first_at(start_of_time) == start_of_time
-  expect schedule.first_at(schedule.position(end_of_time) + 1) == end_of_time + 1
+  expect schedule.first_at(Int(schedule.position(end_of_time)) + 1) == end_of_time + 1
 }
 
 test "a weekend is up to six weekdays by their full names, or none" {

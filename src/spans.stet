@@ -1,4 +1,5 @@
-// Runs of whole days. Every kind of period becomes a Span, so the arithmetic needs no calendar.
+// Runs of whole days, by their dates. Every kind of period becomes a Span, so nothing after that
+// needs its calendar. positions.stet has the same for a series' own days, which aren't dates.
 import time { Date }
 
 // The midnight that begins a day, in days since 1970-01-01. It runs from the start of the year 0000
@@ -48,19 +49,4 @@ pub fn Span.last_day(self) -> Date {
   claim time.epoch_day(result) == @end - 1
 
   Date.from_day_number(@end - 1)
-}
-
-pub fn Span.days(self) -> Int { @end - @start }
-
-pub fn Span.is_within(self, other: Span) -> Bool { other.start <= @start and @end <= other.end }
-
-pub fn Span.days_shared_with(self, other: Span) -> Int {
-  max(min(@end, other.end) - max(@start, other.start), 0)
-}
-
-test "spans that only touch share no days" {
-  week = Span { start: 0, end: 7 }
-  expect week.days_shared_with(Span { start: 7, end: 14 }) == 0
-  expect week.days_shared_with(Span { start: 6, end: 14 }) == 1
-  expect week.days_shared_with(Span { start: -9, end: 14 }) == 7
 }

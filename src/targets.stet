@@ -212,19 +212,29 @@ fn between_shared_boundaries(all_series: [Series]) -> List<Span> {
   List.filled_by(cuts.size - 1, at => Span { start: cuts[at], end: cuts[at + 1] })
 }
 
+spec fn holds_figures_of(period: Span, series: Series) -> Bool {
+  every figure in series.timeline.figures {
+    position_of(series.schedule, period.start) <= figure.span.start
+      and figure.span.end <= position_of(series.schedule, period.end)
+  }
+}
+
 fn extent(all_series: [Series]) -> Span {
-  claim every one in all_series {
-    every figure in one.timeline.figures {
-      position_of(one.schedule, result.start) <= figure.span.start
-        and figure.span.end <= position_of(one.schedule, result.end)
-    }
+  claim every one in all_series { holds_figures_of(result, one) } by {
+    schedules.positions_never_fall(one.schedule)
   }
 
-  extents = all_series.filter_map(one => one.schedule.period_of(try one.timeline.extent()))
+  extents = all_series.map(extent_of)
   Span {
-    start: extents.map(span => span.start).min() else panic("every series has a figure"),
-    end: extents.map(span => span.end).max() else panic("every series has a figure"),
+    start: extents.map(period => period.start).min() else panic("a column was declared"),
+    end: extents.map(period => period.end).max() else panic("a column was declared"),
   }
+}
+
+fn extent_of(series: Series) -> Span {
+  claim holds_figures_of(result, series)
+
+  series.schedule.period_of(series.timeline.extent() else panic("every series has a figure"))
 }
 
 fn has_value(all_series: [Series], period: Span) -> Bool {

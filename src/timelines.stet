@@ -1,4 +1,5 @@
 // A series' figures in date order, with no day in two of them.
+import ./positions { PositionSpan }
 import ./spans { Span }
 
 // A number counted in its series' last decimal place, so that sums are exact. Thirty digits, times
@@ -6,9 +7,8 @@ import ./spans { Span }
 pub const max_units: i128 = 999_999_999_999_999_999_999_999_999_999
 pub type Units = i128 where -max_units <= it <= max_units
 
-// `period` has the figure's dates, and `span` has its days as its series' schedule numbers them.
-// They're the same for a series that runs every day.
-pub data Figure { period: Span, span: Span, value: Units }
+// `period` has the figure's dates, and `span` has those of its days that its series runs on.
+pub data Figure { period: Span, span: PositionSpan, value: Units }
 
 pub type Timeline { pub readonly figures: List<Figure> }
   // No day is counted twice.
@@ -20,7 +20,7 @@ pub spec fn is_in_order(figures: [Figure]) -> Bool {
   }
 }
 
-pub spec fn touches(figure: Figure, span: Span) -> Bool {
+pub spec fn touches(figure: Figure, span: PositionSpan) -> Bool {
   figure.span.start < span.end and span.start < figure.span.end
 }
 
@@ -32,14 +32,14 @@ pub fn Timeline.new(take figures: List<Figure>) -> Timeline {
 }
 
 // Returns the span from the first figure to the last, if there are any.
-pub fn Timeline.extent(self) -> Span? {
+pub fn Timeline.extent(self) -> PositionSpan? {
   claim every figure in @figures { result is some(whole) and figure.span.is_within(whole) }
 
-  Span { start: (try @figures.first()).span.start, end: (try @figures.last()).span.end }
+  PositionSpan { start: (try @figures.first()).span.start, end: (try @figures.last()).span.end }
 }
 
 // Returns the figures that share a day with `span`.
-pub fn Timeline.during(self, span: Span) -> [Figure] {
+pub fn Timeline.during(self, span: PositionSpan) -> [Figure] {
   claim result == @figures.filter(figure => touches(figure, span))
 
   from = @figures.partition_point(figure => figure.span.end <= span.start)

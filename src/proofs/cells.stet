@@ -2,11 +2,11 @@
 part of cells
 
 // How much of the source has built up by a boundary.
-pub spec fn built_up(figures: [Figure], boundary: Int) -> Int {
-  figures.sum(figure => running_share(figure, boundary))
+pub spec fn built_up(figures: [Figure], position: Position) -> Int {
+  figures.sum(figure => running_share(figure, position))
 }
 
-pub proof fn gains_only_build_up(figures: [Figure], early: Int, late: Int) {
+pub proof fn gains_only_build_up(figures: [Figure], early: Position, late: Position) {
   require figures.all(figure => figure.value >= 0), early <= late
   claim 0 <= built_up(figures, early) <= built_up(figures, late)
   claim built_up(figures, late) <= figures.sum(figure => figure.value)
@@ -18,7 +18,7 @@ pub proof fn gains_only_build_up(figures: [Figure], early: Int, late: Int) {
 
 // An estimated total's exact part is all of the source periods that lie wholly within it. The rest
 // is its shares of the ones that it splits, and nothing else.
-pub proof fn parts_are_kept_apart(timeline: Timeline, span: Span) {
+pub proof fn parts_are_kept_apart(timeline: Timeline, span: PositionSpan) {
   spec figures = timeline.figures
   claim if total(timeline, span) is :estimate(value, sources) {
     exact_part(sources, span) == figures.sum(figure => value_if_within(figure, span))
@@ -28,18 +28,18 @@ pub proof fn parts_are_kept_apart(timeline: Timeline, span: Span) {
   shares_are_whole_or_split(figures, span)
 }
 
-proof fn shares_are_whole_or_split(figures: [Figure], span: Span) {
+proof fn shares_are_whole_or_split(figures: [Figure], span: PositionSpan) {
   claim figures.sum(figure => share(figure, span))
     == figures.sum(figure => value_if_within(figure, span))
       + figures.sum(figure => share_if_split(figure, span))
 }
 
-spec fn share_if_split(figure: Figure, span: Span) -> Int {
+spec fn share_if_split(figure: Figure, span: PositionSpan) -> Int {
   if is_cut_at(figure, span.start) or is_cut_at(figure, span.end) { share(figure, span) } else { 0 }
 }
 
 // A cell is only given a value if each of its days has a figure.
-pub proof fn no_day_is_left_out(timeline: Timeline, span: Span, day: Int) {
+pub proof fn no_day_is_left_out(timeline: Timeline, span: PositionSpan, day: Position) {
   require is_covered(timeline.figures, span), span.start <= day < span.end
   claim any figure in timeline.figures { is_on(figure, day) }
 
@@ -53,7 +53,7 @@ pub proof fn no_day_is_left_out(timeline: Timeline, span: Span, day: Int) {
 }
 
 // An average is never below the lowest figure in its period, or above the highest.
-pub proof fn average_is_in_range(timeline: Timeline, span: Span, low: Int, high: Int) {
+pub proof fn average_is_in_range(timeline: Timeline, span: PositionSpan, low: Int, high: Int) {
   require every figure in timeline.figures {
     if touches(figure, span) { low <= figure.value <= high }
   }
@@ -63,7 +63,7 @@ pub proof fn average_is_in_range(timeline: Timeline, span: Span, low: Int, high:
   weighted_is_in_range(timeline.figures, span, low, high)
 }
 
-proof fn weighted_is_in_range(figures: [Figure], span: Span, low: Int, high: Int) {
+proof fn weighted_is_in_range(figures: [Figure], span: PositionSpan, low: Int, high: Int) {
   require every figure in figures {
     if touches(figure, span) { low <= figure.value <= high }
   }
@@ -76,9 +76,9 @@ proof fn weighted_is_in_range(figures: [Figure], span: Span, low: Int, high: Int
   }
 }
 
-proof fn covers_at_most(figures: [Figure], start: Int, end: Int) {
+proof fn covers_at_most(figures: [Figure], start: Position, end: Position) {
   require is_in_order(figures)
-  claim figures.sum(figure => days_in(figure, start, end)) <= max(end - start, 0)
+  claim figures.sum(figure => days_in(figure, start, end)) <= max(Int(end - start), 0)
 
   if figures.last() is some(last) {
     earlier = figures[..figures.size - 1]
@@ -88,7 +88,7 @@ proof fn covers_at_most(figures: [Figure], start: Int, end: Int) {
 }
 
 // The figures outside a span can be left out of a sum to which they add nothing.
-proof fn sum_touching(figures: [Figure], span: Span, term: fn(Figure) -> Int) {
+proof fn sum_touching(figures: [Figure], span: PositionSpan, term: fn(Figure) -> Int) {
   require every figure in figures { touches(figure, span) or term(figure) == 0 }
   claim figures.filter(figure => touches(figure, span)).sum(term) == figures.sum(term)
 }

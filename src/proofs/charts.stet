@@ -1,7 +1,7 @@
 // The lemmas that the claims in charts.stet need.
 part of charts
 
-spec fn built_up_by(series: Series, boundary: Int) -> Int {
+spec fn built_up_by(series: Series, boundary: Boundary) -> Int {
   cells.built_up(series.timeline.figures, position_of(series.schedule, boundary))
 }
 
@@ -32,7 +32,7 @@ proof fn rows_add_up(column: Column, periods: [Span], first: Int, last: Int) {
 
 // If no figure is a loss, then no rows, wherever they fall, add up to more than the source has
 // built up by the end of the last.
-proof fn rows_never_exceed(column: Column, periods: [Span], rows: Int, end: Int) {
+proof fn rows_never_exceed(column: Column, periods: [Span], rows: Int, end: Boundary) {
   spec series = column.series
   spec figures = series.timeline.figures
 
@@ -54,7 +54,7 @@ proof fn rows_never_exceed(column: Column, periods: [Span], rows: Int, end: Int)
   }
 }
 
-proof fn never_shrinks(series: Series, early: Int, late: Int) {
+proof fn never_shrinks(series: Series, early: Boundary, late: Boundary) {
   spec figures = series.timeline.figures
 
   require figures.all(figure => figure.value >= 0), early <= late

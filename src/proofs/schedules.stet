@@ -3,7 +3,7 @@ part of schedules
 
 // An ordinary series' positions are its dates.
 pub proof fn every_day_moves_nothing() {
-  claim every boundary: Boundary { position_of(:every_day, boundary) == boundary }
+  claim every boundary: Boundary { Int(position_of(:every_day, boundary)) == boundary }
 }
 
 pub proof fn positions_never_fall(schedule: Schedule) {
@@ -52,7 +52,7 @@ proof fn count_of_first(days_off: [Boundary], boundary: Int, count: Int) {
 // Taking out the weekends and the other days off is the same as counting a day at a time.
 proof fn closed_days_add_up(schedule: Schedule, boundary: Boundary) {
   claim if schedule is :working(days) {
-    position_of(schedule, boundary)
+    Int(position_of(schedule, boundary))
       == boundary
         - (weekends_before(days.weekend, boundary) - weekends_before(days.weekend, start_of_time))
         - days.days_off.count(off => off < boundary)
