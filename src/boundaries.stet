@@ -33,7 +33,7 @@ spec fn splits_nothing(series: Series, boundary: Boundary) -> Bool {
 pub proof fn nothing_is_estimated(series: Series, period: Span, cell: Cell) {
   require is_boundary_of(series, period.start), is_boundary_of(series, period.end)
   require is_cell_for(cell, series, period)
-  claim cell is not :estimate(_, _)
+  claim cell is not :estimate(_, _, _)
 }
 
 // Returns the boundaries that all of the series have, in order.

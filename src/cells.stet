@@ -6,14 +6,16 @@ part proofs/cells
 import ./positions { Position, PositionSpan }
 import ./timelines { Figure, Timeline, is_in_order, touches }
 
+// An estimate is for the days of `span`. Its `sources` are all of the figures that it draws on,
+// which it borrows from their timeline.
 pub type Cell =
   | exact(value: i128)
-  | estimate(value: i128, sources: List<Figure>)
+  | estimate(value: i128, span: PositionSpan, sources: [Figure])
   | missing(days_covered: Int)
 
 pub fn Cell.value(self) -> i128? {
   match self {
-    :exact(value) | :estimate(value, _) => value
+    :exact(value) | :estimate(value, _, _) => value
     :missing(_) => none
   }
 }
@@ -53,7 +55,8 @@ spec fn is_marked_truly(cell: Cell, figures: [Figure], span: PositionSpan) -> Bo
   match cell {
     :missing(days) => not is_covered(figures, span) and days == days_with_figures(figures, span)
     :exact(_) => is_covered(figures, span) and not splits_any(figures, span)
-    :estimate(_, sources) => is_covered(figures, span)
+    :estimate(_, own_span, sources) => own_span == span
+      and is_covered(figures, span)
       and splits_any(figures, span)
       and sources == figures.filter(figure => touches(figure, span))
   }
@@ -132,7 +135,8 @@ pub spec fn is_snapshot(cell: Cell, figures: [Figure], span: PositionSpan) -> Bo
   match cell {
     :exact(value) => any figure in figures { figure.span.end == span.end and figure.value == value }
     :missing(_) => not has_reading_on_each_side(figures, span.end)
-    :estimate(value, sources) => sources is [before, after]
+    :estimate(value, own_span, sources) => own_span == span
+      and sources is [before, after]
       and are_nearest_readings(before, after, figures, span.end)
       and value == on_line(before, after, span.end)
       and min(before.value, after.value) <= value <= max(before.value, after.value)
@@ -183,7 +187,7 @@ pub fn total(timeline: Timeline, span: PositionSpan) -> Cell {
   value = sources.sum(figure => portion(figure, span))
   proof sum_touching(figures, span, figure => share(figure, span))
   prove value == sources.sum(figure => share(figure, span))
-  cell_from(timeline, span, value)
+  cell_with_status(timeline, span, value)
 }
 
 // Returns the part of an estimated total that comes from whole source periods.
@@ -203,7 +207,7 @@ pub fn average(timeline: Timeline, span: PositionSpan) -> Cell {
   // The figures outside the span have no weight.
   proof sum_touching(figures, span, figure => weighted(figure, span))
   prove sum == sources.sum(figure => weighted(figure, span))
-  cell_from(timeline, span, divide(sum, span.days()))
+  cell_with_status(timeline, span, divide(sum, span.days()))
 }
 
 // Returns the level at the close of the span's last day. Each figure is a reading taken at the
@@ -225,7 +229,7 @@ pub fn snapshot(timeline: Timeline, span: PositionSpan) -> Cell {
   after = timeline.figures.get(next) else return :missing(0)
   if after.span.end == span.end { return :exact(after.value) }
   before = timeline.figures.get(next - 1) else return :missing(0)
-  :estimate(interpolate(before, after, span.end), [before, after])
+  :estimate(interpolate(before, after, span.end), span, timeline.figures[next - 1..next + 1])
 }
 
 fn interpolate(before: Figure, after: Figure, position: Position) -> i128 {
@@ -240,7 +244,7 @@ fn interpolate(before: Figure, after: Figure, position: Position) -> i128 {
 }
 
 // Says how far a value that was worked out from the figures in `span` can be trusted.
-fn cell_from(timeline: Timeline, span: PositionSpan, value: i128) -> Cell {
+fn cell_with_status(timeline: Timeline, span: PositionSpan, value: i128) -> Cell {
   claim is_marked_truly(result, timeline.figures, span)
   claim result is :missing(_) or result.value() == value
 
@@ -248,5 +252,5 @@ fn cell_from(timeline: Timeline, span: PositionSpan, value: i128) -> Cell {
   days_covered = sources.sum(figure => figure.span.days_shared_with(span))
   if days_covered != span.days() { return :missing(days_covered) }
   if sources.all(figure => figure.span.is_within(span)) { return :exact(value) }
-  :estimate(value, sources)
+  :estimate(value, span, sources)
 }

@@ -7,9 +7,9 @@ test "whole source periods give an exact total" {
 
 test "a total that splits a source period is an estimate, even if the split is even or of zero" {
   weeks = Timeline([figure(0, 7, 70), figure(7, 14, 140), figure(14, 21, 0)])
-  expect total(weeks, span(0, 9)) == :estimate(110, weeks.figures[..2])
-  expect total(weeks, span(2, 3)) == :estimate(10, weeks.figures[..1])
-  expect total(weeks, span(7, 15)) == :estimate(140, weeks.figures[1..])
+  expect total(weeks, span(0, 9)) == :estimate(110, span(0, 9), weeks.figures[..2])
+  expect total(weeks, span(2, 3)) == :estimate(10, span(2, 3), weeks.figures[..1])
+  expect total(weeks, span(7, 15)) == :estimate(140, span(7, 15), weeks.figures[1..])
 }
 
 test "parts that don't divide evenly still add up" {
@@ -36,12 +36,12 @@ test "the largest total can be split over the longest span" {
 test "an average is weighted by days" {
   months = Timeline([figure(0, 31, 1000), figure(31, 59, 2000)])
   expect average(months, span(0, 59)) == :exact(1475)  // The plain mean would be 1500.
-  expect average(months, span(30, 34)) == :estimate(1750, months.figures)
+  expect average(months, span(30, 34)) == :estimate(1750, span(30, 34), months.figures)
 }
 
 test "an average for part of a source period is an estimate, though its value is the same" {
   year = Timeline([figure(0, 365, 42)])
-  expect average(year, span(0, 31)) == :estimate(42, year.figures)
+  expect average(year, span(0, 31)) == :estimate(42, span(0, 31), year.figures)
   expect average(year, span(360, 370)) == :missing(5)
 }
 
@@ -65,7 +65,7 @@ test "a snapshot is the reading on the period's last day, and never a sum" {
 
 test "a snapshot between readings is estimated by days, even across a gap" {
   readings = Timeline([figure(0, 10, 100), figure(49, 50, 20)])
-  expect snapshot(readings, span(0, 20)) == :estimate(80, readings.figures)
+  expect snapshot(readings, span(0, 20)) == :estimate(80, span(0, 20), readings.figures)
 }
 
 test "a snapshot isn't guessed before the first reading or after the last" {
@@ -80,5 +80,6 @@ test "the largest readings can be interpolated over the longest span" {
     figure(-719_528, -719_527, -timelines.max_units),
     figure(2_932_896, 2_932_897, timelines.max_units),
   ])
-  expect snapshot(readings, span(0, 1_106_685)) == :estimate(0, readings.figures)
+  expect snapshot(readings, span(0, 1_106_685))
+    == :estimate(0, span(0, 1_106_685), readings.figures)
 }

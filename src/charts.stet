@@ -31,7 +31,7 @@ pub type Chart {
     }
   }
 
-pub data Column { series: Series, cells: List<Cell>, running: RunningTotal? = none }
+pub data Column { series: read Series, cells: List<Cell>, running: RunningTotal? = none }
 
 pub spec fn is_column_for(column: Column, periods: [Span]) -> Bool {
   column.cells.size == periods.size
@@ -42,9 +42,10 @@ pub spec fn is_column_for(column: Column, periods: [Span]) -> Bool {
 pub fn Chart.new(
   calendar: Calendar,
   take periods: List<Span>,
-  take all_series: List<Series>,
+  all_series: [Series],
   running_names: [Text] = [],
 ) -> Chart {
+  from all_series
   proved require are_in_order(periods)
   proved require every series in all_series {
     if running_names.has(series.name) { series.kind is :total and have_no_gap(periods) }
@@ -55,14 +56,14 @@ pub fn Chart.new(
   }
 
   claim result.calendar == calendar and result.periods == old periods
-  claim result.columns.map(column => column.series) == old all_series
+  claim result.columns.map(column => column.series) == all_series
   claim every boundary: Boundary {
-    result.shared_boundaries.has(boundary) == is_shared(old all_series, boundary)
+    result.shared_boundaries.has(boundary) == is_shared(all_series, boundary)
   }
 
   shared_boundaries = boundaries.shared_by(all_series)
   var columns = List<Column>()
-  for series in take all_series {
+  for series in all_series {
     cells = periods.map(period => series.cell(period))
     running = if running_names.has(series.name) {
       RunningTotal(series, periods, cells)
@@ -200,9 +201,9 @@ pub proof fn running_total_skips_no_day(
 
 pub spec fn has_no_estimate(chart: Chart) -> Bool {
   every column in chart.columns {
-    column.cells.all(cell => cell is not :estimate(_, _))
+    column.cells.all(cell => cell is not :estimate(_, _, _))
       and if column.running is some(running) {
-        running.cells.all(cell => cell is not :estimate(_, _))
+        running.cells.all(cell => cell is not :estimate(_, _, _))
       }
   }
 }
@@ -218,7 +219,7 @@ pub proof fn shared_rows_have_no_estimate(chart: Chart) {
   // Both ends of every row are boundaries of every column's series.
   prove every column in chart.columns {
     every at in 0..chart.periods.size {
-      if are_shared { column.cells[at] is not :estimate(_, _) }
+      if are_shared { column.cells[at] is not :estimate(_, _, _) }
     }
   }
 }

@@ -8,7 +8,6 @@ import ./footnotes
 import ./input_errors { InputError }
 import ./labels
 import ./running_totals { RunningTotal, is_running_total_of }
-import ./schedules { span_for }
 import ./series { Series }
 import ./spans { Span }
 
@@ -76,14 +75,14 @@ fn headings(series: Series) -> List<Text> {
 fn fields(series: Series, period: Span, cell: Cell) -> List<Text> {
   // The fields line up with the headings, and an empty cell never shows a number.
   claim result.size == width_of(series)
-  claim (result[1] == "estimate") == (cell is :estimate(_, _))
+  claim (result[1] == "estimate") == (cell is :estimate(_, _, _))
   claim (result[1] == "exact") == (cell is :exact(_))
   claim result[0]
     == if cell.value() is some(value) { amounts.plain(value, series.places) } else { "" }
 
   // A total's exact part is its whole source periods, and the rest is shown as apportioned.
   claim if series.kind is :total and cell.value() is some(value) {
-    exact = if cell is :estimate(_, sources) and span_for(series.schedule, period) is some(span) {
+    exact = if cell is :estimate(_, span, sources) {
       sources.sum(figure => value_if_within(figure, span))
     } else {
       value
@@ -98,8 +97,7 @@ fn fields(series: Series, period: Span, cell: Cell) -> List<Text> {
   if series.kind is :total {
     row.append(match cell {
       :exact(value) => [amounts.plain(value, places), amounts.plain(0, places)]
-      :estimate(value, sources) => {
-        span = series.schedule.span_of(period) else panic("an estimate has a working day")
+      :estimate(value, span, sources) => {
         exact = cells.exact_part(sources, span)
         [amounts.plain(exact, places), amounts.plain(value - exact, places)]
       }
@@ -125,7 +123,7 @@ fn running_fields(chart: Chart, column: Column, running: RunningTotal, row: Int)
   // The fields line up with the headings, and an empty cell never shows a number.
   spec cell = running.cells[row]
   claim result.size == 3
-  claim (result[1] == "estimate") == (cell is :estimate(_, _))
+  claim (result[1] == "estimate") == (cell is :estimate(_, _, _))
   claim (result[1] == "exact") == (cell is :exact(_))
   claim result[0]
     == if cell.value() is some(value) { amounts.plain(value, column.series.places) } else { "" }
@@ -137,7 +135,7 @@ fn running_fields(chart: Chart, column: Column, running: RunningTotal, row: Int)
 fn value_and_status(cell: Cell, places: Places) -> List<Text> {
   match cell {
     :exact(value) => [amounts.plain(value, places), "exact"]
-    :estimate(value, _) => [amounts.plain(value, places), "estimate"]
+    :estimate(value, _, _) => [amounts.plain(value, places), "estimate"]
     :missing(_) => ["", "missing"]
   }
 }

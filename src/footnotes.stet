@@ -6,7 +6,6 @@ import ./charts { Chart, Column }
 import ./labels
 import ./positions { PositionSpan }
 import ./running_totals { RunningTotal, is_running_total_of }
-import ./schedules { span_for }
 import ./series { Series }
 import ./spans { Boundary, Span }
 import ./timelines { Figure }
@@ -53,22 +52,17 @@ pub fn explain(series: Series, period: Span, cell: Cell) -> Text? {
   claim (result is none) == (cell is :exact(_))
 
   // An estimate's note names the source periods that it came from.
-  claim if cell is :estimate(_, sources) {
-    result is some(note)
-      and span_for(series.schedule, period) is some(span)
-      and names_sources(note, series, span, sources)
+  claim if cell is :estimate(_, span, sources) {
+    result is some(note) and names_sources(note, series, span, sources)
   }
 
   match cell {
     :exact(_) => none
     :missing(days_covered) => explain_missing(series, period, days_covered)
-    :estimate(_, sources) => {
-      span = series.schedule.span_of(period) else panic("an estimate has a working day")
-      match series.kind {
-        :total => explain_total(series, span, sources)
-        :average => explain_average(series, span, sources)
-        :snapshot => explain_snapshot(series, sources)
-      }
+    :estimate(_, span, sources) => match series.kind {
+      :total => explain_total(series, span, sources)
+      :average => explain_average(series, span, sources)
+      :snapshot => explain_snapshot(series, sources)
     }
   }
 }
@@ -148,8 +142,8 @@ pub fn explain_running(chart: Chart, column: Column, running: RunningTotal, row:
   }
 
   // An estimate's note names its first and last source, which are the only ones that it can split.
-  claim if running.cells[row] is :estimate(_, ends) {
-    result is some(note) and names_run(note, column.series, ends)
+  claim if running.cells[row] is :estimate(_, _, sources) {
+    result is some(note) and names_run(note, column.series, sources)
   }
 
   series = column.series
@@ -163,20 +157,20 @@ pub fn explain_running(chart: Chart, column: Column, running: RunningTotal, row:
       gap = labels.write(chart.calendar, chart.periods[running.end])
       "No value, since the total has none for {gap}."
     }
-    :estimate(_, ends) => {
-      span = running_totals.span_of_rows(series, chart.periods, running.start, row)
-      explain_sum(series, span, ends)
-    }
+    :estimate(_, span, sources) => explain_sum(series, span, sources)
   }
 }
 
-// `ends` has the first and last source. All the rows that end inside one figure share a note.
-fn explain_sum(series: Series, span: PositionSpan, ends: [Figure]) -> Text {
-  claim names_run(result, series, ends)
+// All the rows that end inside one figure share a note.
+fn explain_sum(series: Series, span: PositionSpan, sources: [Figure]) -> Text {
+  claim names_run(result, series, sources)
 
-  if ends.size == 1 { return explain_total(series, span, ends) }
+  if sources.size == 1 { return explain_total(series, span, sources) }
+
+  // Only the ends can be split, and looking at every source on every row would take quadratic time.
+  ends = [sources[0], sources[sources.size - 1]]
   parts = split_figures(ends, span).map(figure => name_with_amount(series, figure))
-  "Summed from {name_all(series, ends)}, counting only part of {parts.join(" and ")}, apportioned by {series.schedule.days()}."
+  "Summed from {name_all(series, sources)}, counting only part of {parts.join(" and ")}, apportioned by {series.schedule.days()}."
 }
 
 fn split_figures(sources: [Figure], span: PositionSpan) -> List<Figure> {
@@ -229,7 +223,7 @@ pub fn summarize_running(chart: Chart, series: Series, running: RunningTotal) ->
 }
 
 fn count_estimates(shown: [Cell]) -> Text {
-  estimates = shown.count(cell => cell is :estimate(_, _))
+  estimates = shown.count(cell => cell is :estimate(_, _, _))
   values = shown.count(cell => cell is not :missing(_))
   "Estimated: {estimates.with_commas()} of {values.with_noun("value", "values")}."
 }

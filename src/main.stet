@@ -137,13 +137,43 @@ spec fn has_right_rows(chart: Chart, options: Options) -> Bool {
     }
 }
 
-fn make_chart(options: Options, files: [Sheet], holidays: [Holidays]) -> Chart {
-  // There's a column for each declaration, in the same order.
+fn read_series(options: Options, files: [Sheet], holidays: [Holidays]) -> List<Series> {
+  // There's a series for each declaration, in the same order.
   claim if succeeds {
-    result.columns.size == options.columns.size and every at, column in result.columns {
-      is_named_by(column.series, options.columns[at], files)
-        and has_right_schedule(column.series, options, holidays)
-        and column.series.places >= options.decimals
+    result.size == options.columns.size and every at, series in result {
+      is_named_by(series, options.columns[at], files)
+        and has_right_schedule(series, options, holidays)
+        and series.places >= options.decimals
+    }
+  }
+
+  claim if succeeds { can_run(result, options) }
+
+  weekend = Weekend.join(options.weekend)
+  working = Schedule.working(Frozen.of(WorkingDays(weekend, holidays)))
+  declarations = options.columns.map(column => column.declaration(options.working_days, working))
+  all_series = find_series(files, declarations, options.decimals)
+  check_names("--working-days", options.working_days, "--total, --average or --snapshot", name => {
+    declarations.any(declared => declared.name == name)
+  })
+
+  check_running_columns(options.running, declarations, options.to)
+  all_series
+}
+
+spec fn can_run(all_series: [Series], options: Options) -> Bool {
+  every series in all_series {
+    if options.running.has(series.name) { series.kind is :total and is_unbroken(options.to) }
+  }
+}
+
+fn make_chart(options: Options, all_series: [Series]) -> Chart {
+  proved require can_run(all_series, options)
+
+  // There's a column for each series, in the same order.
+  claim if succeeds {
+    result.columns.size == all_series.size and every at, column in result.columns {
+      column.series == all_series[at]
         and (column.running is not none) == options.running.has(column.series.name)
     }
   }
@@ -160,15 +190,6 @@ fn make_chart(options: Options, files: [Sheet], holidays: [Holidays]) -> Chart {
   // With no --to, nothing is estimated.
   claim if succeeds and options.to is :shared_periods { has_no_estimate(result) }
 
-  weekend = Weekend.join(options.weekend)
-  working = Schedule.working(Frozen.of(WorkingDays(weekend, holidays)))
-  declarations = options.columns.map(column => column.declaration(options.working_days, working))
-  all_series = find_series(files, declarations, options.decimals)
-  check_names("--working-days", options.working_days, "--total, --average or --snapshot", name => {
-    declarations.any(declared => declared.name == name)
-  })
-
-  check_running_columns(options.running, declarations, options.to)
   periods = options.to.periods(Window { from: options.from, until: options.until }, all_series)
   chart = Chart(options.to.calendar(), periods, all_series, options.running)
   proof charts.shared_rows_have_no_estimate(chart)
@@ -187,9 +208,13 @@ fn read_options() -> Options {
 }
 
 fn run(options: Options) -> Text {
+  // The chart is of the very series that were read.
+  claim before make_chart(_, charted) { read_series returned charted }
+
   files = options.files.map(file => Sheet.parse(file.text(), io.read_text(file.path())))
   holidays = options.holidays.map(file => Holidays.parse(file.text(), io.read_text(file.path())))
-  chart = make_chart(options, files, holidays)
+  all_series = read_series(options, files, holidays)
+  chart = make_chart(options, all_series)
   match options.format {
     :text => text_output.write(chart)
     :csv => csv_output.write(chart)

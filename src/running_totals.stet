@@ -7,8 +7,7 @@ import ./series { Series }
 import ./spans { Span }
 import ./timelines { Figure, Timeline, touches }
 
-// It has a cell for each of the table's rows, and those in `start..end` have values. An estimate
-// keeps just the first and last of its sources, since keeping them all would take quadratic space.
+// It has a cell for each of the table's rows, and those in `start..end` have values.
 pub data RunningTotal { start: Int, end: Int, cells: List<Cell> }
 
 // The terms that the claims use. They call none of the code below.
@@ -20,25 +19,22 @@ pub spec fn span_from(series: Series, first: Span, last: Span) -> PositionSpan? 
   if start < end { PositionSpan { start, end } } else { none }
 }
 
-// They're the first and the last of the sources, and no other source is split.
-spec fn are_ends_of(ends: [Figure], sources: [Figure], span: PositionSpan) -> Bool {
-  sources.size > 0
-    and ends == if sources.size == 1 { sources } else { [sources[0], sources[sources.size - 1]] }
-    and every figure in sources { ends.has(figure) or not splits_any([figure], span) }
-}
-
-// It's an estimate just when one of the span's two ends splits a source period.
-spec fn is_marked_truly(cell: Cell, figures: [Figure], span: PositionSpan) -> Bool {
+// It's an estimate just when one of the span's two ends splits a source period. Only its first and
+// last source can be split.
+spec fn is_marked_by_ends(cell: Cell, figures: [Figure], span: PositionSpan) -> Bool {
   match cell {
     :missing(_) => false
     :exact(_) => not splits_any(figures, span)
-    :estimate(_, ends) => splits_any(figures, span)
-      and are_ends_of(ends, figures.filter(figure => touches(figure, span)), span)
+    :estimate(_, own_span, sources) => own_span == span
+      and splits_any(figures, span)
+      and sources == figures.filter(figure => touches(figure, span))
+      and sources.size > 0
+      and every at in 1..sources.size - 1 { not splits_any([sources[at]], span) }
   }
 }
 
 // The rows run from the first value up to the first row after it that lacks a figure.
-spec fn has_right_rows(
+spec fn runs_to_first_gap(
   running: RunningTotal,
   series: Series,
   periods: [Span],
@@ -58,7 +54,7 @@ spec fn is_sum_of(cell: Cell, series: Series, first: Span, last: Span, totals: [
   cell.value() is some(value)
     and value == totals.sum(total => total.value() else 0)
     and span_from(series, first, last) is some(span)
-    and is_marked_truly(cell, series.timeline.figures, span)
+    and is_marked_by_ends(cell, series.timeline.figures, span)
 }
 
 pub spec fn is_running_total_of(
@@ -68,7 +64,7 @@ pub spec fn is_running_total_of(
   totals: [Cell],
 ) -> Bool {
   start = running.start
-  has_right_rows(running, series, periods, totals)
+  runs_to_first_gap(running, series, periods, totals)
     and running.cells.size == totals.size
     and every row, cell in running.cells {
       if start <= row < running.end {
@@ -82,6 +78,7 @@ pub spec fn is_running_total_of(
 // It starts at the first of `totals` that has a value. It ends at a row that lacks a day's figure,
 // since going on would count that day as zero.
 pub fn RunningTotal.new(series: Series, periods: [Span], totals: [Cell]) -> RunningTotal {
+  from series
   proved require totals.size == periods.size
   claim is_running_total_of(result, series, periods, totals)
 
@@ -104,7 +101,7 @@ pub fn RunningTotal.new(series: Series, periods: [Span], totals: [Cell]) -> Runn
       break
     }
 
-    so_far[end] = cell_from(series.timeline, span_of_rows(series, periods, start, end), sum)
+    so_far[end] = sum_cell(series.timeline, span_of_rows(series, periods, start, end), sum)
     end += 1
   }
 
@@ -114,7 +111,7 @@ pub fn RunningTotal.new(series: Series, periods: [Span], totals: [Cell]) -> Runn
 pub fn heading(series: Series) -> Text { "{series.name} so far" }
 
 // Returns the series' days of the rows from `start` to `last`.
-pub fn span_of_rows(series: Series, periods: [Span], start: Int, last: Int) -> PositionSpan {
+fn span_of_rows(series: Series, periods: [Span], start: Int, last: Int) -> PositionSpan {
   claim result == span_from(series, periods[start], periods[last])
 
   period = Span { start: periods[start].start, end: periods[last].end }
@@ -123,12 +120,12 @@ pub fn span_of_rows(series: Series, periods: [Span], start: Int, last: Int) -> P
 
 // The parts of a source period add up exactly, so a split between two of the rows doesn't matter.
 // Only one at either end of `span` makes the sum an estimate.
-fn cell_from(timeline: Timeline, span: PositionSpan, sum: i128) -> Cell {
-  claim result.value() == sum and is_marked_truly(result, timeline.figures, span)
+fn sum_cell(timeline: Timeline, span: PositionSpan, sum: i128) -> Cell {
+  claim result.value() == sum and is_marked_by_ends(result, timeline.figures, span)
 
   sources = timeline.during(span)
   first = sources[0]
   last = sources[sources.size - 1]
   if first.span.is_within(span) and last.span.is_within(span) { return :exact(sum) }
-  :estimate(sum, if sources.size == 1 { [first] } else { [first, last] })
+  :estimate(sum, span, sources)
 }

@@ -1,4 +1,4 @@
-import ./helpers { dates, figure, monday_to_friday, numbered_days, read_series, series_of }
+import ./helpers { dates, figure, monday_to_friday, numbered_days, read_series, series_of, span }
 
 fn add_up(series: Series, periods: [Span]) -> RunningTotal {
   RunningTotal(series, periods, periods.map(period => series.cell(period)))
@@ -18,11 +18,11 @@ test "it's exact again once a split period has been counted in full" {
   series = series_of(:total, [figure(0, 3, 100), figure(3, 4, 1), figure(4, 6, 0)])
   figures = series.timeline.figures
   expect add_up(series, List.filled_by(6, day => numbered_days(day, day + 1))).cells == [
-    :estimate(33, [figures[0]]),
-    :estimate(67, [figures[0]]),
+    :estimate(33, span(0, 1), figures[..1]),
+    :estimate(67, span(0, 2), figures[..1]),
     :exact(100),
     :exact(101),
-    :estimate(101, [figures[0], figures[2]]),
+    :estimate(101, span(0, 5), figures),
     :exact(101),
   ]
 }
@@ -31,7 +31,7 @@ test "it stays an estimate if its start splits a period" {
   series = series_of(:total, [figure(0, 7, 70), figure(7, 14, 5)])
   figures = series.timeline.figures
   expect add_up(series, [numbered_days(5, 7), numbered_days(7, 14)]).cells
-    == [:estimate(20, [figures[0]]), :estimate(25, figures)]
+    == [:estimate(20, span(5, 7), figures[..1]), :estimate(25, span(5, 14), figures)]
 }
 
 test "it never counts a day with no figure as zero" {
@@ -48,7 +48,7 @@ test "it's empty if the total has no value" {
 test "a row with no working day repeats the cell above, once it has started" {
   series = read_series(:total, "period,A\n2024-06-07..2024-06-10,11", monday_to_friday())
   days = ["07", "08", "09", "10"].map(day => dates("2024-06-{day}", "2024-06-{day}"))
-  friday = Cell.estimate(6, series.timeline.figures)
+  friday = Cell.estimate(6, try series.schedule.span_of(days[0]), series.timeline.figures)
   expect add_up(series, days).cells == [friday, friday, friday, :exact(11)]
   expect values(add_up(series, days[1..])) == [none, none, 5]
 }

@@ -81,7 +81,7 @@ pub fn write(chart: Chart) -> Text {
   }
 
   page.rows.insert(0, page.headings)
-  has_estimates = chart.columns.any(column => column.cells.any(cell => cell is :estimate(_, _)))
+  has_estimates = chart.columns.any(column => column.cells.any(cell => cell is :estimate(_, _, _)))
   key = if has_estimates { "~ marks an estimate." } else { "No value is an estimate." }
   in_common = if chart.columns.size > 1 {
     paragraph("", footnotes.list_shared(chart.shared_boundaries))
@@ -106,14 +106,14 @@ fn check_headings(chart: Chart) {
 
 fn cell_text(cell: Cell, places: Places) -> Text {
   // Every estimate is marked, and an empty cell never shows a number.
-  claim if cell is :estimate(value, _) { result == "~" + amounts.grouped(value, places) }
+  claim if cell is :estimate(value, _, _) { result == "~" + amounts.grouped(value, places) }
 
   claim if cell is :exact(value) { result == amounts.grouped(value, places) }
   claim if cell is :missing(_) { result == "n/a" }
 
   match cell {
     :exact(value) => amounts.grouped(value, places)
-    :estimate(value, _) => "~{amounts.grouped(value, places)}"
+    :estimate(value, _, _) => "~{amounts.grouped(value, places)}"
     :missing(_) => "n/a"
   }
 }

@@ -20,7 +20,7 @@ pub proof fn gains_only_build_up(figures: [Figure], early: Position, late: Posit
 // is its shares of the ones that it splits, and nothing else.
 pub proof fn parts_are_kept_apart(timeline: Timeline, span: PositionSpan) {
   spec figures = timeline.figures
-  claim if total(timeline, span) is :estimate(value, sources) {
+  claim if total(timeline, span) is :estimate(value, _, sources) {
     exact_part(sources, span) == figures.sum(figure => value_if_within(figure, span))
       and value - exact_part(sources, span) == figures.sum(figure => share_if_split(figure, span))
   }
