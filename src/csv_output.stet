@@ -3,13 +3,11 @@
 import csv
 import ./amounts { Places }
 import ./cells { Cell, value_if_within }
-import ./charts { Chart, Column }
+import ./charts { Chart }
+import ./columns { Column }
 import ./footnotes
 import ./input_errors { InputError }
 import ./labels
-import ./running_totals { RunningTotal, is_running_total_of }
-import ./series { Series }
-import ./spans { Span }
 
 pub fn write(chart: Chart) -> Text {
   var top = csv.Writer.for_people(',', line_ending: :lf)
@@ -24,11 +22,7 @@ pub fn write(chart: Chart) -> Text {
       "{period.first_day()}",
       "{period.last_day()}",
     ]
-    for column in chart.columns {
-      row.append(fields(column.series, period, column.cells[at]))
-      if column.running is some(running) { row.append(running_fields(chart, column, running, at)) }
-    }
-
+    for column in chart.columns { row.append(fields(chart, column, at)) }
     csv.add_exact_row(edit out, row, ',', line_ending: :lf)
   }
 
@@ -43,8 +37,8 @@ fn heading_row(chart: Chart) -> List<Text> {
     }
   }
 
-  row: List<Text> = [chart.calendar.name(), "first day", "last day"]
-    + chart.columns.flat_map(column => headings(column.series) + running_headings(column))
+  row: List<Text> =
+    [chart.calendar.name(), "first day", "last day"] + chart.columns.flat_map(headings)
   for at, heading in row {
     if row[..at].has(heading) {
       fail InputError {
@@ -56,80 +50,54 @@ fn heading_row(chart: Chart) -> List<Text> {
   row
 }
 
-spec fn width_of(series: Series) -> Int {
-  if series.kind is :total { 5 } else { 3 }
+spec fn is_declared_total(column: Column) -> Bool {
+  column.role is :declared and column.series.kind is :total
 }
 
-fn headings(series: Series) -> List<Text> {
-  claim result.size == width_of(series)
+spec fn width_of(column: Column) -> Int {
+  if is_declared_total(column) { 5 } else { 3 }
+}
 
-  name = series.name
+// Says whether the column's values are also shown as an exact part and an apportioned part.
+fn has_parts(column: Column) -> Bool { column.role is :declared and column.series.kind is :total }
+
+fn headings(column: Column) -> List<Text> {
+  claim result.size == width_of(column)
+
+  name = column.heading()
   var names: List<Text> = [name, "{name} status"]
-  if series.kind is :total {
+  if has_parts(column) {
     names.append(["{name} exact part", "{name} apportioned part"])
   }
 
   names + ["{name} note"]
 }
 
-fn fields(series: Series, period: Span, cell: Cell) -> List<Text> {
+fn fields(chart: Chart, column: Column, row: Int) -> List<Text> {
+  proved require chart.columns.has(column), 0 <= row < column.cells.size
+
   // The fields line up with the headings, and an empty cell never shows a number.
-  claim result.size == width_of(series)
+  spec cell = column.cells[row]
+  spec places = column.series.places
+  claim result.size == width_of(column)
   claim (result[1] == "estimate") == (cell is :estimate(_, _, _))
   claim (result[1] == "exact") == (cell is :exact(_))
-  claim result[0]
-    == if cell.value() is some(value) { amounts.plain(value, series.places) } else { "" }
+  claim result[0] == if cell.value() is some(value) { amounts.plain(value, places) } else { "" }
 
   // A total's exact part is its whole source periods, and the rest is shown as apportioned.
-  claim if series.kind is :total and cell.value() is some(value) {
+  claim if is_declared_total(column) and cell.value() is some(value) {
     exact = if cell is :estimate(_, span, sources) {
       sources.sum(figure => value_if_within(figure, span))
     } else {
       value
     }
 
-    result[2] == amounts.plain(exact, series.places)
-      and result[3] == amounts.plain(value - exact, series.places)
+    result[2] == amounts.plain(exact, places) and result[3] == amounts.plain(value - exact, places)
   }
 
-  places = series.places
-  var row = value_and_status(cell, places)
-  if series.kind is :total {
-    row.append(match cell {
-      :exact(value) => [amounts.plain(value, places), amounts.plain(0, places)]
-      :estimate(value, span, sources) => {
-        exact = cells.exact_part(sources, span)
-        [amounts.plain(exact, places), amounts.plain(value - exact, places)]
-      }
-      :missing(_) => ["", ""]
-    })
-  }
-
-  row + [footnotes.explain(series, period, cell) else ""]
-}
-
-fn running_headings(column: Column) -> List<Text> {
-  claim result.size == if column.running is none { 0 } else { 3 }
-
-  if column.running is none { return [] }
-  name = running_totals.heading(column.series)
-  [name, "{name} status", "{name} note"]
-}
-
-fn running_fields(chart: Chart, column: Column, running: RunningTotal, row: Int) -> List<Text> {
-  proved require is_running_total_of(running, column.series, chart.periods, column.cells)
-  proved require 0 <= row < running.cells.size
-
-  // The fields line up with the headings, and an empty cell never shows a number.
-  spec cell = running.cells[row]
-  claim result.size == 3
-  claim (result[1] == "estimate") == (cell is :estimate(_, _, _))
-  claim (result[1] == "exact") == (cell is :exact(_))
-  claim result[0]
-    == if cell.value() is some(value) { amounts.plain(value, column.series.places) } else { "" }
-
-  note = footnotes.explain_running(chart, column, running, row) else ""
-  value_and_status(running.cells[row], column.series.places) + [note]
+  var texts = value_and_status(column.cells[row], column.series.places)
+  if has_parts(column) { texts.append(parts(column.cells[row], column.series.places)) }
+  texts + [footnotes.explain(chart, column, row) else ""]
 }
 
 fn value_and_status(cell: Cell, places: Places) -> List<Text> {
@@ -137,5 +105,16 @@ fn value_and_status(cell: Cell, places: Places) -> List<Text> {
     :exact(value) => [amounts.plain(value, places), "exact"]
     :estimate(value, _, _) => [amounts.plain(value, places), "estimate"]
     :missing(_) => ["", "missing"]
+  }
+}
+
+fn parts(cell: Cell, places: Places) -> List<Text> {
+  match cell {
+    :exact(value) => [amounts.plain(value, places), amounts.plain(0, places)]
+    :estimate(value, span, sources) => {
+      exact = cells.exact_part(sources, span)
+      [amounts.plain(exact, places), amounts.plain(value - exact, places)]
+    }
+    :missing(_) => ["", ""]
   }
 }

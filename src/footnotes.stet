@@ -2,10 +2,10 @@
 import time
 import ./amounts
 import ./cells { Cell }
-import ./charts { Chart, Column }
+import ./charts { Chart }
+import ./columns { Column }
 import ./labels
 import ./positions { PositionSpan }
-import ./running_totals { RunningTotal, is_running_total_of }
 import ./series { Series }
 import ./spans { Boundary, Span }
 import ./timelines { Figure }
@@ -47,7 +47,42 @@ spec fn names_sources(note: [u8], series: Series, span: PositionSpan, sources: [
   }
 }
 
-pub fn explain(series: Series, period: Span, cell: Cell) -> Text? {
+pub fn explain(chart: Chart, column: Column, row: Int) -> Text? {
+  proved require chart.columns.has(column), 0 <= row < column.cells.size
+
+  // Every estimate and every empty cell has a note.
+  spec cell = column.cells[row]
+  claim (result is none) == (cell is :exact(_))
+
+  // An estimate's note names its sources. A running total's names just the first and the last,
+  // which are the only ones that it can split.
+  claim if cell is :estimate(_, span, sources) {
+    result is some(note) and match column.role {
+      :declared => names_sources(note, column.series, span, sources)
+      :running_total(_, _) => names_run(note, column.series, sources)
+    }
+  }
+
+  if column.role is :running_total(start, end) and row >= start {
+    return match column.cells[row] {
+      :exact(_) => none
+      :estimate(_, span, sources) => explain_sum(column.series, span, sources)
+      :missing(_) =>
+        "No value, since the total has none for {labels.write(chart.calendar, chart.periods[end])}."
+    }
+  }
+
+  explain_recast(column.series, chart.periods[row], column.cells[row])
+}
+
+// Above its start, a running total has the same note as its total.
+pub proof fn running_total_repeats_notes(chart: Chart, at: Int, row: Int) {
+  require 0 <= at < chart.columns.size
+  require chart.columns[at].role is :running_total(start, _) and 0 <= row < start
+  claim explain(chart, chart.columns[at], row) == explain(chart, chart.columns[at - 1], row)
+}
+
+fn explain_recast(series: Series, period: Span, cell: Cell) -> Text? {
   // Every estimate and every empty cell has a note.
   claim (result is none) == (cell is :exact(_))
 
@@ -131,36 +166,6 @@ fn explain_missing(series: Series, period: Span, days_covered: Int) -> Text {
   "No value, since the source covers only {days_covered} of the {span.days()} {days}."
 }
 
-pub fn explain_running(chart: Chart, column: Column, running: RunningTotal, row: Int) -> Text? {
-  proved require is_running_total_of(running, column.series, chart.periods, column.cells)
-  proved require 0 <= row < running.cells.size
-
-  // Every estimate and every empty cell has a note. Above the start, it's the total's.
-  claim (result is none) == (running.cells[row] is :exact(_))
-  claim if row < running.start {
-    result == explain(column.series, chart.periods[row], column.cells[row])
-  }
-
-  // An estimate's note names its first and last source, which are the only ones that it can split.
-  claim if running.cells[row] is :estimate(_, _, sources) {
-    result is some(note) and names_run(note, column.series, sources)
-  }
-
-  series = column.series
-  if row < running.start {
-    return explain(series, chart.periods[row], column.cells[row])
-  }
-
-  match running.cells[row] {
-    :exact(_) => none
-    :missing(_) => {
-      gap = labels.write(chart.calendar, chart.periods[running.end])
-      "No value, since the total has none for {gap}."
-    }
-    :estimate(_, span, sources) => explain_sum(series, span, sources)
-  }
-}
-
 // All the rows that end inside one figure share a note.
 fn explain_sum(series: Series, span: PositionSpan, sources: [Figure]) -> Text {
   claim names_run(result, series, sources)
@@ -198,8 +203,16 @@ fn name_all(series: Series, figures: [Figure]) -> Text {
   labels.describe_run(series.calendar, figures[0].period, figures[figures.size - 1].period)
 }
 
-// Says what a column is and how much of it is estimated. For a total, it accounts for the source.
-pub fn summarize(column: Column) -> Text {
+// Says what a column is and how much of it is estimated.
+pub fn summarize(chart: Chart, column: Column) -> Text {
+  match column.role {
+    :declared => summarize_declared(column)
+    :running_total(start, _) => summarize_running(chart, column, start)
+  }
+}
+
+// For a total, it also accounts for the source.
+fn summarize_declared(column: Column) -> Text {
   Series { name, kind, file, calendar, places, timeline, .. } = column.series
   summary = "{name}: {kind.name}s by {calendar.name()}, from {file}.{describe_schedule(column.series)} {count_estimates(column.cells)}"
   if kind is not :total { return summary }
@@ -212,14 +225,14 @@ pub fn summarize(column: Column) -> Text {
   "{summary} {sum}. Another {rest} falls on days with no value here, making the source's {amounts.grouped(source, places)}."
 }
 
-pub fn summarize_running(chart: Chart, series: Series, running: RunningTotal) -> Text {
-  start = if chart.periods.get(running.start) is some(period) {
+fn summarize_running(chart: Chart, column: Column, start_row: Int) -> Text {
+  start = if chart.periods.get(start_row) is some(period) {
     " from {labels.write(chart.calendar, period)}"
   } else {
     ", which has no value here"
   }
 
-  "{running_totals.heading(series)}: running total of {series.name}{start}. {count_estimates(running.cells)}"
+  "{column.heading()}: running total of {column.series.name}{start}. {count_estimates(column.cells)}"
 }
 
 fn count_estimates(shown: [Cell]) -> Text {

@@ -6,7 +6,16 @@ const weeks = "week,A\n2024-W01,700\n2024-W02,1400\n2024-W03,70\n2024-W04,7"
 
 fn note(kind: Kind, first: Str, last: Str, schedule: Schedule = :every_day) -> Text? {
   source = read_series(kind, weeks, schedule)
-  explain(source, dates(first, last), source.cell(dates(first, last)))
+  explain_recast(source, dates(first, last), source.cell(dates(first, last)))
+}
+
+// Returns the summary of a running total of `weeks`, and then each row's note.
+fn running_notes(periods: [Span], schedule: Schedule = :every_day) -> List<Text> {
+  all_series = [read_series(:total, weeks, schedule)]
+  chart = Chart(:ranges, periods, all_series, ["A"])
+  running = chart.columns[1]
+  [summarize(chart, running)]
+    + List.filled_by(periods.size, row => explain(chart, running, row) else "")
 }
 
 test "a total's note separates what's exact from what's apportioned" {
@@ -67,9 +76,12 @@ test "a row with no working day is empty, whatever the kind" {
 
 test "a total's summary accounts for all of its source" {
   series = read_series(:total, weeks)
-  expect summarize(Column { series, cells: [series.cell(dates("2024-01-01", "2024-01-28"))] })
+  expect summarize_declared(Column {
+    series,
+    cells: [series.cell(dates("2024-01-01", "2024-01-28"))],
+  })
     == "A: totals by week, from a.csv. Estimated: 0 of 1 value. The column adds up to 2,177, as the source does."
-  expect summarize(Column {
+  expect summarize_declared(Column {
     series,
     cells: [series.cell(dates("2024-01-01", "2024-01-08")), :missing(0)],
   })
@@ -79,17 +91,8 @@ test "a total's summary accounts for all of its source" {
 test "a summary writes both of its counts with commas" {
   series = read_series(:average, weeks)
   cell = series.cell(dates("2024-01-01", "2024-01-01"))
-  expect summarize(Column { series, cells: List.filled(1200, cell) })
+  expect summarize_declared(Column { series, cells: List.filled(1200, cell) })
     == "A: averages by week, from a.csv. Estimated: 1,200 of 1,200 values."
-}
-
-// Returns the summary of a running total of `weeks`, and then each row's note.
-fn running_notes(periods: [Span], schedule: Schedule = :every_day) -> List<Text> {
-  chart = Chart(:ranges, periods, [read_series(:total, weeks, schedule)], ["A"])
-  column = chart.columns[0]
-  running = column.running else panic("it was asked for")
-  [summarize_running(chart, column.series, running)]
-    + List.filled_by(periods.size, row => explain_running(chart, column, running, row) else "")
 }
 
 test "a running total's note names all of its sources, and those that it splits" {

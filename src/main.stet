@@ -5,7 +5,7 @@ import system
 import time { Date }
 import ./amounts { Places }
 import ./calendars { Calendar }
-import ./charts { Chart, has_no_estimate }
+import ./charts { Chart, declared_series, has_no_estimate, has_running_totals_for }
 import ./csv_output
 import ./declarations { find_series, is_declared }
 import ./holidays { Holidays }
@@ -127,7 +127,7 @@ spec fn has_right_schedule(series: Series, options: Options, holidays: [Holidays
 }
 
 spec fn has_right_rows(chart: Chart, options: Options) -> Bool {
-  all_series = chart.columns.map(column => column.series)
+  all_series = declared_series(chart.columns)
   window = Window { from: options.from, until: options.until }
   (every period in chart.periods { is_asked_for(period, options.to, window, all_series) })
     and every period: Span {
@@ -170,12 +170,10 @@ spec fn can_run(all_series: [Series], options: Options) -> Bool {
 fn make_chart(options: Options, all_series: [Series]) -> Chart {
   proved require can_run(all_series, options)
 
-  // There's a column for each series, in the same order.
+  // There's a column for each series, in the same order, and the running totals that were named.
   claim if succeeds {
-    result.columns.size == all_series.size and every at, column in result.columns {
-      column.series == all_series[at]
-        and (column.running is not none) == options.running.has(column.series.name)
-    }
+    declared_series(result.columns) == all_series
+      and has_running_totals_for(result.columns, options.running)
   }
 
   // Each row is one that the editor asked for, and none that has a value is left out.

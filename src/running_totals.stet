@@ -1,14 +1,11 @@
 // Adds a column of totals up from the top of the table.
 import ./cells { Cell, splits_any }
-import ./charts { is_filled_or_closed }
+import ./columns { Column, is_filled_or_closed }
 import ./positions { PositionSpan }
 import ./schedules { position_of }
 import ./series { Series }
 import ./spans { Span }
 import ./timelines { Figure, Timeline, touches }
-
-// It has a cell for each of the table's rows, and those in `start..end` have values.
-pub data RunningTotal { start: Int, end: Int, cells: List<Cell> }
 
 // The terms that the claims use. They call none of the code below.
 
@@ -33,21 +30,15 @@ spec fn is_marked_by_ends(cell: Cell, figures: [Figure], span: PositionSpan) -> 
   }
 }
 
-// The rows run from the first value up to the first row after it that lacks a figure.
-spec fn runs_to_first_gap(
-  running: RunningTotal,
-  series: Series,
-  periods: [Span],
-  totals: [Cell],
-) -> Bool {
-  start = running.start
-  end = running.end
+// The rows run from the total's first value up to the first row after it that lacks a figure.
+spec fn runs_to_first_gap(start: Int, end: Int, total: Column, periods: [Span]) -> Bool {
+  totals = total.cells
   0 <= start <= end <= totals.size
     and totals.size == periods.size
     and (every row in 0..start { totals[row] is :missing(_) })
     and (start == totals.size or totals[start] is not :missing(_))
-    and (every row in start..end { is_filled_or_closed(totals[row], series, periods[row]) })
-    and (end == totals.size or not is_filled_or_closed(totals[end], series, periods[end]))
+    and (every row in start..end { is_filled_or_closed(totals[row], total.series, periods[row]) })
+    and (end == totals.size or not is_filled_or_closed(totals[end], total.series, periods[end]))
 }
 
 spec fn is_sum_of(cell: Cell, series: Series, first: Span, last: Span, totals: [Cell]) -> Bool {
@@ -57,43 +48,42 @@ spec fn is_sum_of(cell: Cell, series: Series, first: Span, last: Span, totals: [
     and is_marked_by_ends(cell, series.timeline.figures, span)
 }
 
-pub spec fn is_running_total_of(
-  running: RunningTotal,
-  series: Series,
-  periods: [Span],
-  totals: [Cell],
-) -> Bool {
-  start = running.start
-  runs_to_first_gap(running, series, periods, totals)
-    and running.cells.size == totals.size
-    and every row, cell in running.cells {
-      if start <= row < running.end {
-        is_sum_of(cell, series, periods[start], periods[row], totals[start..row + 1])
-      } else {
-        cell is :missing(_)
-      }
+// Above its start, it has the total's own empty cells, so that it has their notes too.
+spec fn are_sums_of(sums: [Cell], start: Int, end: Int, total: Column, periods: [Span]) -> Bool {
+  sums.size == total.cells.size and every row, cell in sums {
+    if row < start {
+      cell == total.cells[row]
+    } else if row < end {
+      is_sum_of(cell, total.series, periods[start], periods[row], total.cells[start..row + 1])
+    } else {
+      cell is :missing(_)
     }
+  }
 }
 
-// It starts at the first of `totals` that has a value. It ends at a row that lacks a day's figure,
-// since going on would count that day as zero.
-pub fn RunningTotal.new(series: Series, periods: [Span], totals: [Cell]) -> RunningTotal {
-  from series
-  proved require totals.size == periods.size
-  claim is_running_total_of(result, series, periods, totals)
+pub spec fn is_running_total_of(running: Column, total: Column, periods: [Span]) -> Bool {
+  running.series == total.series
+    and running.role is :running_total(start, end)
+    and runs_to_first_gap(start, end, total, periods)
+    and are_sums_of(running.cells, start, end, total, periods)
+}
 
+// Returns the total, and then its running total. That starts at the total's first value, and ends
+// at a row that lacks a day's figure, since going on would count that day as zero.
+pub fn with_running_total(take total: Column, periods: [Span]) -> (Column, Column) {
+  from total
+  proved require total.cells.size == periods.size
+  claim result.0 == old total and is_running_total_of(result.1, result.0, periods)
+
+  series = total.series
+  totals = total.cells
   start = totals.find_where(cell => cell is not :missing(_)) else totals.size
-  var so_far = List.filled(totals.size, Cell.missing(0)), sum: i128 = 0, end = start
+  var so_far = copy totals[..start], sum: i128 = 0, end = start
+  so_far.grow_to(totals.size, Cell.missing(0))
   while end < totals.size {
-    invariant sum == totals[start..end].sum(total => total.value() else 0)
+    invariant sum == totals[start..end].sum(cell => cell.value() else 0)
     invariant every row in start..end { is_filled_or_closed(totals[row], series, periods[row]) }
-    invariant every row, cell in so_far {
-      if start <= row < end {
-        is_sum_of(cell, series, periods[start], periods[row], totals[start..row + 1])
-      } else {
-        cell is :missing(_)
-      }
-    }
+    invariant are_sums_of(so_far, start, end, total, periods)
 
     if totals[end].value() is some(value) {
       sum += value
@@ -105,10 +95,8 @@ pub fn RunningTotal.new(series: Series, periods: [Span], totals: [Cell]) -> Runn
     end += 1
   }
 
-  RunningTotal { start, end, cells: so_far }
+  (total, Column { series, cells: so_far, role: :running_total(start, end) })
 }
-
-pub fn heading(series: Series) -> Text { "{series.name} so far" }
 
 // Returns the series' days of the rows from `start` to `last`.
 fn span_of_rows(series: Series, periods: [Span], start: Int, last: Int) -> PositionSpan {

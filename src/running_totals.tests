@@ -1,17 +1,19 @@
 import ./helpers { dates, figure, monday_to_friday, numbered_days, read_series, series_of, span }
 
-fn add_up(series: Series, periods: [Span]) -> RunningTotal {
-  RunningTotal(series, periods, periods.map(period => series.cell(period)))
+fn add_up(series: Series, periods: [Span]) -> Column {
+  from series
+
+  with_running_total(Column.recast(series, periods), periods).1
 }
 
-fn values(running: RunningTotal) -> List<i128?> { running.cells.map(cell => cell.value()) }
+fn values(running: Column) -> List<i128?> { running.cells.map(cell => cell.value()) }
 
 test "it starts at the first value, and a loss takes it down" {
   series = series_of(:total, [figure(7, 14, 5), figure(14, 21, -8)])
-  expect add_up(series, [numbered_days(0, 8), numbered_days(8, 14), numbered_days(14, 21)]).start
-    == 1
+  expect add_up(series, [numbered_days(0, 8), numbered_days(8, 14), numbered_days(14, 21)]).role
+    is :running_total(1, _)
   expect add_up(series, [numbered_days(0, 7), numbered_days(7, 14), numbered_days(14, 21)])
-    == RunningTotal { start: 1, end: 3, cells: [:missing(0), :exact(5), :exact(-3)] }
+    == Column { series, cells: [:missing(0), :exact(5), :exact(-3)], role: :running_total(1, 3) }
 }
 
 test "it's exact again once a split period has been counted in full" {
@@ -37,12 +39,13 @@ test "it stays an estimate if its start splits a period" {
 test "it never counts a day with no figure as zero" {
   series = series_of(:total, [figure(0, 7, 1), figure(each(8, 14), 15, 2), figure(15, 21, 4)])
   running = add_up(series, [numbered_days(0, 7), numbered_days(7, 14), numbered_days(14, 21)])
-  expect running.end == 1 and values(running) == [1, none, none]
+  expect running.role == :running_total(0, 1) and values(running) == [1, none, none]
 }
 
 test "it's empty if the total has no value" {
-  expect add_up(series_of(:total, [figure(0, 3, 1)]), [numbered_days(0, 7)])
-    == RunningTotal { start: 1, end: 1, cells: [:missing(0)] }
+  series = series_of(:total, [figure(0, 3, 1)])
+  expect add_up(series, [numbered_days(0, 7)])
+    == Column { series, cells: [:missing(3)], role: :running_total(1, 1) }
 }
 
 test "a row with no working day repeats the cell above, once it has started" {

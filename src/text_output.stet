@@ -4,12 +4,11 @@ import unicode { Align }
 import unicode/wrapping
 import ./amounts { Places }
 import ./cells { Cell }
-import ./charts { Chart, Column }
+import ./charts { Chart }
+import ./columns { Column }
 import ./footnotes
 import ./input_errors { InputError }
 import ./labels
-import ./running_totals { RunningTotal, is_running_total_of }
-import ./spans { Span }
 
 const page_width = 80
 
@@ -30,14 +29,7 @@ fn Page.new(chart: Chart) -> Page {
   Page { headings: [chart.calendar.name()], rows }
 }
 
-fn Page.add_column(
-  edit self,
-  heading: Str,
-  shown: [Cell],
-  places: Places,
-  summary: Str,
-  notes: [Footnote],
-) {
+fn Page.add_column(edit self, column: Column, summary: Str, notes: [Footnote]) {
   var marks: List<Text> = List.filled(@rows.size, "")
   @notes.add("\n" + paragraph("", summary))
   for note in notes {
@@ -47,16 +39,19 @@ fn Page.add_column(
     @notes.add(paragraph("  [{@last_number}] ", "{@rows[note.first][0]}{through}: {note.text}"))
   }
 
-  @headings.append([heading, ""])
+  @headings.append([column.heading(), ""])
   @alignments.append([:right, :left])
-  for at, cell in shown { @rows[at].append([cell_text(cell, places), marks[at]]) }
+  for at, cell in column.cells {
+    @rows[at].append([cell_text(cell, column.series.places), marks[at]])
+  }
 }
 
 // A reader would take one of the declared columns for a running total.
 spec fn has_ambiguous_heading(chart: Chart) -> Bool {
   any column in chart.columns {
-    column.running is not none
-      and any other in chart.columns { other.series.name == running_totals.heading(column.series) }
+    column.role is not :declared and any other in chart.columns {
+      other.role is :declared and other.series.name == column.heading()
+    }
   }
 }
 
@@ -66,24 +61,13 @@ pub fn write(chart: Chart) -> Text {
   check_headings(chart)
   var page = Page(chart)
   for column in chart.columns {
-    series = column.series
-    notes = footnotes_of(column, chart.periods)
-    page.add_column(series.name, column.cells, series.places, footnotes.summarize(column), notes)
-    if column.running is some(running) {
-      page.add_column(
-        running_totals.heading(series),
-        running.cells,
-        series.places,
-        footnotes.summarize_running(chart, series, running),
-        running_footnotes_of(chart, column, running),
-      )
-    }
+    page.add_column(column, footnotes.summarize(chart, column), footnotes_of(chart, column))
   }
 
   page.rows.insert(0, page.headings)
   has_estimates = chart.columns.any(column => column.cells.any(cell => cell is :estimate(_, _, _)))
   key = if has_estimates { "~ marks an estimate." } else { "No value is an estimate." }
-  in_common = if chart.columns.size > 1 {
+  in_common = if chart.columns.count(column => column.role is :declared) > 1 {
     paragraph("", footnotes.list_shared(chart.shared_boundaries))
   } else {
     ""
@@ -93,10 +77,21 @@ pub fn write(chart: Chart) -> Text {
 }
 
 fn check_headings(chart: Chart) {
+  var declared = Set<Text>()
+  for done, column in chart.columns {
+    invariant every name: Text {
+      declared.has(name) == any other in chart.columns[..done] {
+        other.role is :declared and other.series.name == name
+      }
+    }
+
+    if column.role is :declared { declared.add(column.series.name) }
+  }
+
   for column in chart.columns {
-    if column.running is none { continue }
-    heading = running_totals.heading(column.series)
-    if chart.columns.any(other => other.series.name == heading) {
+    if column.role is :declared { continue }
+    heading = column.heading()
+    if declared.has(heading) {
       fail InputError {
         message: "the table would have two columns headed \"{heading}\", so rename the one in your file",
       }
@@ -134,34 +129,14 @@ spec fn are_notes_for(notes: [Footnote], shown: [Cell], explain: fn(Int) -> Text
     }
 }
 
-fn footnotes_of(column: Column, periods: [Span]) -> List<Footnote> {
-  claim are_notes_for(
-    result,
-    column.cells,
-    row => footnotes.explain(column.series, periods[row], column.cells[row]),
-  )
+fn footnotes_of(chart: Chart, column: Column) -> List<Footnote> {
+  proved require chart.columns.has(column)
+  claim are_notes_for(result, column.cells, row => footnotes.explain(chart, column, row))
 
   var notes = List<Footnote>()
-  for at, cell in column.cells {
-    text = footnotes.explain(column.series, periods[at], cell) else continue
-    add_note(edit notes, at, text)
-  }
-
-  notes
-}
-
-fn running_footnotes_of(chart: Chart, column: Column, running: RunningTotal) -> List<Footnote> {
-  proved require is_running_total_of(running, column.series, chart.periods, column.cells)
-  claim are_notes_for(
-    result,
-    running.cells,
-    row => footnotes.explain_running(chart, column, running, row),
-  )
-
-  var notes = List<Footnote>()
-  for at in 0..running.cells.size {
-    text = footnotes.explain_running(chart, column, running, at) else continue
-    add_note(edit notes, at, text)
+  for row in 0..column.cells.size {
+    text = footnotes.explain(chart, column, row) else continue
+    add_note(edit notes, row, text)
   }
 
   notes
