@@ -1,13 +1,13 @@
 #!/usr/bin/env python3
 """Runs the longest series and the largest number that the program can take."""
 import csv
-import os
-import subprocess
 from datetime import date
+
+from support.program import output_of, refusal_of
 
 
 def rows(*arguments):
-    output = subprocess.check_output([os.environ["PROGRAM"], *arguments, "--format", "csv"], text=True)
+    output = output_of(*arguments, "--format", "csv")
     return list(csv.reader(output.splitlines()[1:]))
 
 
@@ -54,6 +54,5 @@ assert int(months[-1][8]) == largest // 2 + largest * (len(days) - 1)
 with open("marked.csv", "w") as file:
     file.write("day,A,A status\n")
     file.writelines(f"{date.fromordinal(day)},1,{'estimate' if day == days[-1] else 'exact'}\n" for day in days)
-result = subprocess.run([os.environ["PROGRAM"], "marked.csv", "--total", "A"], capture_output=True, text=True)
-assert (result.returncode, result.stdout) == (1, ""), result.stderr
-assert f'line {len(days) + 1}: the figure for "A" is marked as an estimate' in result.stderr
+message = refusal_of("marked.csv", "--total", "A")
+assert f'line {len(days) + 1}: the figure for "A" is marked as an estimate' in message

@@ -3,47 +3,17 @@
 
 The model is written from the spec, with Python's own dates and exact fractions.
 """
-import csv
-import io
-import os
 import random
-import re
-import subprocess
 from bisect import bisect_left, bisect_right
-from collections import Counter, namedtuple
-from datetime import date, timedelta
+from collections import namedtuple
+from datetime import date
 from fractions import Fraction
 from itertools import groupby, zip_longest
 
-DAY = timedelta(1)
-
-
-def fiscal(first_month):
-    def label(day):
-        year = day.year - (day.month < first_month)
-        return f"{year}/{(year + 1) % 100:02}"
-
-    return label
-
-
-# Each calendar is a function from a day to the label of its period.
-CALENDARS = {
-    "day": str,
-    "week": lambda day: day.strftime("%G-W%V"),
-    "week starting Sunday": lambda day: str(day - DAY * (day.isoweekday() % 7)),
-    "week ending Friday": lambda day: str(day + DAY * ((5 - day.isoweekday()) % 7)),
-    "month": lambda day: day.strftime("%Y-%m"),
-    "quarter": lambda day: f"{day.year}-Q{(day.month + 2) // 3}",
-    "year": lambda day: str(day.year),
-    "year starting July": fiscal(7),
-    "year ending March": fiscal(4),
-}
-ALL_DAYS = [date(2016, 1, 1) + DAY * n for n in range(12 * 366)]
-PERIODS = {
-    name: {label: list(days) for label, days in groupby(ALL_DAYS, label_of)}
-    for name, label_of in CALENDARS.items()
-}
-
+from support.calendars import ALL_DAYS, CALENDARS, DAY, PERIODS, days_of, range_label
+from support.csv_safety import check_csv
+from support.program import output_of, read_rows, refusal_of, write_csv
+from support.seeds import seen, try_seeds
 
 # Its figures are (label, days, units), where a unit is the last of `places` decimal places.
 # They have only their working days, and `periods` has all of their days. `closed` is none for an
@@ -51,13 +21,6 @@ PERIODS = {
 Series = namedtuple("Series", "kind calendar places figures on_day ends periods closed left_out refusal")
 Closed = namedtuple("Closed", "weekend holiday_files options open_days")
 WEEKDAYS = ["Monday", "Tuesday", "Wednesday", "Thursday", "Friday", "Saturday", "Sunday"]
-
-# How often each kind of input and outcome came up, so that none is left out unnoticed.
-seen = Counter()
-
-
-def range_label(days):
-    return f"{days[0]}..{days[-1]}"
 
 
 def make_ranges(rng, count, gaps):
@@ -144,10 +107,8 @@ def make_series(rng, kind, decimals, closed):
     # The other column isn't declared, so neither its figures nor its places may show.
     other = rng.choice([1, 2])
     rows = rng.sample(rows, len(rows))
-    with open(f"{kind}.csv", "w", newline="") as file:
-        out = csv.writer(file)
-        out.writerow([calendar, kind][:other] + ["other"] + [calendar, kind][other:])
-        out.writerows(row[:other] + ["0.1234567"] + row[other:] for row in rows)
+    headings = [calendar, kind][:other] + ["other"] + [calendar, kind][other:]
+    write_csv(f"{kind}.csv", [headings] + [row[:other] + ["0.1234567"] + row[other:] for row in rows])
 
     kept = [amount for amount in amounts if working(closed, amount[1])]
     lines = [line for line, row in enumerate(rows, 2) if row[0] in lost]
@@ -265,31 +226,6 @@ def note_by_days(series, days, status):
     exact = f"Exact: {amount(sum(f[2] for f in whole))} for {name_of(series, whole)}. " if whole else ""
     parts = [f"{amount(part_of(f, days))} of the {amount(f[2])} for {with_days(f)}" for f in split]
     return f"{exact}Apportioned by days: {' and '.join(parts)}."
-
-
-def check_csv(output):
-    """Below the headings, a cell has only the quotes that it needs, and can't be run as a formula."""
-    stream = io.StringIO(output)
-    next(csv.reader(stream))
-    below = stream.read()
-    rows = list(csv.reader(io.StringIO(below)))
-
-    def quoted(cell):
-        return '"' + cell.replace('"', '""') + '"' if re.search('[,"\r\n]', cell) else cell
-
-    for line, row in zip_longest(below.splitlines(), rows):
-        assert line == ",".join(map(quoted, row)), line
-
-        # A spreadsheet that's set to another separator can start a cell inside one of ours.
-        for cell in row:
-            is_loss = re.fullmatch(r"-\d+(\.\d+)?", cell)
-            assert is_loss or not re.search(r"""^[\t\r\n]|(^|[,;\t\r\n])[ "]*[-+=@]""", cell), cell
-            seen.update({"loss in a CSV": bool(is_loss)})
-
-
-def days_of(row):
-    first, last = date.fromisoformat(row["first day"]), date.fromisoformat(row["last day"])
-    return [first + DAY * n for n in range((last - first).days + 1)]
 
 
 def units_of(text, series):
@@ -446,15 +382,15 @@ def check_running(series, heading, rows):
 
 def check_with_running(command, heading, columns, plain_rows):
     """--running adds three fields after the total's note, and changes no other."""
-    output = subprocess.check_output(command + ["--format", "csv"], text=True)
+    output = output_of(*command, "--format", "csv")
     check_csv(output)
-    rows = list(csv.DictReader(io.StringIO(output)))
+    rows = read_rows(output)
     fields = list(plain_rows[0])
     at = fields.index("total note") + 1
     assert list(rows[0]) == fields[:at] + ["total so far", "total so far status", "total so far note"] + fields[at:]
     assert [{field: row[field] for field in fields} for row in rows] == plain_rows
     summary = check_running(next(series for series in columns if series.kind == "total"), heading, rows)
-    check_text(subprocess.check_output(command, text=True), heading, columns, rows, summary)
+    check_text(output_of(*command), heading, columns, rows, summary)
 
 
 def check_text(text, heading, columns, rows, running_summary=None):
@@ -542,7 +478,7 @@ def check_case(rng, closed=None):
     heading, target, periods = choose_periods(rng, columns)
     is_listed = ".." in target
     first, last = choose_limit(rng, periods, 0), choose_limit(rng, periods, -1)
-    command = [os.environ["PROGRAM"]]
+    command = []
     is_default = target == "shared" and rng.random() < 0.5
     options = {"--to": None if is_default else target, "--decimals": decimals, "--from": first, "--until": last}
     for option, value in options.items():
@@ -554,17 +490,17 @@ def check_case(rng, closed=None):
 
     refusals = [series.refusal for series in columns if series.refusal]
     if refusals:
-        result = subprocess.run(command, capture_output=True, text=True)
+        message = refusal_of(*command)
         refusal = next((one for one in refusals if "has a total of" in one), refusals[0])
-        assert (result.returncode, result.stdout) == (1, "") and result.stderr.startswith(refusal), result.stderr
+        assert message.startswith(refusal), message
         seen["refused for closed days"] += 1
         return
 
     running_command = command + ["--running", "total"]
     can_run = "total" in kinds and all(above[-1] + DAY == below[0] for above, below in zip(periods, periods[1:]))
     if not can_run:
-        result = subprocess.run(running_command, capture_output=True, text=True)
-        assert (result.returncode, result.stdout) == (1, "") and "--running" in result.stderr, result.stderr
+        message = refusal_of(*running_command)
+        assert "--running" in message, message
         seen.update({"--running refused for a gap": "total" in kinds})
 
     periods = [days for days in periods if (first or date.min) <= days[0] and days[-1] <= (last or date.max)]
@@ -573,17 +509,17 @@ def check_case(rng, closed=None):
         for at, days in enumerate(periods)
         if any(expected(series, days)[0] != "missing" for series in columns)
     ]
-    result = subprocess.run(command + ["--format", "csv"], capture_output=True, text=True)
-    assert result.returncode == (0 if filled else 1), result.stderr
     if not filled:
+        refusal_of(*command, "--format", "csv")
         seen["refused"] += 1
         return
 
     seen.update({"--from": bool(first), "--until": bool(last)})
     seen.update({"no --to": is_default, "--to shared": target == "shared" and not is_default})
     seen.update({"listed rows": is_listed, "empty listed row": is_listed and filled[-1] < len(periods) - 1})
-    check_csv(result.stdout)
-    rows = list(csv.DictReader(io.StringIO(result.stdout)))
+    output = output_of(*command, "--format", "csv")
+    check_csv(output)
+    rows = read_rows(output)
     assert [days_of(row) for row in rows] == (periods if is_listed else periods[filled[0] : filled[-1] + 1])
     if target == "shared":
         seen.update({"shared by working days": 1 < len(by_working_days) == len(kinds)})
@@ -596,170 +532,18 @@ def check_case(rng, closed=None):
         check_column(series, rows)
         if series.kind == "total":
             check_sums(series, rows)
-    check_text(subprocess.check_output(command, text=True), heading, columns, rows)
+    check_text(output_of(*command), heading, columns, rows)
     if can_run:
         seen.update({"running total on listed rows": is_listed})
         check_with_running(running_command, heading, columns, rows)
 
 
-FIGURE_HEADINGS = ["A", "B", "A exact part", "A apportioned part", "B exact part", "A note", "AA"]
-STATUS_HEADINGS = [f"{heading} status" for heading in FIGURE_HEADINGS] + ["A status", "B status"] * 2
-NEAR_MISSES = ["a status", "A Status", "Astatus", "A  status", "A status 2", "'A status", "status"]
-ESTIMATES = ["estimate", "ESTIMATE", " Estimate ", "\testimate\u00a0"]
-OTHER_STATUSES = ["", "exact", "missing", "final", "estimated", "no estimate", "~"]
+def check_by_days(seed):
+    check_case(random.Random(seed))
 
 
-def make_marked_file(rng, names):
-    """Returns the rows of a file that has these columns of figures, among columns of words."""
-    headings = names + rng.choices(STATUS_HEADINGS + NEAR_MISSES, k=rng.randint(0, 6))
-    rng.shuffle(headings)
-    rows = [["month", *headings]]
-    for month in rng.sample(range(1, 7), 6):
-        words = ESTIMATES + OTHER_STATUSES if rng.random() < 0.5 else OTHER_STATUSES
-        figures = ["0", "-7", "1,200.5"] + ["", "NA", "n/a"] * (month > 3)
-        rows.append([f"2024-0{month}", *(rng.choice(figures if h in names else words) for h in headings)])
-    return rows
+def check_by_working_days(seed):
+    check_case(random.Random(f"working {seed}"), make_closed(random.Random(seed)))
 
 
-def marked_estimates(rows, declared):
-    """Returns the line and heading of each declared figure that this file marks as an estimate."""
-    return [
-        (line, heading)
-        for line, row in enumerate(rows[1:], 2)
-        for heading, figure in zip(rows[0], row)
-        if heading in declared and figure not in ["", "NA", "n/a"]
-        for other, status in zip(rows[0], row)
-        if other.endswith(" status") and status.strip().lower() == "estimate"
-        if heading in [other[: -len(" status")] + part for part in ["", " exact part", " apportioned part"]]
-    ]
-
-
-def run_on(files, options):
-    for name, rows in files.items():
-        with open(name, "w", newline="", encoding="utf-8") as file:
-            csv.writer(file).writerows(rows)
-    result = subprocess.run([os.environ["PROGRAM"], *files, *options], capture_output=True, text=True)
-    return result.returncode, result.stdout, result.stderr
-
-
-def check_statuses(rng):
-    """A run is refused if a declared figure is marked as an estimate. Otherwise no status matters."""
-    names = rng.sample(FIGURE_HEADINGS, 6)
-    files, declared = {}, []
-    for file, own in [("one.csv", names[:3]), ("two.csv", names[3:])][: rng.randint(1, 2)]:
-        files[file] = make_marked_file(rng, own)
-        declared += own[: rng.randint(1, 3)]
-    rng.shuffle(declared)
-    options = [word for name in declared for word in [rng.choice(["--total", "--average", "--snapshot"]), name]]
-    options += ["--to", rng.choice(["shared", "week", "quarter"]), "--format", rng.choice(["text", "csv"])]
-    options += rng.choice([[], ["--until", "2024-03-31"], ["--from", "2024-02-01"]])
-    got = run_on(files, options)
-
-    marked = [(file, *place) for file, rows in files.items() for place in marked_estimates(rows, declared)]
-    if marked:
-        file, line, heading = marked[0]
-        problem = f'the figure for "{heading}" is marked as an estimate, so use the original figures'
-        assert got == (1, "", f"recast: {file}, line {line}: {problem}\n"), (got, files, options)
-        seen.update({"estimate in a part": heading.endswith(" part"), "estimate in a later file": file == "two.csv"})
-        return
-
-    bare = {
-        file: [[cell for heading, cell in zip(rows[0], row) if heading in ["month", *declared]] for row in rows]
-        for file, rows in files.items()
-    }
-    assert got == run_on(bare, options), (got, files, options)
-    has_word = any(cell in ESTIMATES for rows in files.values() for row in rows for cell in row)
-    seen.update({"estimate ignored": has_word and got[0] == 0})
-
-
-def check_round_trip(rng):
-    """Whatever a series is called, its CSV has no formula, and no estimate in it can be read back."""
-    pieces = ["A", "5", "%", "+", "-", "-5", "=", "@", "'", '"', ",", ";", " ", "\n", " status", " exact part"]
-    name = "".join(rng.choices(pieces, k=rng.randint(0, 4))).strip()
-    kind = rng.choice(["total", "average", "snapshot"])
-    years = [["year", name], ["2023", "100"], ["2024", "1200"], ["2026", "-1200.5"]]
-    running = [f"--running={name}"] if kind == "total" and rng.random() < 0.5 else []
-    options = [f"--{kind}={name}", *running, "--to", "quarter", "--format", "csv"]
-    code, output, _ = run_on({"=years;@.csv": years}, options)
-    assert code == 0, name
-    check_csv(output)
-    rows = list(csv.reader(io.StringIO(output)))
-    for column in [3, 5, 6] + [8] * len(running) if kind == "total" else [3]:
-        code, output, message = run_on({"quarters.csv": rows}, [f"--{kind}={rows[0][column].strip()}"])
-        assert (code, output) == (1, "") and "is marked as an estimate" in message, rows[0]
-    seen.update({"running total read back": bool(running)})
-    seen.update({"blank heading": name == "", "status escaped alone": rows[0][4] != f"{rows[0][3]} status"})
-
-
-def make_typed_file(rng, calendar, labels):
-    """Returns a file with a row for each label and notes typed by hand, and the line of the first
-    quoted cell that has a row in it, if any. The figures are 1, 2, 4 and so on."""
-    other = rng.choice([name for name in ["day", "week", "month", "quarter"] if name != calendar])
-    foreign = CALENDARS[other](date(2016, 1, 4))
-    newline = rng.choice(["\n", "\r\n"])
-
-    def first_cell(label):
-        if calendar == "month" and rng.random() < 0.3:
-            label = date.fromisoformat(f"{label}-01").strftime("%B %Y")
-        return rng.choice(["", "", " ", "\t", "\u00a0"]) + rng.choice([str, str.lower])(label) + rng.choice(["", " "])
-
-    def note():
-        label = rng.choice(labels)
-        near_misses = ["", "a, b", label, f"{label} and, so", f"see {label},", f",{label},", f"{foreign},", f'""{label}"",']
-        lines = [rng.choice(near_misses + [f"{label},"]), *rng.choices(near_misses, k=rng.randint(0, 2))]
-        return rng.choice(["", "HR", '""""', '"' + newline.join(lines) + '"'])
-
-    # A stray quote opens a cell in one row, and another closes it in any column of a later row.
-    opens, closes = sorted(rng.sample(range(len(labels)), 2)) if rng.random() < 0.5 else (-1, -1)
-    text, start = f'{calendar},"Note{newline}{labels[0]}, on",A,Source{newline}', None
-    for at, label in enumerate(labels):
-        cells = [first_cell(label), note(), str(2**at), note()]
-        ditto = rng.choice([1, 3])
-        if at == opens:
-            cells[ditto:] = ['"', *[cell if cell.isdigit() else "" for cell in cells[ditto + 1 :]]]
-            start = (text + ",".join(cells[:ditto])).count("\n") + 1
-        elif opens < at < closes:
-            cells[1::2] = ["", "HR"]
-        elif at == closes:
-            cells[1 : ditto + 1] = [*[cell if cell.isdigit() else "" for cell in cells[1:ditto]], '"']
-        text += ",".join(cells) + newline * rng.choice([1, 1, 1, 2])
-    return text, start
-
-
-def check_typed_file(rng):
-    """Every row of figures or holidays counts, unless the run is refused for the quote that hid one."""
-    calendar = rng.choice([*CALENDARS, "period"])
-    periods = list(PERIODS["month" if calendar == "period" else calendar].items())[1 : rng.randint(3, 7)]
-    text, start = make_typed_file(rng, calendar, [range_label(d) if calendar == "period" else p for p, d in periods])
-    with open("typed.csv", "w", newline="", encoding="utf-8") as file:
-        file.write(text)
-
-    span = range_label(ALL_DAYS)
-    open_days = len(ALL_DAYS) - sum(len(days) for _, days in periods)
-    as_figures = run_on({}, ["typed.csv", "--total", "A", "--format", "csv"])
-    options = ["--total", "A", "--working-days", "A", "--weekend", "none", "--holidays", "typed.csv", "--to", "year"]
-    as_holidays = run_on({"all.csv": [["period", "A"], [span, "1"]]}, [*options, "--format", "csv"])
-    seen.update({"row in a quoted cell": bool(start), "cells of several lines accepted": not start})
-    if start:
-        for code, output, message in [as_figures, as_holidays]:
-            assert (code, output) == (1, ""), (text, output)
-            assert message.startswith(f"recast: typed.csv, line {start}: a quote "), (text, message)
-        return
-
-    assert (as_figures[0], as_holidays[0]) == (0, 0), (text, as_figures, as_holidays)
-    rows = list(csv.DictReader(io.StringIO(as_figures[1])))
-    assert [(days_of(row), row["A"]) for row in rows] == [(d, str(2**at)) for at, (_, d) in enumerate(periods)], text
-    assert f"(1 over {open_days} working days)" in as_holidays[1], (text, as_holidays)
-
-
-for seed in range(400):
-    try:
-        check_case(random.Random(seed))
-        check_case(random.Random(f"working {seed}"), make_closed(random.Random(seed)))
-        check_statuses(random.Random(seed))
-        check_round_trip(random.Random(seed))
-        check_typed_file(random.Random(seed))
-    except AssertionError:
-        print(f"failed with seed {seed}")
-        raise
-assert min(seen.values()) >= 5, seen
+try_seeds(check_by_days, check_by_working_days)
