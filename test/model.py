@@ -6,6 +6,7 @@ The model is written from the spec, with Python's own dates and exact fractions.
 import random
 from bisect import bisect_left, bisect_right
 from collections import namedtuple
+from dataclasses import dataclass
 from datetime import date
 from fractions import Fraction
 from itertools import groupby, zip_longest
@@ -15,12 +16,26 @@ from support.csv_safety import check_csv
 from support.program import output_of, read_rows, refusal_of, write_csv
 from support.seeds import seen, try_seeds
 
-# Its figures are (label, days, units), where a unit is the last of `places` decimal places.
-# They have only their working days, and `periods` has all of their days. `closed` is none for an
-# ordinary column. `refusal` is the start of the message, if the column can't be used.
-Series = namedtuple("Series", "kind calendar places figures on_day ends periods closed left_out refusal")
+# A number as its file has it: `units` count the last of its own `places`.
+Amount = namedtuple("Amount", "label days units places")
+
+# A file's declared column. Its amounts are in date order, and `lines` finds a label's line.
+Source = namedtuple("Source", "kind calendar amounts lines closed")
+
+# `days` are just its working days, and `units` count its series' last decimal place.
+Figure = namedtuple("Figure", "label days units")
+
+# A column is headed by its kind. `on_day` finds a day's figure, `ends` has each figure's last working
+# day, and `periods` has all of each figure's days. `closed` is None for an ordinary column.
+Series = namedtuple("Series", "kind calendar places figures on_day ends periods closed left_out")
+
+# `options` are the arguments that close those days.
 Closed = namedtuple("Closed", "weekend holiday_files options open_days")
 WEEKDAYS = ["Monday", "Tuesday", "Wednesday", "Thursday", "Friday", "Saturday", "Sunday"]
+
+# `value` is unrounded, `allowance` is how far rounding may move it, and its note has all of `names`.
+Cell = namedtuple("Cell", "status value allowance names")
+MISSING = Cell("missing", None, 0, [])
 
 
 def make_ranges(rng, count, gaps):
@@ -79,51 +94,79 @@ def make_closed(rng):
     return Closed(weekend, files, [word for pair in options for word in pair], set(open_days))
 
 
-def make_series(rng, kind, decimals, closed):
-    """Writes a file, whose column is headed by its kind."""
-    calendar = rng.choice([*CALENDARS, "period"])
+def choose_source_periods(rng, calendar):
+    """Returns the label and the days of each of a file's periods."""
     if calendar == "period":
-        chosen = [(range_label(days), days) for days in make_ranges(rng, rng.randint(1, 30), 0)]
-    else:
-        start = date(2018, 1, 1) + DAY * rng.randrange(400)
-        end = start + DAY * rng.randrange(400, 2600)
-        chosen = [(label, days) for label, days in PERIODS[calendar].items() if start <= days[0] <= end]
+        return [(range_label(days), days) for days in make_ranges(rng, rng.randint(1, 30), 0)]
+    start = date(2018, 1, 1) + DAY * rng.randrange(400)
+    end = start + DAY * rng.randrange(400, 2600)
+    return [(label, days) for label, days in PERIODS[calendar].items() if start <= days[0] <= end]
+
+
+def make_amounts(rng, kind, periods, closed):
+    """Returns the amounts of a column, and the rows that have them, among some that have none."""
     gaps = rng.choice([0, 0, 0.05])
     size = rng.choice([5, 10**6, 10**20])
     choices_of_places = rng.choice([[0], [2], [0, 1, 2, 3]])
-    amounts, rows, lost = [], [], set()
     may_lose = closed and rng.random() < 0.3
-    for at, (label, days) in enumerate(chosen):
+    amounts, rows = [], []
+    for at, (label, days) in enumerate(periods):
         if at == 0 or rng.random() >= gaps:
             units, places = rng.randint(-size // 4, size), rng.choice(choices_of_places)
-            if kind == "total" and not working(closed, days):
-                units = units if may_lose else 0
-                lost |= {label} if units else set()
-            amounts.append((label, days, units, places))
+            if kind == "total" and not working(closed, days) and not may_lose:
+                units = 0
+            amounts.append(Amount(label, days, units, places))
             rows.append([label, written(units, places, rng.choice(["", ","]))])
         elif rng.random() < 0.5:
             rows.append([label, rng.choice(["", "NA", "n/a"])])
+    return amounts, rows
+
+
+def make_source(rng, kind, closed):
+    """Writes a file, which is named for its kind."""
+    calendar = rng.choice([*CALENDARS, "period"])
+    amounts, rows = make_amounts(rng, kind, choose_source_periods(rng, calendar), closed)
 
     # The other column isn't declared, so neither its figures nor its places may show.
     other = rng.choice([1, 2])
     rows = rng.sample(rows, len(rows))
     headings = [calendar, kind][:other] + ["other"] + [calendar, kind][other:]
     write_csv(f"{kind}.csv", [headings] + [row[:other] + ["0.1234567"] + row[other:] for row in rows])
+    lines = {label: line for line, (label, _) in enumerate(rows, 2)}
+    return Source(kind, calendar, amounts, lines, closed)
 
-    kept = [amount for amount in amounts if working(closed, amount[1])]
-    lines = [line for line, row in enumerate(rows, 2) if row[0] in lost]
-    if lines or not kept:
-        refusal = f', line {lines[0]}: "total" has a total of' if lines else f': "{kind}" has no figures'
-        return Series(kind, calendar, 0, [], {}, [], [], closed, 0, f"recast: {kind}.csv{refusal}")
 
-    used = {places for _, _, _, places in kept}
+def expected_refusal(sources):
+    """Returns how the message starts, or None if every column can be used."""
+    for source in sources:
+        lost = [a for a in source.amounts if a.units and not working(source.closed, a.days)]
+        if source.kind == "total" and lost:
+            line = min(source.lines[amount.label] for amount in lost)
+            return f'recast: total.csv, line {line}: "total" has a total of'
+    for source in sources:
+        if not any(working(source.closed, amount.days) for amount in source.amounts):
+            return f'recast: {source.kind}.csv: "{source.kind}" has no figures'
+    return None
+
+
+def series_of(source, decimals):
+    kept = [amount for amount in source.amounts if working(source.closed, amount.days)]
+    used = {amount.places for amount in kept}
     finest = max(decimals, *used)
-    seen.update({"period file": calendar == "period", "mixed places": len(used) > 1})
+    seen.update({"period file": source.calendar == "period", "mixed places": len(used) > 1})
     seen.update({"places added": decimals > max(used), "places kept": 0 < decimals < max(used)})
-    figures = [(label, working(closed, days), units * 10 ** (finest - places)) for label, days, units, places in kept]
-    on_day = {day: f for f in figures for day in f[1]}
-    ends, periods = [own[-1] for _, own, _ in figures], [days for _, days, _, _ in kept]
-    return Series(kind, calendar, finest, figures, on_day, ends, periods, closed, len(amounts) - len(kept), None)
+    figures = [Figure(a.label, working(source.closed, a.days), a.units * 10 ** (finest - a.places)) for a in kept]
+    return Series(
+        kind=source.kind,
+        calendar=source.calendar,
+        places=finest,
+        figures=figures,
+        on_day={day: figure for figure in figures for day in figure.days},
+        ends=[figure.days[-1] for figure in figures],
+        periods=[amount.days for amount in kept],
+        closed=source.closed,
+        left_out=len(source.amounts) - len(kept),
+    )
 
 
 def days_after(series, first, last):
@@ -131,31 +174,30 @@ def days_after(series, first, last):
     return len(working(series.closed, ALL_DAYS[bisect_right(ALL_DAYS, first) : bisect_right(ALL_DAYS, last)]))
 
 
-def expected(series, days):
-    """Returns a cell's status, its unrounded value, its rounding allowance, and what its note names."""
+def expected_cell(series, days):
     kind, figures, on_day = series.kind, series.figures, series.on_day
     days = working(series.closed, days)
     if not days:
-        return "missing", None, 0, []
+        return MISSING
     if kind == "snapshot":
-        before = [(own[-1], units) for _, own, units in figures[: bisect_right(series.ends, days[-1])][-1:]]
-        after = [(own[-1], units) for _, own, units in figures[bisect_left(series.ends, days[-1]) :][:1]]
+        before = [(f.days[-1], f.units) for f in figures[: bisect_right(series.ends, days[-1])][-1:]]
+        after = [(f.days[-1], f.units) for f in figures[bisect_left(series.ends, days[-1]) :][:1]]
         if not before or not after:
-            return "missing", None, 0, []
+            return MISSING
         (early, first), (late, second) = before[-1], after[0]
         if early == late:
-            return "exact", first, 0, []
+            return Cell("exact", first, 0, [])
         value = first + (second - first) * Fraction(days_after(series, early, days[-1]), days_after(series, early, late))
-        return "estimate", value, Fraction(1, 2), [str(early), str(late)]
+        return Cell("estimate", value, Fraction(1, 2), [str(early), str(late)])
 
     if any(day not in on_day for day in days):
-        return "missing", None, 0, []
+        return MISSING
     used = [on_day[day] for day in days]
-    split = {label for label, own, _ in used if own[0] < days[0] or own[-1] > days[-1]}
+    split = {figure.label for figure in used if figure.days[0] < days[0] or figure.days[-1] > days[-1]}
     status = "estimate" if split else "exact"
     if kind == "average":
-        return status, Fraction(sum(units for _, _, units in used), len(days)), Fraction(1, 2), split
-    return status, sum(Fraction(units, len(own)) for _, own, units in used), 1 if split else 0, split
+        return Cell(status, Fraction(sum(figure.units for figure in used), len(days)), Fraction(1, 2), split)
+    return Cell(status, sum(Fraction(figure.units, len(figure.days)) for figure in used), 1 if split else 0, split)
 
 
 def rounded(fraction):
@@ -165,9 +207,9 @@ def rounded(fraction):
 
 def part_of(figure, days):
     """Returns how much of a total falls on these days. It's the running sum that is rounded."""
-    _, own, units = figure
-    before, through = bisect_left(own, days[0]), bisect_right(own, days[-1])
-    return rounded(Fraction(units * through, len(own))) - rounded(Fraction(units * before, len(own)))
+    per_day = Fraction(figure.units, len(figure.days))
+    before, through = bisect_left(figure.days, days[0]), bisect_right(figure.days, days[-1])
+    return rounded(per_day * through) - rounded(per_day * before)
 
 
 def sources_of(series, days):
@@ -175,7 +217,7 @@ def sources_of(series, days):
 
 
 def name_of(series, figures):
-    first, last = figures[0][0], figures[-1][0]
+    first, last = figures[0].label, figures[-1].label
     labels = first if first == last else f"{first} to {last}"
     if not series.calendar.startswith("week "):
         return labels
@@ -195,7 +237,7 @@ def note_by_days(series, days, status):
         return written(units, series.places, ",")
 
     def with_days(figure):
-        own = figure[1]
+        own = figure.days
         return f"{name_of(series, [figure])} ({len(set(own) & set(days))} of {len(own)} days)"
 
     if status == "exact":
@@ -208,12 +250,12 @@ def note_by_days(series, days, status):
             return "No value, since the source has no figures for these days."
         return f"No value, since the source covers only {covered} of the {len(days)} days."
     if series.kind == "snapshot":
-        after = next(at for at, (_, own, _) in enumerate(series.figures) if own[-1] > days[-1])
-        readings = [f"{own[-1]} ({amount(units)})" for _, own, units in series.figures[after - 1 : after + 1]]
+        after = next(at for at, figure in enumerate(series.figures) if figure.days[-1] > days[-1])
+        readings = [f"{f.days[-1]} ({amount(f.units)})" for f in series.figures[after - 1 : after + 1]]
         return f"Interpolated by days between the readings on {' and '.join(readings)}."
 
     used = sources_of(series, days)
-    split = [figure for figure in used if figure[1][0] < days[0] or figure[1][-1] > days[-1]]
+    split = [figure for figure in used if figure.days[0] < days[0] or figure.days[-1] > days[-1]]
     whole = [figure for figure in used if figure not in split]
     if series.kind == "average":
         if len(used) == 1:
@@ -221,10 +263,10 @@ def note_by_days(series, days, status):
         unchanged = " or ".join(map(with_days, split))
         return f"Weighted by days from {name_of(series, used)}, assuming no change within {unchanged}."
     if len(used) == 1:
-        _, own, units = used[0]
-        return f"Apportioned by days from {name_of(series, used)} ({amount(units)} over {len(own)} days)."
-    exact = f"Exact: {amount(sum(f[2] for f in whole))} for {name_of(series, whole)}. " if whole else ""
-    parts = [f"{amount(part_of(f, days))} of the {amount(f[2])} for {with_days(f)}" for f in split]
+        (only,) = used
+        return f"Apportioned by days from {name_of(series, used)} ({amount(only.units)} over {len(only.days)} days)."
+    exact = f"Exact: {amount(sum(f.units for f in whole))} for {name_of(series, whole)}. " if whole else ""
+    parts = [f"{amount(part_of(f, days))} of the {amount(f.units)} for {with_days(f)}" for f in split]
     return f"{exact}Apportioned by days: {' and '.join(parts)}."
 
 
@@ -238,7 +280,7 @@ def check_column(series, rows):
     for row in rows:
         days = working(series.closed, days_of(row))
         seen.update({"row with no working day": not days})
-        status, value, allowance, names = expected(series, days)
+        status, value, allowance, names = expected_cell(series, days)
         assert row[f"{kind} status"] == status, row
         assert (row[f"{kind} note"] == "") == (status == "exact"), row
         assert all(name in row[f"{kind} note"] for name in names), row
@@ -250,7 +292,7 @@ def check_column(series, rows):
         parts = [part_of(f, days) for f in sources_of(series, days)] if kind == "total" else [rounded(value)]
         assert units_of(row[kind], series) == sum(parts), row
         if kind == "total":
-            whole = sum(units for _, own, units in figures if days[0] <= own[0] and own[-1] <= days[-1])
+            whole = sum(f.units for f in figures if days[0] <= f.days[0] and f.days[-1] <= days[-1])
             assert units_of(row["total exact part"], series) == whole, row
             assert units_of(row["total apportioned part"], series) == units_of(row[kind], series) - whole, row
 
@@ -258,8 +300,8 @@ def check_column(series, rows):
 def check_sums(series, rows):
     """Between any two dates that both tables have as boundaries, the totals agree to the unit."""
     figures = series.figures
-    starts = {str(own[0]): at for at, (_, own, _) in enumerate(figures)}
-    ends = {str(own[-1]): at for at, (_, own, _) in enumerate(figures)}
+    starts = {str(figure.days[0]): at for at, figure in enumerate(figures)}
+    ends = {str(figure.days[-1]): at for at, figure in enumerate(figures)}
     first, running, next_day = None, 0, None
     for row in rows:
         days = days_of(row)
@@ -276,7 +318,7 @@ def check_sums(series, rows):
         if first is not None:
             running += units_of(row["total"], series)
             if str(days[-1]) in ends:
-                assert running == sum(f[2] for f in figures[first : ends[str(days[-1])] + 1]), row
+                assert running == sum(f.units for f in figures[first : ends[str(days[-1])] + 1]), row
                 first = None
 
 
@@ -302,11 +344,11 @@ def expected_summary(series, rows):
     rest = sum(
         part_of(figure, list(run))
         for figure in series.figures
-        for is_shown, run in groupby(figure[1], lambda day: day in shown_days)
+        for is_shown, run in groupby(figure.days, lambda day: day in shown_days)
         if not is_shown
     )
     shown, left, source = (
-        written(units, series.places, ",") for units in (sum(values), rest, sum(f[2] for f in series.figures))
+        written(units, series.places, ",") for units in (sum(values), rest, sum(f.units for f in series.figures))
     )
     seen["total shown in part" if rest else "total shown in full"] += 1
     summary += f" The column adds up to {shown}"
@@ -324,11 +366,19 @@ def expected_boundaries(columns):
     return f"The series share {count}, at the start of {', '.join(listed)}."
 
 
+@dataclass
+class Counted:
+    """How many of a figure's days are in a running total."""
+
+    figure: Figure
+    days: int = 0
+
+
 def note_so_far(series, counted):
-    """`counted` says how many of each figure's days are in the running total, in date order."""
-    split = [figure for figure, count in counted if count < len(figure[1])]
+    """`counted` has a Counted for each figure in the running total, in date order."""
+    split = [one.figure for one in counted if one.days < len(one.figure.days)]
     parts = " and ".join(
-        f"{name_of(series, [f])} ({written(f[2], series.places, ',')} over {len(f[1])} days)" for f in split
+        f"{name_of(series, [f])} ({written(f.units, series.places, ',')} over {len(f.days)} days)" for f in split
     )
     seen.update({"running total split at both ends": len(split) == 2})
     if not split:
@@ -336,7 +386,7 @@ def note_so_far(series, counted):
     if len(counted) == 1:
         note = f"Apportioned by days from {parts}."
     else:
-        run = name_of(series, [counted[0][0], counted[-1][0]])
+        run = name_of(series, [counted[0].figure, counted[-1].figure])
         note = f"Summed from {run}, counting only part of {parts}, apportioned by days."
     return note.replace("days", "working days") if series.closed else note
 
@@ -362,13 +412,13 @@ def check_running(series, heading, rows):
             assert cell == ["", "missing", f"No value, since the total has none for {gap}."], row
         else:
             for day in days:
-                if not counted or counted[-1][0] is not series.on_day[day]:
-                    counted.append([series.on_day[day], 0])
-                counted[-1][1] += 1
+                if not counted or counted[-1].figure is not series.on_day[day]:
+                    counted.append(Counted(series.on_day[day]))
+                counted[-1].days += 1
             total += units_of(row["total"], series)
             note = note_so_far(series, counted)
             assert cell == [written(total, series.places), "estimate" if note else "exact", note], row
-            assert note or total == sum(figure[2] for figure, _ in counted), row
+            assert note or total == sum(one.figure.units for one in counted), row
             seen.update({"exact running total beside an estimate": not note and row["total status"] == "estimate"})
             seen.update({"estimated running total beside an exact one": bool(note) and row["total status"] == "exact"})
         above = cell
@@ -393,31 +443,33 @@ def check_with_running(command, heading, columns, plain_rows):
     check_text(output_of(*command), heading, columns, rows, summary)
 
 
-def check_text(text, heading, columns, rows, running_summary=None):
+def check_text(text, row_heading, columns, rows, running_summary=None):
     """The text has the CSV's values, a ~ on each estimate, and beside each cell its own note's number."""
     has_estimates = any(row[f"{series.kind} status"] == "estimate" for row in rows for series in columns)
     key = ["~ marks an estimate." if has_estimates else "No value is an estimate."]
     blocks = [key + [expected_boundaries(columns)] * (len(columns) > 1)]
-    lines = [[heading]] + [[row[heading]] for row in rows]
+    lines = [[row_heading]] + [[row[row_heading]] for row in rows]
     number, shown_columns = 0, []
     for series in columns:
         shown_columns.append((series, series.kind, expected_summary(series, rows)))
         if running_summary and series.kind == "total":
             shown_columns.append((series, "total so far", running_summary))
-    for series, kind, summary in shown_columns:
-        lines[0].append(kind)
+    for series, heading, summary in shown_columns:
+        lines[0].append(heading)
         blocks.append([summary])
+        lines_left = iter(lines[1:])
 
         # Neighboring cells with the same note share it.
-        for note, run in groupby(zip(rows, lines[1:]), lambda pair: pair[0][f"{kind} note"]):
+        for note, run in groupby(rows, lambda row: row[f"{heading} note"]):
             run = list(run)
             if note:
                 number += 1
-                through = f" to {run[-1][0][heading]}" if len(run) > 1 else ""
-                blocks[-1].append(f"[{number}] {run[0][0][heading]}{through}: {note}")
-            for row, line in run:
-                shown = written(units_of(row[kind], series), series.places, ",") if row[kind] else "n/a"
-                line.append("~" + shown if row[f"{kind} status"] == "estimate" else shown)
+                through = f" to {run[-1][row_heading]}" if len(run) > 1 else ""
+                blocks[-1].append(f"[{number}] {run[0][row_heading]}{through}: {note}")
+            for row in run:
+                line = next(lines_left)
+                shown = written(units_of(row[heading], series), series.places, ",") if row[heading] else "n/a"
+                line.append("~" + shown if row[f"{heading} status"] == "estimate" else shown)
                 line += [f"[{number}]"] if note else []
 
     table, *below = text.split("\n\n")
@@ -447,7 +499,7 @@ def shared_cuts(columns):
 
 
 def shared_periods(columns):
-    cuts = shared_cuts(columns)
+    cuts = shared_cuts(columns) if columns else []
     return [[a + DAY * n for n in range(1, (b - a).days + 1)] for a, b in zip(cuts, cuts[1:])]
 
 
@@ -474,7 +526,9 @@ def check_case(rng, closed=None):
     kinds = rng.sample(["total", "average", "snapshot"], rng.randint(1, 3))
     decimals = rng.choice([0, 0, 1, 5])
     by_working_days = rng.sample(kinds, rng.randint(1, len(kinds))) if closed else []
-    columns = [make_series(rng, kind, decimals, closed if kind in by_working_days else None) for kind in kinds]
+    sources = [make_source(rng, kind, closed if kind in by_working_days else None) for kind in kinds]
+    refusal = expected_refusal(sources)
+    columns = [] if refusal else [series_of(source, decimals) for source in sources]
     heading, target, periods = choose_periods(rng, columns)
     is_listed = ".." in target
     first, last = choose_limit(rng, periods, 0), choose_limit(rng, periods, -1)
@@ -488,10 +542,8 @@ def check_case(rng, closed=None):
         command += [f"--{kind}", kind] + ["--working-days", kind] * (kind in by_working_days)
     command += closed.options if closed else []
 
-    refusals = [series.refusal for series in columns if series.refusal]
-    if refusals:
+    if refusal:
         message = refusal_of(*command)
-        refusal = next((one for one in refusals if "has a total of" in one), refusals[0])
         assert message.startswith(refusal), message
         seen["refused for closed days"] += 1
         return
@@ -507,7 +559,7 @@ def check_case(rng, closed=None):
     filled = [
         at
         for at, days in enumerate(periods)
-        if any(expected(series, days)[0] != "missing" for series in columns)
+        if any(expected_cell(series, days).status != "missing" for series in columns)
     ]
     if not filled:
         refusal_of(*command, "--format", "csv")
