@@ -33,6 +33,13 @@ Series = namedtuple("Series", "kind calendar places figures on_day ends periods 
 Closed = namedtuple("Closed", "weekend holiday_files options open_days")
 WEEKDAYS = ["Monday", "Tuesday", "Wednesday", "Thursday", "Friday", "Saturday", "Sunday"]
 
+# `heading` is that of the rows, `to` is what to give --to, and `periods` are all that could be rows.
+Target = namedtuple("Target", "heading to periods")
+
+# One run. `refusal` is how its message starts if a column can't be used, and then it has no `columns`.
+# `first` and `last` are --from and --until, or None.
+Case = namedtuple("Case", "arguments refusal columns target first last")
+
 # `value` is unrounded, `allowance` is how far rounding may move it, and its note has all of `names`.
 Cell = namedtuple("Cell", "status value allowance names")
 MISSING = Cell("missing", None, 0, [])
@@ -430,17 +437,19 @@ def check_running(series, heading, rows):
     return f"{summary} Estimated: {estimates:,} of {values:,} value{'s' * (values != 1)}."
 
 
-def check_with_running(command, heading, columns, plain_rows):
+def check_with_running(case, plain_rows):
     """--running adds three fields after the total's note, and changes no other."""
-    output = output_of(*command, "--format", "csv")
+    seen.update({"running total on listed rows": is_listed(case.target)})
+    arguments = [*case.arguments, "--running", "total"]
+    output = output_of(*arguments, "--format", "csv")
     check_csv(output)
     rows = read_rows(output)
     fields = list(plain_rows[0])
     at = fields.index("total note") + 1
     assert list(rows[0]) == fields[:at] + ["total so far", "total so far status", "total so far note"] + fields[at:]
     assert [{field: row[field] for field in fields} for row in rows] == plain_rows
-    summary = check_running(next(series for series in columns if series.kind == "total"), heading, rows)
-    check_text(output_of(*command), heading, columns, rows, summary)
+    summary = check_running(total_of(case), case.target.heading, rows)
+    check_text(output_of(*arguments), case.target.heading, case.columns, rows, summary)
 
 
 def check_text(text, row_heading, columns, rows, running_summary=None):
@@ -503,17 +512,6 @@ def shared_periods(columns):
     return [[a + DAY * n for n in range(1, (b - a).days + 1)] for a, b in zip(cuts, cuts[1:])]
 
 
-def choose_periods(rng, columns):
-    """Returns the heading of the rows, what to give --to, and every period that could be a row."""
-    target = rng.choice([*CALENDARS, "shared", "shared", "listed", "listed"])
-    if target == "shared":
-        return "period", target, shared_periods(columns)
-    if target == "listed":
-        periods = make_ranges(rng, rng.randint(1, 30), rng.choice([0, 0.3]))
-        return "period", ",".join(map(range_label, periods)), periods
-    return target, target, list(PERIODS[target].values())
-
-
 def choose_limit(rng, periods, edge):
     """Returns none, or a date that's on one period's edge or a day to either side of it."""
     near = [days for days in periods if 2018 <= days[edge].year <= 2023]
@@ -522,80 +520,129 @@ def choose_limit(rng, periods, edge):
     return rng.choice(near)[edge] + DAY * rng.randint(-1, 1)
 
 
-def check_case(rng, closed=None):
+def choose_target(rng, columns):
+    to = rng.choice([*CALENDARS, "shared", "shared", "listed", "listed"])
+    if to == "shared":
+        return Target("period", to, shared_periods(columns))
+    if to == "listed":
+        periods = make_ranges(rng, rng.randint(1, 30), rng.choice([0, 0.3]))
+        return Target("period", ",".join(map(range_label, periods)), periods)
+    return Target(to, to, list(PERIODS[to].values()))
+
+
+def make_case(rng, closed=None):
+    """Writes up to three files. With `closed`, at least one of their columns is by working days."""
     kinds = rng.sample(["total", "average", "snapshot"], rng.randint(1, 3))
     decimals = rng.choice([0, 0, 1, 5])
     by_working_days = rng.sample(kinds, rng.randint(1, len(kinds))) if closed else []
     sources = [make_source(rng, kind, closed if kind in by_working_days else None) for kind in kinds]
     refusal = expected_refusal(sources)
     columns = [] if refusal else [series_of(source, decimals) for source in sources]
-    heading, target, periods = choose_periods(rng, columns)
-    is_listed = ".." in target
-    first, last = choose_limit(rng, periods, 0), choose_limit(rng, periods, -1)
-    command = []
-    is_default = target == "shared" and rng.random() < 0.5
-    options = {"--to": None if is_default else target, "--decimals": decimals, "--from": first, "--until": last}
-    for option, value in options.items():
-        command += [option, str(value)] if value else []
-    command += [f"{kind}.csv" for kind in sorted(kinds)]
+    target = choose_target(rng, columns)
+    first, last = choose_limit(rng, target.periods, 0), choose_limit(rng, target.periods, -1)
+
+    to = None if target.to == "shared" and rng.random() < 0.5 else target.to
+    arguments = []
+    for option, value in {"--to": to, "--decimals": decimals, "--from": first, "--until": last}.items():
+        arguments += [option, str(value)] if value else []
+    arguments += [f"{kind}.csv" for kind in sorted(kinds)]
     for kind in kinds:
-        command += [f"--{kind}", kind] + ["--working-days", kind] * (kind in by_working_days)
-    command += closed.options if closed else []
+        arguments += [f"--{kind}", kind] + ["--working-days", kind] * (kind in by_working_days)
+    arguments += closed.options if closed else []
+    return Case(arguments, refusal, columns, target, first, last)
 
-    if refusal:
-        message = refusal_of(*command)
-        assert message.startswith(refusal), message
-        seen["refused for closed days"] += 1
-        return
 
-    running_command = command + ["--running", "total"]
-    can_run = "total" in kinds and all(above[-1] + DAY == below[0] for above, below in zip(periods, periods[1:]))
-    if not can_run:
-        message = refusal_of(*running_command)
-        assert "--running" in message, message
-        seen.update({"--running refused for a gap": "total" in kinds})
-
-    periods = [days for days in periods if (first or date.min) <= days[0] and days[-1] <= (last or date.max)]
+def expected_periods(case):
+    """Returns the period of each of the table's rows. There are none if no cell would have a value."""
+    first, last = case.first or date.min, case.last or date.max
+    periods = [days for days in case.target.periods if first <= days[0] and days[-1] <= last]
     filled = [
         at
         for at, days in enumerate(periods)
-        if any(expected_cell(series, days).status != "missing" for series in columns)
+        if any(expected_cell(series, days).status != "missing" for series in case.columns)
     ]
     if not filled:
-        refusal_of(*command, "--format", "csv")
-        seen["refused"] += 1
-        return
+        return []
+    seen.update({"empty listed row": is_listed(case.target) and filled[-1] < len(periods) - 1})
+    return periods if is_listed(case.target) else periods[filled[0] : filled[-1] + 1]
 
-    seen.update({"--from": bool(first), "--until": bool(last)})
-    seen.update({"no --to": is_default, "--to shared": target == "shared" and not is_default})
-    seen.update({"listed rows": is_listed, "empty listed row": is_listed and filled[-1] < len(periods) - 1})
-    output = output_of(*command, "--format", "csv")
+
+def is_listed(target):
+    return ".." in target.to
+
+
+def total_of(case):
+    return next((series for series in case.columns if series.kind == "total"), None)
+
+
+def allows_running(case):
+    periods = case.target.periods
+    has_gap = any(above[-1] + DAY != below[0] for above, below in zip(periods, periods[1:]))
+    return total_of(case) is not None and not has_gap
+
+
+def check_rows(case, rows, periods):
+    heading = case.target.heading
+    assert [days_of(row) for row in rows] == periods
+    for row, days in zip(rows, periods):
+        assert row[heading] == (range_label(days) if heading == "period" else CALENDARS[heading](days[0]))
+    if case.target.to == "shared":
+        assert all(row[f"{series.kind} status"] != "estimate" for row in rows for series in case.columns)
+
+
+def count_options(case):
+    is_shared, has_to = case.target.to == "shared", "--to" in case.arguments
+    by_working_days = sum(bool(series.closed) for series in case.columns)
+    seen.update({"--from": bool(case.first), "--until": bool(case.last), "listed rows": is_listed(case.target)})
+    seen.update({"no --to": not has_to, "--to shared": is_shared and has_to})
+    seen.update({"shared by working days": is_shared and 1 < by_working_days == len(case.columns)})
+    seen.update({"shared with an ordinary column": is_shared and 0 < by_working_days < len(case.columns)})
+
+
+def check_table(case, periods):
+    """Checks the table in both formats, and returns the CSV's rows."""
+    output = output_of(*case.arguments, "--format", "csv")
     check_csv(output)
     rows = read_rows(output)
-    assert [days_of(row) for row in rows] == (periods if is_listed else periods[filled[0] : filled[-1] + 1])
-    if target == "shared":
-        seen.update({"shared by working days": 1 < len(by_working_days) == len(kinds)})
-        seen.update({"shared with an ordinary column": 0 < len(by_working_days) < len(kinds)})
-        assert all(row[f"{kind} status"] != "estimate" for row in rows for kind in kinds)
-    for row in rows:
-        days = days_of(row)
-        assert row[heading] == (range_label(days) if heading == "period" else CALENDARS[heading](days[0]))
-    for series in columns:
+    check_rows(case, rows, periods)
+    for series in case.columns:
         check_column(series, rows)
         if series.kind == "total":
             check_sums(series, rows)
-    check_text(output_of(*command), heading, columns, rows)
-    if can_run:
-        seen.update({"running total on listed rows": is_listed})
-        check_with_running(running_command, heading, columns, rows)
+    check_text(output_of(*case.arguments), case.target.heading, case.columns, rows)
+    return rows
+
+
+def check_case(case):
+    if case.refusal:
+        message = refusal_of(*case.arguments)
+        assert message.startswith(case.refusal), message
+        seen["refused for closed days"] += 1
+        return
+
+    if not allows_running(case):
+        message = refusal_of(*case.arguments, "--running", "total")
+        assert "--running" in message, message
+        seen.update({"--running refused for a gap": total_of(case) is not None})
+
+    periods = expected_periods(case)
+    if not periods:
+        refusal_of(*case.arguments, "--format", "csv")
+        seen["refused"] += 1
+        return
+
+    count_options(case)
+    rows = check_table(case, periods)
+    if allows_running(case):
+        check_with_running(case, rows)
 
 
 def check_by_days(seed):
-    check_case(random.Random(seed))
+    check_case(make_case(random.Random(seed)))
 
 
 def check_by_working_days(seed):
-    check_case(random.Random(f"working {seed}"), make_closed(random.Random(seed)))
+    check_case(make_case(random.Random(f"working {seed}"), make_closed(random.Random(seed))))
 
 
 try_seeds(check_by_days, check_by_working_days)
