@@ -175,6 +175,16 @@ pub fn Calendar.periods_over(self, span: Span) -> List<Span> {
       is_period_of(self, period) and share_a_day(period, span) and period.end <= day
     }
 
+    // Each period that has a day before `day` in the span has been found.
+    invariant every period: Span {
+      if is_period_of(self, period)
+          and span.start < period.end
+          and period.start < min(day, span.end)
+          and day > span.start {
+        periods.has(period)
+      }
+    }
+
     // A day is only skipped before the calendar's first turn or after its last, so no gap opens.
     invariant if periods.last() is some(last) {
       last.end == day or never_turns(self, last.end + 1, end_of_time + 1)
