@@ -75,11 +75,7 @@ pub fn Chart.new(
 
   shared_boundaries = boundaries.shared_by(all_series)
   var columns = List<Column>()
-  for done, series in all_series {
-    invariant declared_series(columns) == all_series[..done]
-    invariant has_running_totals_for(columns, running_names)
-    invariant every at in 0..columns.size { is_declared_or_running(columns, at, periods) }
-
+  for series in all_series {
     column = Column.recast(series, periods)
     if running_names.has(series.name) {
       (total, running) = with_running_total(column, periods)

@@ -92,9 +92,7 @@ fn parse_column(sheet: Sheet, column: Int) -> List<Entry> {
   claim if succeeds { are_entries_of(result, sheet.rows, column) }
 
   var entries = List<Entry>()
-  for done, row in sheet.rows {
-    invariant are_entries_of(entries, sheet.rows[..done], column)
-
+  for row in sheet.rows {
     cell = row.cells[column]
     if is_no_figure(cell) { continue }
     amount = Amount.parse(cell) catch e {

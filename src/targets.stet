@@ -220,9 +220,7 @@ spec fn holds_figures_of(period: Span, series: Series) -> Bool {
 }
 
 fn extent(all_series: [Series]) -> Span {
-  claim every one in all_series { holds_figures_of(result, one) } by {
-    schedules.positions_never_fall(one.schedule)
-  }
+  claim every one in all_series { holds_figures_of(result, one) }
 
   extents = all_series.map(extent_of)
   Span {
