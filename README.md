@@ -1,10 +1,15 @@
 # recast
 
-Puts weekly, monthly and fiscal-year figures onto shared periods for a chart. It spreads a figure by
-days only where it must, marks each cell that it estimated, and says in a footnote from what.
+You have one series by week, another by month and a third by fiscal year, and you want them on one
+chart. recast puts them onto the periods that you choose. It spreads a figure by days only where it
+must, marks each cell that it estimated, and says in a footnote what the estimate came from.
 
-Build it with `stet release -o out/recast`, and then:
+## A first table
 
+The folder examples/ has weekly visits, monthly waiting times and staff counts, and a budget for
+years that start in July. From the top of this project, build recast and put them all onto quarters:
+
+    stet release -o out/recast
     out/recast examples/visits.csv examples/service.csv examples/budget.csv \
       --total Visits --average Wait --snapshot Staff --total Budget \
       --to quarter --from 2023-07-01
@@ -18,17 +23,65 @@ quarter   Visits       Wait    Staff      Budget
 
 ~ marks an estimate.
 The series share 1 boundary, at the start of 2024-07-01.
-...
+
+Visits: totals by week, from examples/visits.csv. Estimated: 2 of 4 values. The
+column adds up to 220,795. Another 6,133 falls on days with no value here,
+making the source's 226,928.
+  [1] 2023-Q3: Exact: 44,100 for 2023-W27 to 2023-W38. Apportioned by days:
+      1,037 of the 3,628 for 2023-W26 (2 of 7 days) and 3,247 of the 3,788 for
+      2023-W39 (6 of 7 days).
   [2] 2023-Q4: Exact: 56,592 for 2023-W40 to 2023-W52. Apportioned by days: 541
       of the 3,788 for 2023-W39 (1 of 7 days).
-...
+
+Wait: averages by month, from examples/service.csv. Estimated: 0 of 4 values.
+
+Staff: snapshots by month, from examples/service.csv. Estimated: 0 of 4 values.
+
+Budget: totals by year starting July, from examples/budget.csv. Estimated: 4 of
+4 values. The column adds up to 1,200,000. Another 1,150,000 falls on days with
+no value here, making the source's 2,350,000.
   [3] 2023-Q3 to 2024-Q2: Apportioned by days from 2023/24 (1,200,000 over 366
       days).
 ```
 
+Name your files, and then declare each column that you want by its heading and its kind:
+
+- A `--total` is added up. A figure that straddles a boundary is shared out by days.
+- An `--average` is weighted by days.
+- A `--snapshot` is the level on its period's last day, and is never summed. A cell is the level on
+  its own last day. If that falls between two readings, it's interpolated by days, however far apart
+  they are.
+
+A cell is `n/a` if a total or an average lacks any of its days, or a snapshot lacks a reading on one
+side.
+
+## Choosing the rows and the format
+
+- `--to` takes any heading from the table under "Your files", such as `month` or
+  `year-starting-july`. It also takes ranges of your own, as in
+  `2024-01-01..2024-03-15,2024-03-16..2024-06-30`.
+- With no `--to`, the rows run between the boundaries that all the series share, so nothing is
+  estimated. Such a row needs a shared boundary at both ends, for a snapshot too. With two or more
+  series, the text output lists those boundaries, or just three if there are more than six.
+- `--from DATE` and `--until DATE` keep only the periods that lie wholly within those dates.
+- Values are rounded to their source's decimal places. `--decimals 2` shows at least two. That goes
+  for an average too, and rounding doesn't make it an estimate: 1 for January and 2 for February
+  average to an exact 1.
+- `--format csv` is for a charting program. Beside each value are its status (`exact`, `estimate` or
+  `missing`) and its footnote. A total also has its exact part, which is its whole source periods,
+  and its apportioned part. Below the headings, a cell is quoted only if it has a comma, a quote or
+  a line break, and none can run as a formula. For example:
+
+      out/recast examples/service.csv examples/budget.csv --snapshot Staff --total Budget --format csv
+
+If you repeat `--to`, `--from`, `--until`, `--decimals` or `--format`, the last one counts.
+
+recast exits with 1 if the figures or declarations can't make a table, 2 for a wrong option or an
+unreadable file, and 3 if it couldn't write the output.
+
 ## Your files
 
-Each is a UTF-8 CSV with commas. The first column's heading says what its periods are.
+Each file is a UTF-8 CSV with commas. The first column's heading says what its periods are.
 
 | Heading | Periods look like |
 |-|-|
@@ -46,40 +99,7 @@ publisher meant otherwise, so where a year is named for its start, as in Japan, 
 
 Numbers look like `-1234.5` or `"1,234.5"`, with up to 30 digits. Decimal commas aren't read:
 `"1,759"` is always 1759, and `"1,5"` is refused. An empty cell, `NA` or `n/a` means that there's no
-figure. Declare each column that you want by its heading:
-
-- `--total`: figures are added, and one that straddles a boundary is shared out by days.
-- `--average`: figures are weighted by days.
-- `--snapshot`: each figure is the level on its period's last day. A cell is the level on its own
-  last day, interpolated by days if that falls between two readings, however far apart they are.
-
-A figure that its own file marks as an estimate would come out as exact, so the run is refused,
-whatever `--to`, `--from` and `--until` say. Use the original figures instead. The mark is the word
-`estimate`, with any capitals or spaces around it, on the figure's row and in a status column:
-
-| If you declare | Its status columns are |
-|-|-|
-| `Budget` | any headed exactly `Budget status` |
-| `Budget exact part` or `Budget apportioned part` | any with that heading and ` status`, and any headed `Budget status` |
-| `+5%` | any headed `+5% status`, or `'+5% status` with the apostrophe that recast's CSV adds |
-
-Any other status is ignored, and so is `estimate` beside a cell with no figure, in another file or
-for a column that you didn't declare. So a column of recast's CSV that has no estimate can be read
-back. **Once a status column is removed or renamed, its estimates can't be told from exact
-figures.**
-
-In a CSV, a ditto mark (a lone `"`) opens a quoted cell, and the next one closes it, which would
-hide the rows that start between them. So below the headings, **a quoted cell of several lines is
-refused if any line after its first starts with a period and then a comma.** The period is one that
-the file's first column would read. That goes for holidays too, and for a column that you didn't
-declare, whatever `--from` and `--until` say. The message names the line where the cell starts.
-Remove the ditto marks, or write each as `""""`. If it's a real note, reword that line.
-
-Other cells of several lines are accepted. So ditto marks can still hide a row whose period is
-mistyped or missing, and a quote in the row of headings can hide any row.
-
-A cell is `n/a` if a total or an average lacks any of its days, or a snapshot lacks a reading on one
-side.
+figure.
 
 **A file can't show these mistakes, so they come out as exact, with no warning:**
 
@@ -90,28 +110,6 @@ side.
 - A file that's cut short is read as it stands, so its last 1234 can become 12.
 - An average that's read back from recast's own CSV keeps its rounding, so what's 0.66 from the
   original figures can come back as 1.00, even with `--decimals 2`. Use the original figures.
-
-## Your chart's periods
-
-- `--to` takes a heading from the table above, such as `month` or `year-starting-july`, or ranges of
-  your own, as in `2024-01-01..2024-03-15,2024-03-16..2024-06-30`.
-- With no `--to`, the rows run between the boundaries that all the series share, so nothing is
-  estimated. Such a row needs a shared boundary at both ends, for a snapshot too. With two or more
-  series, the text output lists those boundaries.
-- `--from DATE` and `--until DATE` keep only the periods that lie wholly within those dates.
-- Values are rounded to their source's decimal places. `--decimals 2` shows at least two. That goes
-  for an average too, and rounding doesn't make it an estimate: 1 for January and 2 for February
-  average to an exact 1.
-- `--format csv` is for a charting program. Beside each value are its status (`exact`, `estimate` or
-  `missing`) and its footnote, and for a total, its exact and apportioned parts. Below the headings,
-  a cell is quoted only if it has a comma, a quote or a line break, and none can run as a formula.
-
-      out/recast examples/service.csv examples/budget.csv --snapshot Staff --total Budget --format csv
-
-If you repeat `--to`, `--from`, `--until`, `--decimals` or `--format`, the last one counts.
-
-It exits with 1 if the figures or declarations can't make a table, 2 for a wrong option or an
-unreadable file, and 3 if it couldn't write the output.
 
 ## Working days
 
@@ -148,7 +146,7 @@ source's 960.
 ```
 
 June starts on a Saturday, so all of 2024-W22's hearings are May's, and June is exact. By ordinary
-days, it would get 29 of them and be ~489. In such a column:
+days, it would get 29 of them and be ~489. In a working-day column, these rules apply:
 
 - A total is shared out by working days, and an average is weighted by them. A closed day needs no
   figure, but a working day does.
@@ -205,94 +203,69 @@ The run exits with 1 if `--running` names anything but a declared total, names o
 with `--to` ranges that leave any day between them. It does too, in text as in CSV, if you also
 declare a column that's headed `COLUMN so far`.
 
-## How sure it is
+## Two kinds of file that are refused
 
-**Proved,** for every table that's made, once the text of your options and files has been read. For
-a working-day column, read "working day" for "day" wherever a cell or a figure is concerned.
+### Figures that are already estimates
 
-Columns and rows:
+A figure that its own file marks as an estimate would come out as exact, so the run is refused,
+whatever `--to`, `--from` and `--until` say. Use the original figures instead. The mark is the word
+`estimate`, with any capitals or spaces around it, on the figure's row and in a status column:
 
-- Each column is the one that you declared, and is recast as the kind that you declared. Its figures
-  are that column's numbers with no digit lost, whatever their decimal places, and no others. Only
-  those with no working day are left out, and any total among those is zero.
-- None of those numbers is marked as an estimate in a status column of its own file.
-- Just the columns that you named go by working days, which are the days that are in none of your
-  `--weekend` options and none of your holidays files. The other columns count every day.
-- Each row is a period that you asked for, within `--from` and `--until`, and none that has a value
-  is left out. Rows are in order and never overlap, and only your own ranges can leave a gap. A
-  calendar's rows are whole days, weeks, months, quarters or years.
-- Every shared boundary is found, and none splits a source period. When the rows run between them,
-  nothing is estimated.
+| If you declare | Its status columns are |
+|-|-|
+| `Budget` | any headed exactly `Budget status` |
+| `Budget exact part` or `Budget apportioned part` | any with that heading and ` status`, and any headed `Budget status` |
+| `+5%` | any headed `+5% status`, or `'+5% status` with the apostrophe that recast's CSV adds |
 
-The cells of the columns that you declared, with or without `--running`:
+Any other status is ignored, and so is `estimate` beside a cell with no figure, in another file or
+for a column that you didn't declare. So a column of recast's CSV that has no estimate can be read
+back. **Once a status column is removed or renamed, its estimates can't be told from exact
+figures.**
 
-- Each cell is for its own row's period.
-- A row of closed days is empty, and adding closed days to a row's ends doesn't change its cell.
-- In any other row, a total or an average has a value just when every day has a figure. That value
-  is an estimate just when the row splits a source period. No day has two figures.
-- Take any rows of a total that follow on with no gap and lack no figure. If their start and their
-  end split no source period, they add up exactly to the source over those dates.
-- If no figure is negative, a column of totals never adds up to more than its source.
-- An estimated total's exact part is its whole source periods, and the rest comes only from split
-  ones. Its share of each is the true share by days, give or take 1 in the last digit shown.
-- An average is the day-weighted mean, rounded to the last digit shown. It's never below the lowest
-  of its figures or above the highest.
-- A snapshot is the reading on the cell's last day if there is one. Otherwise it's an estimate on
-  the straight line between the readings on either side, rounded, or is empty if one side has none.
+### Ditto marks
 
-Running totals:
+In a CSV, a ditto mark (a lone `"`) opens a quoted cell, and the next one closes it, which would
+hide the rows that start between them. So below the headings, **a quoted cell of several lines is
+refused if any line after its first starts with a period and then a comma.** The period is one that
+the file's first column would read. That goes for holidays too, and for a column that you didn't
+declare, whatever `--from` and `--until` say. The message names the line where the cell starts.
+Remove the ditto marks, or write each as `""""`. If it's a real note, reword that line.
 
-- Just the totals that you named have one, and only in a table with no gap between its rows.
-- It's the sum of its total's values, from the first one down to its own row. It's empty above that
-  first value, and from any later row that lacks a figure to the foot of the table. So it never
-  counts a day with no figure as zero.
-- From one value to the next, it changes by exactly the lower row's own value. A row with no working
-  day repeats the value and status above.
-- It's an estimate just when its start or its row's end splits a source period. When it's exact,
-  it's the sum of the source's own figures.
+Other cells of several lines are accepted, and so is any quoted heading. So ditto marks can still
+hide a row whose period is mistyped or missing, and a quote in the row of headings can hide any row.
 
-**Proved of the pieces of the output,** though putting them on the page is only tested:
+## What is proved, and what is only tested
 
-- A cell shows its own value. An estimate's text begins with `~`, and its CSV status is `estimate`.
-  An empty cell has no number.
-- In a CSV, a total's two parts are in their own fields. No two columns have the same heading, since
-  every run checks that, and is refused if they would.
-- In text, each cell that isn't exact is under just one footnote, which is its own. No running total
-  has a declared column's heading, since every run checks that, and is refused just when one would.
-- An estimate's footnote names each source period that it splits, and both ends of a range that
-  covers the rest, as in `2023-W40 to 2023-W52`. A snapshot's gives the dates of both readings. A
-  running total's names its first and last source period, the only ones that it can split.
-- Above its first value, a running total has the same note as its total.
+These rules are **proved** for every table that's made, once the text of your options and files has
+been read. For a working-day column, read "working day" for "day".
 
-**Only tested:**
+- Each column has the numbers that you declared, with no digit lost and none that its file marks as
+  an estimate. Only a figure with no working day is left out, and never a total other than zero.
+- The rows are the periods that you asked for, in order and without overlap, and none that has a
+  value is left out. With no `--to`, nothing is estimated.
+- Rows of a total that have no gap and lack no figure add up exactly to their source, if their start
+  and their end split no source period. A share of a split period is its true share by days, give or
+  take 1 in the last digit shown.
+- An average is the day-weighted mean, and a snapshot is a reading or lies on the line between two.
+  Both are rounded to the last digit shown.
+- In a declared column, a value is an estimate just when its row splits a source period, or for a
+  snapshot, ends between two readings. Its footnote names the split periods, or those readings.
+- No day is counted twice, and a day with no figure is never counted as zero. Adding closed days to
+  a row's ends doesn't change a working-day column's cell.
+- A running total is the sum of its total's values so far. It's an estimate just when its start or
+  its row's end splits a source period.
 
-- Reading text: the options and their defaults, a file's rows, the holidays, a calendar's name, a
-  period's label and a number, which cells mean "no figure", and the apostrophes that a CSV adds to
-  headings. The proofs take what those give as right.
-- That a quoted cell below the headings can't hide a line that starts with a period and a comma.
-- That valid files and declarations are accepted, and the messages for those that aren't, such as
-  which estimate's line is named.
-- That a figure with no working day is checked and counted before it's left out.
-- That a column has no more decimal places than `--decimals` and the figures that it keeps call for.
-- That a CSV's note fields hold their cells' footnotes, that it has only the quotes that it needs
-  below its headings, and that no cell can run as a formula.
-- Everything else that a footnote says: its amounts and days, which periods it calls exact and which
-  apportioned, and why a cell is empty.
-- The other lines under a text table: the one that says whether any value is an estimate, the list
-  of shared boundaries, and each column's summary, with its sums and a running total's starting row.
-- Writing a label or a number, the footnotes' numbers, and the layout of both formats.
-- That `--running` leaves the rest of the table as it was.
+Reading options, rows, dates, numbers and holidays is **only tested**, and the proofs take what was
+read as right. Also only tested are refusing ditto marks, accepting valid files, the messages for
+mistakes, the number of decimal places, the rest of each footnote, the summaries, the layout of
+both formats, keeping formulas out of a CSV, and that `--running` leaves the rest of the table
+alone. Besides hand-written cases, the scripts in test/ compare the program with a separate
+day-by-day model on 800 random sets of files, and try 1,200 more with statuses, odd headings and
+ditto marks.
 
-test/model.py compares the built program with a day-by-day model, on 400 random sets of files and
-options, and on 400 with working days, whose closed days are spread over several options in any
-order. It checks every value to its last digit, and every word of the footnotes and summaries, and
-then tries the same run with `--running`. On 400 more, with status columns, it checks that a run is
-either refused for its first estimate or gives just what it would with no statuses. It also gives
-recast its own estimates back, under 400 random headings, and each has to be refused. It reads 400
-files with ditto marks and notes of several lines, as figures and as holidays, and checks that every
-row counts or else the run is refused for the cell that hid one.
+A few things are **checked as it runs**. A table whose headings would clash is refused. The program
+stops if an index is out of range or its arithmetic overflows, and the proofs are about runs that
+don't stop in those ways. Thirty digits over ten thousand years fit.
 
-**Checked as it runs:** arithmetic stops the program if it overflows, though 30 digits over ten
-thousand years fit. So does an index that's out of range, and the proofs are about runs that don't
-stop in those ways. A series with a figure for each of 3.65 million days takes a few seconds and
-about 1 GB, or up to 4 GB with a running total on a row for each day.
+A series with a figure for each of 3.65 million days takes a few seconds and about 1 GB, or up to
+4 GB with a running total on a row for each day.
