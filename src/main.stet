@@ -195,6 +195,8 @@ fn make_chart(options: Options, all_series: [Series]) -> Chart {
 }
 
 fn read_options() -> Options {
+  claim if succeeds { schedules.can_join(result.weekend) }
+
   options = cli.read<Options>("recast")
 
   // This isn't in the `where` of Options, since a message there can't share Weekend's words.
