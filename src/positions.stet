@@ -2,8 +2,9 @@
 // series' Schedule can turn one into the other.
 import ./spans { end_of_time, start_of_time }
 
-// Where a boundary would be if the closed days before it weren't there.
-pub type Position = distinct Int where start_of_time <= it <= end_of_time
+// Where a boundary would be if the closed days before it weren't there. It's an i32 to keep a Cell
+// small, since a table can have millions.
+pub type Position = distinct i32 where start_of_time <= it <= end_of_time
 
 // A series' own days from `start` up to, but not including, `end`.
 pub data PositionSpan { start: Position, end: Position } where start < end
